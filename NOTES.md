@@ -1,0 +1,21 @@
+# Notes
+
+## Open questions
+- **Are events with the same time "in order"?** The spec doesn't say. Here they are, in the order
+  that they were recorded, since a log with a coarse clock still lists its events as they happened.
+- **Do two occurrences overlap if one starts at the very moment that the other ends?** Here they do,
+  so only one is counted. Two events of one kind at the same time are one occurrence of a one-step
+  pattern.
+- **Can events arrive late?** Here an event that's older than the latest one is refused. Counting it
+  exactly would mean keeping the stream.
+- **Is the "typical" duration a mean or a median?** Here it's the mean, which needs no list of
+  durations.
+
+## Rules that must always hold
+1. A pattern's count is exactly the greatest number of its occurrences that don't overlap in time.
+2. No counted occurrence takes longer than its pattern's time limit.
+3. No counted occurrence uses one event twice, or has its events out of order.
+4. Adding or removing a pattern never changes another pattern's count.
+5. An event wakes only the patterns that are waiting for its kind.
+6. An event or a pattern that's refused changes nothing.
+7. Memory depends on the patterns, and doesn't grow with the stream.
