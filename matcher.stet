@@ -1,0 +1,64 @@
+// Counts the occurrences of one pattern.
+//
+// The most occurrences fit in when each is counted as soon as it ends, so that's what a Matcher
+// does. Of two partial matches that have reached the same step, the one that started later has more
+// time left, so only that one is kept.
+
+// One event of a match. Its position is the number of events that were recorded before it.
+pub data Sighting { position: Int, time: Moment }
+
+pub type Matcher {
+  pub readonly steps: List<Text>,
+  pub readonly limit: Duration,
+  // partials[i] has matched steps 0 to i and waits for the next, or else it's empty.
+  partials: List<List<Sighting>>,
+  pub readonly count: Int = 0,
+  // The occurrence that was counted last, which is empty until there is one.
+  pub readonly recent: List<Sighting> = [],
+}
+
+pub fn Matcher.new(take steps: List<Text>, limit: Duration) -> Matcher {
+  require not steps.is_empty(), limit >= 0s
+
+  partials = List.filled(steps.size, List<Sighting>())
+  Matcher { steps, limit, partials }
+}
+
+// Takes the next event, which mustn't be older than the one before.
+pub fn Matcher.see(edit self, kind: Str, sighting: Sighting) {
+  @advance(kind, sighting)
+  if @steps[0] == kind and @is_free_at(sighting.time) {
+    @partials[0].clear()
+    @partials[0].push(sighting)
+  }
+
+  if not @partials[@steps.size - 1].is_empty() { @count_occurrence() }
+}
+
+// Moves on each partial match that waits for this kind, or drops it if its time has run out. One
+// that moves replaces any that was a step ahead, since it started no earlier.
+fn Matcher.advance(edit self, kind: Str, sighting: Sighting) {
+  // Going backward keeps one event from filling two steps of the same kind.
+  for step in reverse 1..@steps.size {
+    if @partials[step - 1].is_empty() or @steps[step] != kind { continue }
+    if sighting.time - @partials[step - 1][0].time <= @limit {
+      @partials.swap(step - 1, step)
+      @partials[step].push(sighting)
+    }
+
+    @partials[step - 1].clear()
+  }
+}
+
+// Whether an occurrence that starts at this time would be clear of those that were counted.
+fn Matcher.is_free_at(self, time: Moment) -> Bool {
+  @recent.is_empty() or @recent[@recent.size - 1].time < time
+}
+
+fn Matcher.count_occurrence(edit self) {
+  swap(edit @recent, edit @partials[@steps.size - 1])
+  @count += 1
+
+  // Every other partial match overlaps this occurrence.
+  for edit partial in @partials { partial.clear() }
+}

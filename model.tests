@@ -1,0 +1,48 @@
+// A slow, plain reading of the spec, for the other tests to compare with. It calls none of the
+// package's code.
+
+pub data Event { kind: Text, time: Moment }
+
+// With so few kinds and such short gaps, generated streams are full of repeats and ties.
+pub type Kind = a | b | c
+pub type Seconds = Int where 0 <= it <= 6
+pub type Gap = Int where 0 <= it <= 2
+pub type Steps = List<Kind> where 1 <= it.size <= 4
+
+pub fn at(seconds: Int) -> Moment { Moment.from_seconds(seconds) }
+
+pub fn names(kinds: [Kind]) -> List<Text> { kinds.map(kind => "{kind.name}") }
+
+// Reads a stream such as "dip@0 alarm@5", whose times are in seconds.
+pub fn events(text: Str) -> List<Event> {
+  text.words().map(word => {
+    (kind, seconds) = word.cut('@')
+    Event { kind, time: at(seconds?.to_int() else panic("{word} has no time")) }
+  })
+}
+
+// The greatest number of occurrences that don't overlap in time. It tries every first and last
+// event, and doesn't assume that any choice is better than another.
+pub fn greatest_count(steps: [Text], limit: Duration, stream: [Event]) -> Int {
+  // most[i] is the answer for the events from i on.
+  var most = List.filled(stream.size + 1, 0)
+  for first in reverse 0..stream.size {
+    most[first] = most[first + 1]
+    for last in first..stream.size {
+      if stream[last].time - stream[first].time > limit { break }
+      if not has_in_order(stream[first..=last], steps) { continue }
+      next = stream.find_where(event => event.time > stream[last].time) else stream.size
+      most[first] = max(most[first], 1 + most[next])
+    }
+  }
+
+  most[0]
+}
+
+fn has_in_order(stream: [Event], steps: [Text]) -> Bool {
+  step = steps.first() else return true
+  found = stream.find_where(event => event.kind == step) else return false
+  has_in_order(stream[found + 1..], steps[1..])
+}
+
+expect greatest_count(["a", "b"], 2s, events("a@0 a@2 b@3 a@3 b@4 a@5 b@7")) == 2
