@@ -24,7 +24,26 @@ pub fn Matcher.new(take steps: List<Text>, limit: Duration) -> Matcher {
   Matcher { steps, limit, partials }
 }
 
-// Takes the next event, which mustn't be older than the one before.
+// Whether an event of this kind could start a match or move one on. A partial match that has run
+// out of time still waits, until the next event of its kind drops it.
+pub fn Matcher.waits_for(self, kind: Str) -> Bool {
+  if @steps[0] == kind { return true }
+  for step in 1..@steps.size {
+    if not @partials[step - 1].is_empty() and @steps[step] == kind { return true }
+  }
+
+  false
+}
+
+// Whether this event is the one that left a partial match waiting at this step.
+pub fn Matcher.has_just_reached(self, step: Int, sighting: Sighting) -> Bool {
+  require 1 <= step < @steps.size
+
+  @partials[step - 1].last() is some(last) and last.position == sighting.position
+}
+
+// Takes the next event, which mustn't be older than the one before. Events that the matcher doesn't
+// wait for can be left out.
 pub fn Matcher.see(edit self, kind: Str, sighting: Sighting) {
   @advance(kind, sighting)
   if @steps[0] == kind and @is_free_at(sighting.time) {

@@ -1,0 +1,90 @@
+import ./model { Event, Gap, Kind, Seconds, Steps, at, events, greatest_count, names }
+
+fn Counter.play(edit self, stream: Str) {
+  for event in events(stream) { @record(event.kind, event.time) }
+}
+
+test "patterns that share events are each counted in full" {
+  var counter = Counter()
+  whole = counter.add(["dip", "alarm", "restart"], 10m)
+  twin = counter.add(["dip", "alarm", "restart"], 10m)
+  part = counter.add(["dip", "alarm"], 10m)
+  counter.play("dip@0 door@5 alarm@60 restart@300 dip@1000 alarm@1100 restart@1601")
+  expect counter.count(whole) == 1 and counter.count(twin) == 1 and counter.count(part) == 2
+}
+
+test "a pattern counts only the events that come after it's added" {
+  var counter = Counter()
+  early = counter.add(["a", "b"], 10s)
+  counter.play("a@0")
+  late = counter.add(["a", "b"], 10s)
+  counter.play("b@1 a@2 b@3")
+  expect counter.count(early) == 2 and counter.count(late) == 1
+}
+
+test "a removed pattern's id never names another" {
+  var counter = Counter()
+  gone = counter.add(["a"], 0s)
+  expect counter.remove(gone)
+  next = counter.add(["a"], 0s)
+  expect counter.count(gone) is none and not counter.remove(gone) and counter.count(next) == 0
+}
+
+test "a bad pattern or a late event is refused, and changes nothing" {
+  var counter = Counter()
+  _ = counter.add(["a", "b"], 10s)
+  counter.play("a@5")
+  before = copy counter
+  expect counter.add([], 1s) fails :no_steps
+  expect counter.add(["a"], -1us) fails :negative_limit
+  expect counter.record("b", at(4)) fails OutOfOrder { .. }
+  expect counter == before
+}
+
+test "a pattern is woken for a step only while a partial match waits there" {
+  var counter = Counter()
+  id = counter.add(["a", "b", "c"], 10s)
+  woken_by = ["a", "a b", "a c", "a b c", "a", "a b", "a"]
+  for index, event in events("c@0 a@1 b@2 a@3 c@4 a@5 b@99") {
+    counter.record(event.kind, event.time)
+    kinds = ["a", "b", "c"].filter(kind => counter.waitlist.waiting_for(kind).has(id))
+    expect kinds.join(" ") == woken_by[index]
+  }
+}
+
+// A removal's number picks one of the patterns that are still there.
+type Action = add(Steps, Seconds) | remove(u8) | record(List<(Kind, Gap)>)
+type Watch { id: PatternId, steps: List<Text>, limit: Duration, from: Int }
+
+test "each count is the greatest possible, as other patterns come and go" (actions: List<Action>) {
+  var counter = Counter(), watches = List<Watch>(), stream = List<Event>(), now = at(0)
+  for action in actions {
+    match action {
+      :add(steps, seconds) => {
+        id = counter.add(names(steps), seconds * 1s)
+        watches.push(Watch { id, steps: names(steps), limit: seconds * 1s, from: stream.size })
+      }
+      :remove(pick) => if not watches.is_empty() {
+        expect counter.remove(watches.remove(Int(pick) % watches.size).id)
+      }
+      :record(moves) => for (kind, gap) in moves {
+        now += gap * 1s
+        stream.push(Event { kind: kind.name, time: now })
+        counter.record(kind.name, now)
+      }
+    }
+
+    for kind in Kind.all {
+      waiting = watches.filter(watch => counter.matchers[watch.id].waits_for(kind.name))
+      expect Set.of(counter.waitlist.waiting_for(kind.name))
+        == Set.of(waiting.map(watch => watch.id))
+    }
+  }
+
+  for watch in watches {
+    expect counter.count(watch.id) == greatest_count(watch.steps, watch.limit, stream[watch.from..])
+    expect counter.remove(watch.id)
+  }
+
+  expect counter.waitlist == Waitlist()
+}
