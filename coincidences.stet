@@ -3,13 +3,29 @@
 
 pub module
 
-import ./matcher { Matcher, Sighting }
+import ./matcher as matching { Matcher }
 import ./waitlist { Waitlist }
 
 // Names a pattern in the Counter that returned it. A Counter never gives out the same one twice.
 pub type PatternId { number: Int }
 
 PatternId is Equal
+
+// One event of an occurrence, with its `time` and its `position` in the stream, from 0.
+pub type Sighting = matching.Sighting
+
+// What has been seen of one pattern since it was added.
+pub data Report {
+  id: PatternId,
+  steps: List<Text>,
+  limit: Duration,
+  // The greatest number of occurrences that don't overlap in time.
+  count: Int,
+  // The mean time from a counted occurrence's first event to its last.
+  typical_duration: Duration?,
+  // The occurrence that was counted last, with one event for each step.
+  recent: List<Sighting>?,
+}
 
 pub type BadPattern = no_steps | negative_limit
 
@@ -104,3 +120,24 @@ fn wake(
 // The greatest number of a pattern's occurrences that don't overlap in time, or none if the pattern
 // has been removed.
 pub fn Counter.count(self, id: PatternId) -> Int? { @matchers.get(id)?.count }
+
+// Returns none if the pattern has been removed.
+pub fn Counter.report(self, id: PatternId) -> Report? { @describe(id, try @matchers.get(id)) }
+
+// Reports on every pattern, in the order that they were added.
+pub fn Counter.reports(self) -> List<Report> {
+  var reports = @matchers.map((id, matcher) => @describe(id, matcher))
+  reports.sort_by_int(report => report.id.number)
+  reports
+}
+
+fn Counter.describe(self, id: PatternId, matcher: Matcher) -> Report {
+  Report {
+    id,
+    steps: matcher.steps,
+    limit: matcher.limit,
+    count: matcher.count,
+    typical_duration: matcher.mean_duration(),
+    recent: if matcher.recent.is_empty() { none } else { matcher.recent },
+  }
+}

@@ -52,6 +52,72 @@ test "a pattern is woken for a step only while a partial match waits there" {
   }
 }
 
+fn Counter.report_of(self, id: PatternId) -> Report { @report(id) else panic("it was removed") }
+
+test "a report has no duration or example until something is counted" {
+  var counter = Counter()
+  id = counter.add(["a", "b"], 10s)
+  counter.play("a@0")
+  report = counter.report_of(id)
+  expect report.steps == ["a", "b"] and report.limit == 10s and report.count == 0
+  expect report.typical_duration is none and report.recent is none
+}
+
+test "a report has the mean of the tightest durations, and the last occurrence" {
+  var counter = Counter()
+  id = counter.add(["a", "b"], 10s)
+  counter.play("a@0 a@3 b@4 a@10 x@11 b@14 b@15 a@20")
+  report = counter.report_of(id)
+  expect report.count == 2 and report.typical_duration == 2.5s
+  expect report.recent?.map(event => (event.position, event.time)) == [(3, at(10)), (5, at(14))]
+}
+
+test "an occurrence can span all of time" {
+  var counter = Counter()
+  all_time = Duration.from_seconds(Int.max_value())
+  id = counter.add(["a", "b"], all_time)
+  counter.record("a", at(0) - all_time)
+  counter.record("b", at(0) + all_time)
+  expect counter.report_of(id).typical_duration == all_time
+}
+
+test "reports keep the order that the patterns were added in" {
+  var counter = Counter()
+  ids = ["a", "b", "c", "d"].map(kind => counter.add([kind], 1s))
+  expect counter.remove(ids[0]) and counter.report(ids[0]) is none
+  expect counter.reports().map(report => report.id) == ids[1..]
+}
+
+test "each example is a real occurrence, after the one before" (
+  steps: Steps,
+  limit: Seconds,
+  moves: List<(Kind, Gap)>,
+) {
+  var counter = Counter(), stream = List<Event>(), now = at(0), examples = List<List<Sighting>>()
+  id = counter.add(names(steps), limit * 1s)
+  for (kind, gap) in moves {
+    now += gap * 1s
+    stream.push(Event { kind: kind.name, time: now })
+    counter.record(kind.name, now)
+    if counter.report_of(id).recent is some(example) { examples.push_unique(example) }
+  }
+
+  var total = 0s
+  for index, example in examples {
+    expect example.map(event => stream[event.position].kind) == names(steps)
+    expect example.all(event => event.time == stream[event.position].time)
+    for step in 1..steps.size { expect example[step - 1].position < example[step].position }
+    expect index == 0 or examples[index - 1][steps.size - 1].time < example[0].time
+    duration = example[steps.size - 1].time - example[0].time
+    expect duration <= limit * 1s
+    total += duration
+  }
+
+  report = counter.report_of(id)
+  expect report.count == examples.size
+  expect examples.is_empty() or report.typical_duration == total / examples.size
+}
+
 // A removal's number picks one of the patterns that are still there.
 type Action = add(Steps, Seconds) | remove(u8) | record(List<(Kind, Gap)>)
 type Watch { id: PatternId, steps: List<Text>, limit: Duration, from: Int }

@@ -13,6 +13,8 @@ pub type Matcher {
   // partials[i] has matched steps 0 to i and waits for the next, or else it's empty.
   partials: List<List<Sighting>>,
   pub readonly count: Int = 0,
+  // The counted occurrences don't overlap, so their total is no longer than the stream.
+  total_duration: Duration = 0s,
   // The occurrence that was counted last, which is empty until there is one.
   pub readonly recent: List<Sighting> = [],
 }
@@ -77,7 +79,12 @@ fn Matcher.is_free_at(self, time: Moment) -> Bool {
 fn Matcher.count_occurrence(edit self) {
   swap(edit @recent, edit @partials[@steps.size - 1])
   @count += 1
+  @total_duration += @recent[@recent.size - 1].time - @recent[0].time
 
   // Every other partial match overlaps this occurrence.
   for edit partial in @partials { partial.clear() }
+}
+
+pub fn Matcher.mean_duration(self) -> Duration? {
+  if @count == 0 { none } else { @total_duration / @count }
 }
