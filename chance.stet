@@ -1,0 +1,56 @@
+// Estimates the count that a pattern would have if each kind of event came at random, at its own
+// steady rate.
+//
+// Counting starts afresh after each occurrence, so the count is about the period divided by the
+// mean wait for one. Until the time limit has passed, no match can run out of time, and the wait is
+// just one step's after another. From then on, occurrences are taken to keep coming at the rate
+// that they had reached. That's exact for very short and very long limits, and close in between. It
+// leans high for a pattern that repeats a kind, whose occurrences come in clumps that count once.
+
+// More slices make the estimate finer and slower.
+const slices_per_step = 100
+
+// Once the chance of still waiting is this small, the rest of the wait adds nothing.
+const negligible = 1e-12
+
+// `events` has the number of events of each step's kind that came in the period. Returns none if
+// the events would have to share one instant, as the odds of that depend only on the clock's tick.
+pub fn expected_count(events: [Int], period: Duration, limit: Duration) -> F64? {
+  require not events.is_empty(), period >= 0s, limit >= 0s
+
+  if period == 0s or (limit == 0s and events.size > 1) { return none }
+  if events.has(0) { return 0.0 }
+
+  // With the period as the unit of time, a kind's rate is its number of events.
+  window = min(limit, period).float_seconds() / period.float_seconds()
+  1.0 / mean_wait(events.map(count => F64(count)), window)
+}
+
+// The result is infinite if an occurrence is too unlikely for a float to tell.
+fn mean_wait(rates: [F64], window: F64) -> F64 {
+  slices = slices_per_step * rates.size
+  slice = window / F64(slices)
+
+  // waiting[i] is the chance that step i is the next one needed.
+  var waiting = List.filled(rates.size, 0.0), unfinished = 1.0, wait = 0.0
+  waiting[0] = 1.0
+  for _ in 0..slices {
+    pass_time(edit waiting, rates, slice)
+    unfinished = waiting.sum()
+    wait += unfinished * slice
+    if unfinished < negligible { return wait }
+  }
+
+  last = rates.size - 1
+  finishing_rate = rates[last] * waiting[last] / unfinished
+  wait + unfinished / finishing_rate
+}
+
+// This is a backward Euler step, which stays stable however much the rates differ.
+fn pass_time(edit waiting: [F64], rates: [F64], slice: F64) {
+  var arriving = 0.0
+  for step, rate in rates {
+    waiting[step] = (waiting[step] + arriving) / (1.0 + rate * slice)
+    arriving = waiting[step] * rate * slice
+  }
+}

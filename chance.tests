@@ -1,0 +1,79 @@
+import random
+import ./matcher { Matcher, Sighting }
+
+fn is_within(percent: F64, estimate: F64?, truth: F64) -> Bool {
+  estimate is some(value) and (value - truth).abs() <= truth * percent / 100.0
+}
+
+test "one step is expected as often as its kind came" {
+  expect is_within(0.001, expected_count([42], 1h, each(0s, 1m, 9h)), 42.0)
+}
+
+test "a kind that never came makes the pattern impossible" {
+  expect expected_count([9, 0, 9], 1h, 1m) == 0.0
+}
+
+test "there's no estimate for a single instant" {
+  expect expected_count([9, 9], 0s, 1m) is none and expected_count([9, 9], 1h, 0s) is none
+}
+
+test "a short limit gives the product of the rates" {
+  expect is_within(1.0, expected_count([10, 20, 30], 1000s, 10ms), 6000.0 * 1e-5 * 1e-5 / 2.0)
+}
+
+test "with a long limit, each occurrence takes the sum of its steps' waits" {
+  expect is_within(0.001, expected_count([200, 300, 600], 1h, 1h), 100.0)
+}
+
+test "two kinds are close to their exact formula" {
+  a = each(100, 1000, 1_000_000)
+  b = each(100, 1000, 1_000_000)
+  limit = each(1ms, 100ms, 1s, 3s, 10s, 100s)
+
+  // A b ends an occurrence if the last a or b before it was an a, and came within the limit.
+  both = F64(a + b)
+  exact = F64(a * b) / both * -(-both * limit.float_seconds() / 1000.0).expm1()
+  expect is_within(5.0, expected_count([a, b], 1000s, limit), exact)
+}
+
+// The estimate divided by the real count, in a random stream. Each letter of the word is a step.
+fn estimate_over_count(word: Str, limit: Duration) -> F64 {
+  steps = word.char_list().map(kind => "{kind}")
+  var rng = random.new(7), matcher = Matcher(steps, limit), now = Moment.epoch()
+  var seen = Map<Text, Int>()
+
+  // Events come once a second on average. Of every ten, six are a, three are b and one is c.
+  for position in 0..100_000 {
+    now += Duration.from_float_seconds(-(1.0 - rng.float()).ln()) else panic("it's finite")
+    kind = match rng.below(10) {
+      0..=5 => "a"
+      6..=8 => "b"
+      else => "c"
+    }
+
+    seen.increment(kind)
+    matcher.see(kind, Sighting { position, time: now })
+  }
+
+  estimate = expected_count(steps.map(kind => seen[kind]), now - Moment.epoch(), limit)
+  (estimate else panic("time has passed")) / F64(matcher.count)
+}
+
+test "the estimate is close to what random streams give" {
+  expect 0.95 <= estimate_over_count(each("abc", "cba", "acb"), each(5s, 15s, 60s)) <= 1.05
+}
+
+test "the estimate leans high if a kind is repeated" {
+  expect 0.95 <= estimate_over_count(each("aa", "aba", "bbb", "abcab"), each(5s, 15s, 60s)) <= 1.2
+}
+
+test "an estimate is never negative, or more than the rarest step allows" (
+  first: Size,
+  rest: List<Size>,
+  period: Duration,
+  limit: Duration,
+) {
+  events = [Int(first)] + rest.map(count => Int(count))
+  estimate = expected_count(events, period.abs(), limit.abs()) else return
+  expect events.all(count => 0.0 <= estimate <= F64(count) * 1.000001)
+}
