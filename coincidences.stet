@@ -3,6 +3,8 @@
 
 pub module
 
+import ./census { Census }
+import ./chance
 import ./matcher as matching { Matcher }
 import ./waitlist { Waitlist }
 
@@ -25,6 +27,16 @@ pub data Report {
   typical_duration: Duration?,
   // The occurrence that was counted last, with one event for each step.
   recent: List<Sighting>?,
+  // Roughly the count to expect if each kind came at random, at the rate that it has had. It's none
+  // until time has passed, or if several steps have a limit of zero.
+  by_chance: F64?,
+}
+
+// How many times more often the pattern occurred than chance would suggest. That's none if there's
+// no baseline, or if both are zero.
+pub fn Report.ratio_to_chance(self) -> F64? {
+  by_chance = try @by_chance
+  if @count == 0 and by_chance == 0.0 { none } else { F64(@count) / by_chance }
 }
 
 pub type BadPattern = no_steps | negative_limit
@@ -49,6 +61,7 @@ OutOfOrder is Shown {
 pub type Counter {
   matchers: Map<PatternId, Matcher>,
   waitlist: Waitlist,
+  census: Census,
   patterns_added: Int = 0,
   // How many events have been recorded, which is also the position that the next one will get.
   pub readonly events_recorded: Int = 0,
@@ -56,7 +69,9 @@ pub type Counter {
   pub readonly latest: Moment? = none,
 }
 
-pub fn Counter.new() -> Counter { Counter { matchers: Map(), waitlist: Waitlist() } }
+pub fn Counter.new() -> Counter {
+  Counter { matchers: Map(), waitlist: Waitlist(), census: Census() }
+}
 
 // Starts to count a pattern, in the events that are recorded from now on. An occurrence is an event
 // of each step's kind, in order, with at most `limit` between the first and the last.
@@ -68,6 +83,7 @@ pub fn Counter.add(edit self, take steps: List<Text>, limit: Duration) -> Patter
   id = PatternId { number: @patterns_added }
   @patterns_added += 1
   @waitlist.add(steps[0], id)
+  @census.add(id, steps)
   @matchers[id] = Matcher(steps, limit)
   id
 }
@@ -76,6 +92,7 @@ pub fn Counter.add(edit self, take steps: List<Text>, limit: Duration) -> Patter
 pub fn Counter.remove(edit self, id: PatternId) -> Bool {
   matcher = @matchers.swap_remove(id) else return false
   @waitlist.forget(matcher.steps, id)
+  @census.remove(id, matcher.steps)
   true
 }
 
@@ -87,6 +104,7 @@ pub fn Counter.record(edit self, kind: Str, time: Moment) fails OutOfOrder {
   sighting = Sighting { position: @events_recorded, time }
   @events_recorded += 1
   @latest = time
+  @census.record(kind, time)
   for id in @waitlist.waiting_for(kind) {
     wake(edit @matchers[id], edit @waitlist, id, kind, sighting)
   }
@@ -132,6 +150,7 @@ pub fn Counter.reports(self) -> List<Report> {
 }
 
 fn Counter.describe(self, id: PatternId, matcher: Matcher) -> Report {
+  events = @census.events(id, matcher.steps)
   Report {
     id,
     steps: matcher.steps,
@@ -139,5 +158,6 @@ fn Counter.describe(self, id: PatternId, matcher: Matcher) -> Report {
     count: matcher.count,
     typical_duration: matcher.mean_duration(),
     recent: if matcher.recent.is_empty() { none } else { matcher.recent },
+    by_chance: chance.expected_count(events, @census.period(id), matcher.limit),
   }
 }

@@ -118,6 +118,35 @@ test "each example is a real occurrence, after the one before" (
   expect examples.is_empty() or report.typical_duration == total / examples.size
 }
 
+test "the baseline uses only the rates since the pattern was added" {
+  var counter = Counter()
+  early = counter.add(["a", "b"], 2s)
+  counter.play("x@100 a@101 a@102 a@110")
+  late = counter.add(["a", "b"], 2s)
+  counter.play("a@111 b@112 b@120 x@130")
+  expect counter.report_of(early).by_chance == chance.expected_count([4, 2], 30s, 2s)
+  expect counter.report_of(late).by_chance == chance.expected_count([1, 2], 20s, 2s)
+}
+
+test "the ratio to chance needs time to have passed, and each kind to have come" {
+  var counter = Counter()
+  id = counter.add(["a", "b"], 1s)
+  expect counter.report_of(id).by_chance is none and counter.report_of(id).ratio_to_chance() is none
+  counter.play("a@0 a@500")
+  expect counter.report_of(id).by_chance == 0.0 and counter.report_of(id).ratio_to_chance() is none
+  counter.play("b@501 b@1000")
+  expect counter.report_of(id).ratio_to_chance() is some(ratio) and ratio.is_near(250.0, 1.0)
+}
+
+test "unrelated events and removed patterns take no memory" {
+  var counter = Counter(), idle = Counter()
+  id = counter.add(["a", "b", "a"], 10s)
+  counter.play("a@0 x@1 b@2 y@3")
+  expect counter.remove(id)
+  idle.play("z@0 z@3")
+  expect counter.census == idle.census and counter.waitlist == idle.waitlist
+}
+
 // A removal's number picks one of the patterns that are still there.
 type Action = add(Steps, Seconds) | remove(u8) | record(List<(Kind, Gap)>)
 type Watch { id: PatternId, steps: List<Text>, limit: Duration, from: Int }
@@ -149,8 +178,18 @@ test "each count is the greatest possible, as other patterns come and go" (actio
 
   for watch in watches {
     expect counter.count(watch.id) == greatest_count(watch.steps, watch.limit, stream[watch.from..])
+    expect counter.report_of(watch.id) == Report { ..report_alone(watch, stream), id: watch.id }
     expect counter.remove(watch.id)
   }
 
   expect counter.waitlist == Waitlist()
+}
+
+// What a counter with no other patterns would report.
+fn report_alone(watch: Watch, stream: [Event]) -> Report {
+  var counter = Counter()
+  for event in stream[..watch.from] { counter.record(event.kind, event.time) }
+  id = counter.add(watch.steps, watch.limit)
+  for event in stream[watch.from..] { counter.record(event.kind, event.time) }
+  counter.report_of(id)
 }
