@@ -1,0 +1,54 @@
+// Says what an occurrence is, and what a count should be, in the spec's own terms. The package's
+// claims are written with these definitions, which are never compiled.
+
+import ./matcher { Sighting }
+
+pub data Event { kind: Text, time: Moment }
+
+// `from` is the position of the first event that was recorded after the pattern was added.
+pub spec data Pattern { steps: List<Text>, limit: Duration, from: Int }
+
+pub spec fn is_in_time_order(stream: [Event]) -> Bool {
+  every j in 0..stream.size {
+    every i in 0..j { stream[i].time <= stream[j].time }
+  }
+}
+
+// Whether these are events of the stream that fill the pattern's first steps. Each has a later
+// position than the one before, so no event is used twice.
+pub spec fn Pattern.is_match(self, stream: [Event], events: [Sighting]) -> Bool {
+  1 <= events.size <= @steps.size
+    and (every step, event in events {
+      max(@from, 0) <= event.position < stream.size
+        and stream[event.position].kind == @steps[step]
+        and stream[event.position].time == event.time
+    })
+    and every j in 0..events.size {
+      every i in 0..j { events[i].position < events[j].position }
+    }
+}
+
+pub spec fn Pattern.is_occurrence(self, stream: [Event], events: [Sighting]) -> Bool {
+  @is_match(stream, events)
+    and events.size == @steps.size
+    and end_of(events) - start_of(events) <= @limit.micros()
+}
+
+// Whether these are occurrences, each of which starts after the one before has ended.
+pub spec fn Pattern.are_separate(self, stream: [Event], occurrences: [List<Sighting>]) -> Bool {
+  (every events in occurrences { @is_occurrence(stream, events) })
+    and every j in 0..occurrences.size {
+      every i in 0..j { end_of(occurrences[i]) < start_of(occurrences[j]) }
+    }
+}
+
+// Times here are in microseconds, and this one is longer before any Moment than any limit lasts.
+pub const long_ago = -(1 << 62)
+
+pub spec fn start_of(events: [Sighting]) -> Int {
+  if events.size == 0 { long_ago } else { events[0].time.micros() }
+}
+
+pub spec fn end_of(events: [Sighting]) -> Int {
+  if events.size == 0 { long_ago } else { events[events.size - 1].time.micros() }
+}
