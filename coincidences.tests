@@ -1,4 +1,5 @@
-import ./model { Event, Gap, Kind, Seconds, Steps, at, events, greatest_count, names }
+import ./model { Gap, Kind, Seconds, Steps, at, events, greatest_count, names }
+import ./rules { Event }
 
 fn Counter.play(edit self, stream: Str) {
   for event in events(stream) { @record(event.kind, event.time) }
@@ -38,7 +39,11 @@ test "a bad pattern or a late event is refused, and changes nothing" {
   expect counter.add([], 1s) fails :no_steps
   expect counter.add(["a"], -1us) fails :negative_limit
   expect counter.record("b", at(4)) fails OutOfOrder { .. }
-  expect counter == before
+  expect counter.reports() == before.reports() and counter.latest == before.latest
+  expect counter.waitlist == before.waitlist and counter.census == before.census
+  expect counter.events_recorded == 1 and counter.patterns_added == 1
+  counter.play("b@5")
+  expect counter.reports()[0].count == 1
 }
 
 test "a pattern is woken for a step only while a partial match waits there" {

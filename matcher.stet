@@ -4,6 +4,10 @@
 // does. Of two partial matches that have reached the same step, the one that started later has more
 // time left, so only that one is kept.
 
+part proofs/matcher
+
+import ./rules { Event, Pattern, end_of, is_in_time_order, long_ago, start_of }
+
 // One event of a match. Its position is the number of events that were recorded before it.
 pub data Sighting { position: Int, time: Moment }
 
@@ -17,24 +21,40 @@ pub type Matcher {
   total_duration: Duration = 0s,
   // The occurrence that was counted last, which is empty until there is one.
   pub readonly recent: List<Sighting> = [],
+  // For the claims: the position of the pattern's first event, and all that has been counted.
+  from: ProofOnly<Int>,
+  pub readonly counted: ProofOnly<List<List<Sighting>>> = proof_only([]),
+}
+  claim @steps.size >= 1 and @partials.size == @steps.size and @limit >= 0s
+
+pub spec fn Matcher.pattern(self) -> Pattern {
+  Pattern { steps: @steps, limit: @limit, from: @from }
 }
 
-pub fn Matcher.new(take steps: List<Text>, limit: Duration) -> Matcher {
+// `from` is the position of the first event that the matcher will be shown.
+pub fn Matcher.new(take steps: List<Text>, limit: Duration, from: Int = 0) -> Matcher {
   require not steps.is_empty(), limit >= 0s
 
   partials = List.filled(steps.size, List<Sighting>())
-  Matcher { steps, limit, partials }
+  Matcher { steps, limit, partials, from: proof_only(from) }
 }
 
 // Whether an event of this kind could start a match or move one on. A partial match that has run
 // out of time still waits, until the next event of its kind drops it.
 pub fn Matcher.waits_for(self, kind: Str) -> Bool {
+  claim result == @is_waiting_for(kind)
+
   if @steps[0] == kind { return true }
   for step in 1..@steps.size {
     if not @partials[step - 1].is_empty() and @steps[step] == kind { return true }
   }
 
   false
+}
+
+pub spec fn Matcher.is_waiting_for(self, kind: Str) -> Bool {
+  @steps[0] == kind
+    or any step in 1..@steps.size { @partials[step - 1].size > 0 and @steps[step] == kind }
 }
 
 // Whether this event is the one that left a partial match waiting at this step.
@@ -47,6 +67,8 @@ pub fn Matcher.has_just_reached(self, step: Int, sighting: Sighting) -> Bool {
 // Takes the next event, which mustn't be older than the one before. Events that the matcher doesn't
 // wait for can be left out.
 pub fn Matcher.see(edit self, kind: Str, sighting: Sighting) {
+  claim (old self).leads_to(self, kind, sighting)
+
   @advance(kind, sighting)
   if @steps[0] == kind and @is_free_at(sighting.time) {
     @partials[0].clear()
@@ -59,8 +81,20 @@ pub fn Matcher.see(edit self, kind: Str, sighting: Sighting) {
 // Moves on each partial match that waits for this kind, or drops it if its time has run out. One
 // that moves replaces any that was a step ahead, since it started no earlier.
 fn Matcher.advance(edit self, kind: Str, sighting: Sighting) {
+  claim identical(self, Matcher { ..old self, partials: @partials })
+  claim every step in 0..@steps.size {
+    @partials[step] == (old self).advanced(step, kind, sighting)
+  }
+
   // Going backward keeps one event from filling two steps of the same kind.
   for step in reverse 1..@steps.size {
+    invariant @partials.size == @steps.size
+    invariant every i in 0..step - 1 { @partials[i] == (old @partials)[i] }
+    invariant @partials[step - 1] == (old self).left_at(step - 1, kind)
+    invariant every i in step..@steps.size {
+      @partials[i] == (old self).advanced(i, kind, sighting)
+    }
+
     if @partials[step - 1].is_empty() or @steps[step] != kind { continue }
     if sighting.time - @partials[step - 1][0].time <= @limit {
       @partials.swap(step - 1, step)
@@ -79,6 +113,7 @@ fn Matcher.is_free_at(self, time: Moment) -> Bool {
 fn Matcher.count_occurrence(edit self) {
   swap(edit @recent, edit @partials[@steps.size - 1])
   @count += 1
+  @counted = proof_only(@counted + [@recent])
   @total_duration += @recent[@recent.size - 1].time - @recent[0].time
 
   // Every other partial match overlaps this occurrence.

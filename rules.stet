@@ -42,6 +42,13 @@ pub spec fn Pattern.are_separate(self, stream: [Event], occurrences: [List<Sight
     }
 }
 
+// Whether no other choice of separate occurrences has more of them.
+pub spec fn Pattern.are_the_most(self, stream: [Event], occurrences: [List<Sighting>]) -> Bool {
+  @are_separate(stream, occurrences) and every rival: List<List<Sighting>> {
+    if @are_separate(stream, rival) { rival.size <= occurrences.size }
+  }
+}
+
 // Times here are in microseconds, and this one is longer before any Moment than any limit lasts.
 pub const long_ago = -(1 << 62)
 

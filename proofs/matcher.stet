@@ -1,0 +1,266 @@
+// Proves that a Matcher, which keeps so little, counts what `greedy` does from the whole stream.
+
+part of matcher
+
+import ./greedy { greedy, greedy_stays_ahead, latest_start, now, starts_are_ordered }
+
+// The partial match at a step, once any that waited for this kind has left it.
+spec fn Matcher.left_at(self, step: Int, kind: Str) -> [Sighting] {
+  if not 0 <= step < @steps.size or (step + 1 < @steps.size and @steps[step + 1] == kind) {
+    []
+  } else {
+    @partials[step]
+  }
+}
+
+// The partial match at a step, after `advance`.
+spec fn Matcher.advanced(self, step: Int, kind: Str, sighting: Sighting) -> [Sighting] {
+  if 1 <= step < @steps.size
+      and @steps[step] == kind
+      and sighting.time.micros() - start_of(@partials[step - 1]) <= @limit.micros() {
+    @partials[step - 1] + [sighting]
+  } else {
+    @left_at(step, kind)
+  }
+}
+
+// The same, after the event has also had its chance to start a match.
+spec fn Matcher.matched(self, step: Int, kind: Str, sighting: Sighting) -> [Sighting] {
+  if step == 0 and @steps[0] == kind and end_of(@recent) < sighting.time.micros() {
+    [sighting]
+  } else {
+    @advanced(step, kind, sighting)
+  }
+}
+
+// All that `see` does.
+pub spec fn Matcher.leads_to(self, next: Matcher, kind: Str, sighting: Sighting) -> Bool {
+  whole = @matched(@steps.size - 1, kind, sighting)
+  next.steps == @steps
+    and next.limit == @limit
+    and next.from == @from
+    and if whole.size > 0 {
+      next.count == @count + 1
+        and next.recent == whole
+        and next.counted == @counted + [whole]
+        and every partial in next.partials { partial.size == 0 }
+    } else {
+      next.count == @count
+        and next.recent == @recent
+        and next.counted == @counted
+        and every step in 0..@steps.size { next.partials[step] == @matched(step, kind, sighting) }
+    }
+}
+
+// Whether the matcher is as it should be after this stream.
+pub spec fn Matcher.tracks(self, stream: [Event]) -> Bool {
+  opaque
+  0 <= @from <= stream.size
+    and @has_counted(stream)
+    and @partials[@steps.size - 1].size == 0
+    and (every step in 0..@steps.size { @is_sound_at(step, stream) })
+    and every step in 0..@steps.size { @is_best_at(step, stream) }
+}
+
+spec fn Matcher.has_counted(self, stream: [Event]) -> Bool {
+  score = greedy(@pattern(), stream)
+  @count == score.count
+    and end_of(@recent) == score.end
+    and @counted.size == @count
+    and @pattern().are_separate(stream, @counted)
+    and @recent == (if @counted.size == 0 { [] } else { @counted[@counted.size - 1] })
+}
+
+// What's kept at a step is a real match, and clear of what was counted.
+spec fn Matcher.is_sound_at(self, step: Int, stream: [Event]) -> Bool {
+  require 0 <= step < @steps.size
+
+  partial = @partials[step]
+  partial.size == 0
+    or (partial.size == step + 1
+      and @pattern().is_match(stream, partial)
+      and start_of(partial) > end_of(@recent))
+}
+
+// While the latest start for a step could still be counted, it's kept there, unless it has already
+// got further. No other start is kept that could be counted.
+spec fn Matcher.is_best_at(self, step: Int, stream: [Event]) -> Bool {
+  require 0 <= step < @steps.size
+
+  best = latest_start(@pattern(), stream, step)
+  kept = start_of(@partials[step])
+  kept <= best
+    and if best > end_of(@recent) and now(stream) - best <= @limit.micros() {
+      kept == best or (kept == long_ago and latest_start(@pattern(), stream, step + 1) == best)
+    } else {
+      true
+    }
+}
+
+pub proof fn starts_on_track(matcher: Matcher, stream: [Event]) {
+  require matcher.from == stream.size,
+    matcher.count == 0,
+    matcher.counted.size == 0,
+    matcher.recent.size == 0
+  require every partial in matcher.partials { partial.size == 0 }
+  claim matcher.tracks(stream)
+
+  unfold matcher.tracks(stream)
+}
+
+// Whether `longer` is the stream with this event added, and is still in order of time.
+pub spec fn extends(stream: [Event], longer: [Event], kind: Str, sighting: Sighting) -> Bool {
+  longer.size == stream.size + 1
+    and longer[..stream.size] == stream
+    and sighting.position == stream.size
+    and longer[stream.size].kind == kind
+    and longer[stream.size].time == sighting.time
+    and is_in_time_order(stream)
+    and is_in_time_order(longer)
+}
+
+proof fn stays_a_match(pattern: Pattern, stream: [Event], longer: [Event], events: [Sighting]) {
+  require longer.size > stream.size,
+    longer[..stream.size] == stream,
+    pattern.is_match(stream, events)
+  claim pattern.is_match(longer, events)
+}
+
+proof fn matched_is_sound(
+  matcher: Matcher,
+  stream: [Event],
+  longer: [Event],
+  kind: Str,
+  sighting: Sighting,
+  step: Int,
+) {
+  require matcher.tracks(stream),
+    extends(stream, longer, kind, sighting),
+    0 <= step < matcher.steps.size
+
+  spec partial = matcher.matched(step, kind, sighting)
+  claim partial.size == 0
+    or (partial.size == step + 1
+      and matcher.pattern().is_match(longer, partial)
+      and start_of(partial) > end_of(matcher.recent))
+
+  unfold matcher.tracks(stream)
+  prove matcher.is_sound_at(step, stream)
+  if step > 0 { prove matcher.is_sound_at(step - 1, stream) }
+}
+
+proof fn matched_is_best(
+  matcher: Matcher,
+  stream: [Event],
+  longer: [Event],
+  kind: Str,
+  sighting: Sighting,
+  step: Int,
+) {
+  require matcher.tracks(stream),
+    extends(stream, longer, kind, sighting),
+    0 <= step < matcher.steps.size
+
+  spec best = latest_start(matcher.pattern(), longer, step)
+  spec kept = start_of(matcher.matched(step, kind, sighting))
+  claim kept <= best
+  claim if best > end_of(matcher.recent) and now(longer) - best <= matcher.limit.micros() {
+    kept == best or (kept == long_ago and latest_start(matcher.pattern(), longer, step + 1) == best)
+  }
+
+  unfold matcher.tracks(stream)
+  prove now(stream) <= now(longer)
+  prove matcher.is_best_at(step, stream)
+  starts_are_ordered(matcher.pattern(), stream, step)
+  starts_are_ordered(matcher.pattern(), longer, step)
+  unfold latest_start(matcher.pattern(), longer, step)
+  unfold latest_start(matcher.pattern(), longer, step + 1)
+  if step > 0 {
+    prove matcher.is_best_at(step - 1, stream)
+    starts_are_ordered(matcher.pattern(), stream, step - 1)
+  }
+}
+
+pub proof fn stays_on_track(
+  matcher: Matcher,
+  next: Matcher,
+  stream: [Event],
+  longer: [Event],
+  kind: Str,
+  sighting: Sighting,
+) {
+  require matcher.tracks(stream),
+    extends(stream, longer, kind, sighting),
+    matcher.leads_to(next, kind, sighting)
+  claim next.tracks(longer)
+
+  unfold matcher.tracks(stream)
+  unfold next.tracks(longer)
+  pattern = matcher.pattern()
+  last = matcher.steps.size - 1
+  whole = matcher.matched(last, kind, sighting)
+  prove next.pattern() == pattern
+  matched_is_sound(matcher, stream, longer, kind, sighting, last)
+  matched_is_best(matcher, stream, longer, kind, sighting, last)
+  starts_are_ordered(pattern, longer, last)
+  unfold greedy(pattern, longer)
+  prove every events in matcher.counted { pattern.is_occurrence(longer, events) } by {
+    stays_a_match(pattern, stream, longer, events)
+  }
+
+  prove pattern.are_separate(longer, matcher.counted)
+  if whole.size > 0 {
+    prove pattern.is_occurrence(longer, whole)
+    one_more_is_separate(pattern, longer, matcher.counted, whole)
+    prove next.has_counted(longer)
+    prove every step in 0..next.steps.size { next.is_best_at(step, longer) } by {
+      starts_are_ordered(pattern, longer, step)
+    }
+  } else {
+    prove next.has_counted(longer)
+    prove every step in 0..next.steps.size { next.is_sound_at(step, longer) } by {
+      matched_is_sound(matcher, stream, longer, kind, sighting, step)
+    }
+
+    prove every step in 0..next.steps.size { next.is_best_at(step, longer) } by {
+      matched_is_best(matcher, stream, longer, kind, sighting, step)
+    }
+  }
+}
+
+proof fn one_more_is_separate(
+  pattern: Pattern,
+  stream: [Event],
+  counted: [List<Sighting>],
+  events: [Sighting],
+) {
+  require is_in_time_order(stream),
+    pattern.are_separate(stream, counted),
+    pattern.is_occurrence(stream, events)
+  require counted.size == 0 or end_of(counted[counted.size - 1]) < start_of(events)
+  claim pattern.are_separate(stream, counted + [events])
+
+  if counted.size > 0 {
+    last = counted[counted.size - 1]
+    prove pattern.is_occurrence(stream, last)
+    prove start_of(last) <= end_of(last)
+  }
+}
+
+pub proof fn counts_the_most(matcher: Matcher, stream: [Event]) {
+  require matcher.tracks(stream), is_in_time_order(stream)
+  claim matcher.pattern().are_the_most(stream, matcher.counted)
+  claim matcher.count == matcher.counted.size
+  claim if matcher.count > 0 {
+    matcher.recent == matcher.counted[matcher.count - 1]
+  } else {
+    matcher.recent.size == 0
+  }
+
+  unfold matcher.tracks(stream)
+  prove every rival: List<List<Sighting>> {
+    if matcher.pattern().are_separate(stream, rival) { rival.size <= matcher.count }
+  } by {
+    greedy_stays_ahead(matcher.pattern(), stream, rival)
+  }
+}
