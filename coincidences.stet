@@ -68,6 +68,17 @@ pub type Counter {
   // The time of the latest event.
   pub readonly latest: Moment? = none,
 }
+  // An event wakes exactly the patterns that are waiting for its kind.
+  claim every id, matcher in @matchers { lists(@waitlist, id, matcher) }
+  claim every id: PatternId {
+    @matchers.has(id) or every kind: Text { not @waitlist.has(kind, id) }
+  }
+  claim every id, _ in @matchers { id.number < @patterns_added }
+
+// Whether a pattern is listed under just the kinds that it waits for.
+spec fn lists(waitlist: Waitlist, id: PatternId, matcher: Matcher) -> Bool {
+  every kind: Text { waitlist.has(kind, id) == matcher.is_waiting_for(kind) }
+}
 
 pub fn Counter.new() -> Counter {
   Counter { matchers: Map(), waitlist: Waitlist(), census: Census() }
@@ -105,7 +116,14 @@ pub fn Counter.record(edit self, kind: Str, time: Moment) fails OutOfOrder {
   @events_recorded += 1
   @latest = time
   @census.record(kind, time)
-  for id in @waitlist.waiting_for(kind) {
+  woken = @waitlist.waiting_for(kind)
+  for id in woken {
+    invariant every other: PatternId { @matchers.has(other) == (old @matchers).has(other) }
+    invariant every other, matcher in @matchers { lists(@waitlist, other, matcher) }
+    invariant every other: PatternId {
+      @matchers.has(other) or every any_kind: Text { not @waitlist.has(any_kind, other) }
+    }
+
     wake(edit @matchers[id], edit @waitlist, id, kind, sighting)
   }
 }
@@ -119,10 +137,22 @@ fn wake(
   kind: Str,
   sighting: Sighting,
 ) {
+  proved require lists(waitlist, id, matcher)
+  claim (old matcher).leads_to(matcher, kind, sighting)
+  claim lists(waitlist, id, matcher)
+  claim agree_on_others(waitlist, old waitlist, id)
+
   count_before = matcher.count
   matcher.see(kind, sighting)
   if matcher.count > count_before {
-    for step in matcher.steps {
+    for done, step in matcher.steps {
+      invariant agree_on_others(waitlist, old waitlist, id)
+      invariant every any_kind: Text {
+        waitlist.has(any_kind, id)
+          == (any_kind == matcher.steps[0]
+            or ((old waitlist).has(any_kind, id) and not matcher.steps[..done].has(any_kind)))
+      }
+
       if step != matcher.steps[0] { waitlist.remove(step, id) }
     }
 
@@ -131,7 +161,28 @@ fn wake(
 
   if not matcher.waits_for(kind) { waitlist.remove(kind, id) }
   for step in 1..matcher.steps.size {
+    invariant agree_on_others(waitlist, old waitlist, id)
+    invariant every any_kind: Text {
+      if waitlist.has(any_kind, id) { matcher.is_waiting_for(any_kind) }
+    }
+
+    invariant every any_kind: Text {
+      if (old waitlist).has(any_kind, id) and matcher.is_waiting_for(any_kind) {
+        waitlist.has(any_kind, id)
+      }
+    }
+
+    invariant every done in 1..step {
+      if matcher.has_just_reached(done, sighting) { waitlist.has(matcher.steps[done], id) }
+    }
+
     if matcher.has_just_reached(step, sighting) { waitlist.add(matcher.steps[step], id) }
+  }
+}
+
+spec fn agree_on_others(one: Waitlist, another: Waitlist, id: PatternId) -> Bool {
+  every other: PatternId {
+    other == id or every kind: Text { one.has(kind, other) == another.has(kind, other) }
   }
 }
 
