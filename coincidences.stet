@@ -6,6 +6,7 @@ pub module
 import ./census { Census }
 import ./chance
 import ./matcher as matching { Matcher }
+import ./rules { Event, Pattern, is_in_time_order }
 import ./waitlist { Waitlist }
 
 // Names a pattern in the Counter that returned it. A Counter never gives out the same one twice.
@@ -67,7 +68,12 @@ pub type Counter {
   pub readonly events_recorded: Int = 0,
   // The time of the latest event.
   pub readonly latest: Moment? = none,
+  // Every event so far. Only the claims read this, and it takes no memory.
+  stream: ProofOnly<List<Event>> = proof_only([]),
 }
+  claim @stream.size == @events_recorded and is_in_time_order(@stream)
+  claim @latest == @stream.last()?.time
+  claim every _, matcher in @matchers { matcher.tracks(@stream) }
   // An event wakes exactly the patterns that are waiting for its kind.
   claim every id, matcher in @matchers { lists(@waitlist, id, matcher) }
   claim every id: PatternId {
@@ -75,12 +81,34 @@ pub type Counter {
   }
   claim every id, _ in @matchers { id.number < @patterns_added }
 
+spec fn Counter.pattern(self, id: PatternId) -> Pattern? {
+  if @matchers.get(id) is some(matcher) { matcher.pattern() } else { none }
+}
+
+// Whether this is the greatest number of separate occurrences that the stream has of a pattern.
+spec fn Counter.is_exact(self, id: PatternId, count: Int) -> Bool {
+  @matchers.get(id) is some(matcher)
+    and count == matcher.counted.size
+    and matcher.pattern().are_the_most(@stream, matcher.counted)
+}
+
+// Whether a report's count is exact, and its example is the last occurrence that was counted.
+spec fn Counter.is_true(self, report: Report) -> Bool {
+  @is_exact(report.id, report.count)
+    and @matchers.get(report.id) is some(matcher)
+    and report.steps == matcher.steps
+    and report.limit == matcher.limit
+    and report.recent == matcher.counted.last()
+}
+
 // Whether a pattern is listed under just the kinds that it waits for.
 spec fn lists(waitlist: Waitlist, id: PatternId, matcher: Matcher) -> Bool {
   every kind: Text { waitlist.has(kind, id) == matcher.is_waiting_for(kind) }
 }
 
 pub fn Counter.new() -> Counter {
+  claim result.stream.size == 0 and every id: PatternId { result.pattern(id) is none }
+
   Counter { matchers: Map(), waitlist: Waitlist(), census: Census() }
 }
 
@@ -88,6 +116,22 @@ pub fn Counter.new() -> Counter {
 // of each step's kind, in order, with at most `limit` between the first and the last.
 pub fn Counter.add(edit self, take steps: List<Text>, limit: Duration) -> PatternId
     fails BadPattern {
+  claim fails == ((old steps).is_empty() or limit < 0s)
+  claim if fails { identical(self, old self) }
+  claim @stream == old @stream
+  claim if succeeds {
+    (old self).pattern(result) is none
+      and @pattern(result) == Pattern { steps: old steps, limit, from: @stream.size }
+  }
+
+  claim if succeeds {
+    every other: PatternId {
+      other == result
+        or (@pattern(other) == (old self).pattern(other)
+          and @count(other) == (old self).count(other))
+    }
+  }
+
   if steps.is_empty() { fail BadPattern.no_steps }
   if limit < 0s { fail BadPattern.negative_limit }
 
@@ -95,12 +139,20 @@ pub fn Counter.add(edit self, take steps: List<Text>, limit: Duration) -> Patter
   @patterns_added += 1
   @waitlist.add(steps[0], id)
   @census.add(id, steps)
-  @matchers[id] = Matcher(steps, limit)
+  @matchers[id] = Matcher(steps, limit, @events_recorded)
+  proof matching.starts_on_track(@matchers[id], @stream)
   id
 }
 
 // Stops counting a pattern and forgets it. Returns false if it had already been removed.
 pub fn Counter.remove(edit self, id: PatternId) -> Bool {
+  claim result == ((old self).pattern(id) is not none) and @pattern(id) is none
+  claim @stream == old @stream
+  claim every other: PatternId {
+    other == id
+      or (@pattern(other) == (old self).pattern(other) and @count(other) == (old self).count(other))
+  }
+
   matcher = @matchers.swap_remove(id) else return false
   @waitlist.forget(matcher.steps, id)
   @census.remove(id, matcher.steps)
@@ -110,14 +162,34 @@ pub fn Counter.remove(edit self, id: PatternId) -> Bool {
 // Takes the next event of the stream. Events with the same time are in the order that they're
 // recorded, and one that's older than the latest is refused.
 pub fn Counter.record(edit self, kind: Str, time: Moment) fails OutOfOrder {
+  claim fails == (old @stream).any(event => event.time > time)
+  claim if fails {
+    identical(self, old self)
+  } else {
+    @stream == old @stream + [Event { kind, time }]
+  }
+
+  claim every id: PatternId { @pattern(id) == (old self).pattern(id) }
+
   if @latest is some(latest) and time < latest { fail OutOfOrder { time, latest } }
 
   sighting = Sighting { position: @events_recorded, time }
   @events_recorded += 1
   @latest = time
+  @stream = proof_only(@stream + [Event { kind, time }])
   @census.record(kind, time)
+  prove matching.extends(old @stream, @stream, kind, sighting)
   woken = @waitlist.waiting_for(kind)
-  for id in woken {
+  for done, id in woken {
+    invariant every other, matcher in @matchers {
+      (old @matchers).get(other) is some(before)
+        and if woken[..done].has(other) {
+          before.leads_to(matcher, kind, sighting)
+        } else {
+          identical(matcher, before)
+        }
+    }
+
     invariant every other: PatternId { @matchers.has(other) == (old @matchers).has(other) }
     invariant every other, matcher in @matchers { lists(@waitlist, other, matcher) }
     invariant every other: PatternId {
@@ -125,6 +197,17 @@ pub fn Counter.record(edit self, kind: Str, time: Moment) fails OutOfOrder {
     }
 
     wake(edit @matchers[id], edit @waitlist, id, kind, sighting)
+  }
+
+  prove every id, matcher in @matchers {
+    matcher.tracks(@stream) and matcher.pattern() == (old @matchers)[id].pattern()
+  } by {
+    before = (old @matchers)[id]
+    if not woken.has(id) {
+      matching.can_sleep_through(before, old @stream, kind, sighting)
+    }
+
+    matching.stays_on_track(before, matcher, old @stream, @stream, kind, sighting)
   }
 }
 
@@ -188,19 +271,38 @@ spec fn agree_on_others(one: Waitlist, another: Waitlist, id: PatternId) -> Bool
 
 // The greatest number of a pattern's occurrences that don't overlap in time, or none if the pattern
 // has been removed.
-pub fn Counter.count(self, id: PatternId) -> Int? { @matchers.get(id)?.count }
+pub fn Counter.count(self, id: PatternId) -> Int? {
+  claim (result is none) == (@pattern(id) is none)
+  claim if result is some(count) { @is_exact(id, count) }
+
+  matcher = try @matchers.get(id)
+  proof matching.counts_the_most(matcher, @stream)
+  matcher.count
+}
 
 // Returns none if the pattern has been removed.
-pub fn Counter.report(self, id: PatternId) -> Report? { @describe(id, try @matchers.get(id)) }
+pub fn Counter.report(self, id: PatternId) -> Report? {
+  claim (result is none) == (@pattern(id) is none)
+  claim if result is some(report) { report.id == id and @is_true(report) }
+
+  if @matchers.has(id) { @describe(id) } else { none }
+}
 
 // Reports on every pattern, in the order that they were added.
 pub fn Counter.reports(self) -> List<Report> {
-  var reports = @matchers.map((id, matcher) => @describe(id, matcher))
-  reports.sort_by_int(report => report.id.number)
-  reports
+  claim result.size == @matchers.size and every report in result { @is_true(report) }
+
+  var ids = @matchers.keys()
+  ids.sort_by_int(id => id.number)
+  ids.map(id => @describe(id))
 }
 
-fn Counter.describe(self, id: PatternId, matcher: Matcher) -> Report {
+fn Counter.describe(self, id: PatternId) -> Report {
+  require @matchers.has(id)
+  claim result.id == id and @is_true(result)
+
+  matcher = @matchers[id]
+  proof matching.counts_the_most(matcher, @stream)
   events = @census.events(id, matcher.steps)
   Report {
     id,

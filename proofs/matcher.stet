@@ -264,3 +264,11 @@ pub proof fn counts_the_most(matcher: Matcher, stream: [Event]) {
     greedy_stays_ahead(matcher.pattern(), stream, rival)
   }
 }
+
+// An event that a matcher doesn't wait for would have left it as it was.
+pub proof fn can_sleep_through(matcher: Matcher, stream: [Event], kind: Str, sighting: Sighting) {
+  require matcher.tracks(stream), not matcher.is_waiting_for(kind)
+  claim matcher.leads_to(matcher, kind, sighting)
+
+  unfold matcher.tracks(stream)
+}
