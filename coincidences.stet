@@ -229,7 +229,6 @@ fn wake(
   matcher.see(kind, sighting)
   if matcher.count > count_before {
     for done, step in matcher.steps {
-      invariant agree_on_others(waitlist, old waitlist, id)
       invariant every any_kind: Text {
         waitlist.has(any_kind, id)
           == (any_kind == matcher.steps[0]

@@ -88,9 +88,10 @@ fn Matcher.advance(edit self, kind: Str, sighting: Sighting) {
 
   // Going backward keeps one event from filling two steps of the same kind.
   for step in reverse 1..@steps.size {
-    invariant @partials.size == @steps.size
     invariant every i in 0..step - 1 { @partials[i] == (old @partials)[i] }
     invariant @partials[step - 1] == (old self).left_at(step - 1, kind)
+
+    // The later steps are done.
     invariant every i in step..@steps.size {
       @partials[i] == (old self).advanced(i, kind, sighting)
     }

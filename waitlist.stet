@@ -52,15 +52,7 @@ pub fn Waitlist.forget(edit self, kinds: [Text], id: PatternId) {
     }
   }
 
-  for done, kind in kinds {
-    invariant every any_kind: Text {
-      every any_id: PatternId {
-        @has(any_kind, any_id)
-          == ((old self).has(any_kind, any_id)
-            and not (kinds[..done].has(any_kind) and any_id == id))
-      }
-    }
-
+  for kind in kinds {
     @remove(kind, id)
     if @by_kind.get(kind) is some(waiting) and waiting.is_empty() { @by_kind.swap_remove(kind) }
   }

@@ -68,7 +68,7 @@ proof fn no_match_starts_later(pattern: Pattern, stream: [Event], events: [Sight
   }
 }
 
-pub proof fn last_end_has_passed(pattern: Pattern, stream: [Event]) {
+proof fn last_end_has_passed(pattern: Pattern, stream: [Event]) {
   require is_in_time_order(stream)
   claim greedy(pattern, stream).end <= now(stream)
   decreases stream.size
@@ -89,24 +89,17 @@ pub proof fn greedy_stays_ahead(pattern: Pattern, stream: [Event], rival: [List<
   if rival.size == 0 { return }
   last = rival[rival.size - 1]
   others = rival[..rival.size - 1]
-  prove pattern.is_occurrence(stream, last)
   earlier = stream[..stream.size - 1]
-  prove every events in others { pattern.is_occurrence(earlier, events) } by {
-    prove end_of(events) < start_of(last)
-    ended_earlier(pattern, stream, events)
-  }
 
   if last[last.size - 1].position < earlier.size {
-    prove pattern.is_occurrence(earlier, last)
     greedy_stays_ahead(pattern, earlier, rival)
   } else {
+    // The rival's last occurrence ends now. If greedy was only level with its others, then greedy
+    // was free by the time that this one started, and counts one now too.
     greedy_stays_ahead(pattern, earlier, others)
     no_match_starts_later(pattern, stream, last)
+
+    // If greedy was already ahead, it has still ended no later.
     last_end_has_passed(pattern, stream)
   }
-}
-
-proof fn ended_earlier(pattern: Pattern, stream: [Event], events: [Sighting]) {
-  require pattern.is_occurrence(stream, events), end_of(events) < now(stream)
-  claim pattern.is_occurrence(stream[..stream.size - 1], events)
 }

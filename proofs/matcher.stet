@@ -104,8 +104,6 @@ pub proof fn starts_on_track(matcher: Matcher, stream: [Event]) {
     matcher.recent.size == 0
   require every partial in matcher.partials { partial.size == 0 }
   claim matcher.tracks(stream)
-
-  unfold matcher.tracks(stream)
 }
 
 // Whether `longer` is the stream with this event added, and is still in order of time.
@@ -117,13 +115,6 @@ pub spec fn extends(stream: [Event], longer: [Event], kind: Str, sighting: Sight
     and longer[stream.size].time == sighting.time
     and is_in_time_order(stream)
     and is_in_time_order(longer)
-}
-
-proof fn stays_a_match(pattern: Pattern, stream: [Event], longer: [Event], events: [Sighting]) {
-  require longer.size > stream.size,
-    longer[..stream.size] == stream,
-    pattern.is_match(stream, events)
-  claim pattern.is_match(longer, events)
 }
 
 proof fn matched_is_sound(
@@ -143,10 +134,6 @@ proof fn matched_is_sound(
     or (partial.size == step + 1
       and matcher.pattern().is_match(longer, partial)
       and start_of(partial) > end_of(matcher.recent))
-
-  unfold matcher.tracks(stream)
-  prove matcher.is_sound_at(step, stream)
-  if step > 0 { prove matcher.is_sound_at(step - 1, stream) }
 }
 
 proof fn matched_is_best(
@@ -168,17 +155,7 @@ proof fn matched_is_best(
     kept == best or (kept == long_ago and latest_start(matcher.pattern(), longer, step + 1) == best)
   }
 
-  unfold matcher.tracks(stream)
-  prove now(stream) <= now(longer)
-  prove matcher.is_best_at(step, stream)
-  starts_are_ordered(matcher.pattern(), stream, step)
-  starts_are_ordered(matcher.pattern(), longer, step)
-  unfold latest_start(matcher.pattern(), longer, step)
-  unfold latest_start(matcher.pattern(), longer, step + 1)
-  if step > 0 {
-    prove matcher.is_best_at(step - 1, stream)
-    starts_are_ordered(matcher.pattern(), stream, step - 1)
-  }
+  if step > 0 { starts_are_ordered(matcher.pattern(), stream, step - 1) }
 }
 
 pub proof fn stays_on_track(
@@ -194,33 +171,20 @@ pub proof fn stays_on_track(
     matcher.leads_to(next, kind, sighting)
   claim next.tracks(longer)
 
-  unfold matcher.tracks(stream)
-  unfold next.tracks(longer)
   pattern = matcher.pattern()
   last = matcher.steps.size - 1
   whole = matcher.matched(last, kind, sighting)
-  prove next.pattern() == pattern
   matched_is_sound(matcher, stream, longer, kind, sighting, last)
-  matched_is_best(matcher, stream, longer, kind, sighting, last)
-  starts_are_ordered(pattern, longer, last)
-  unfold greedy(pattern, longer)
-  prove every events in matcher.counted { pattern.is_occurrence(longer, events) } by {
-    stays_a_match(pattern, stream, longer, events)
-  }
+  prove every events in matcher.counted { pattern.is_occurrence(longer, events) }
 
-  prove pattern.are_separate(longer, matcher.counted)
   if whole.size > 0 {
-    prove pattern.is_occurrence(longer, whole)
     one_more_is_separate(pattern, longer, matcher.counted, whole)
     prove next.has_counted(longer)
     prove every step in 0..next.steps.size { next.is_best_at(step, longer) } by {
       starts_are_ordered(pattern, longer, step)
     }
   } else {
-    prove next.has_counted(longer)
-    prove every step in 0..next.steps.size { next.is_sound_at(step, longer) } by {
-      matched_is_sound(matcher, stream, longer, kind, sighting, step)
-    }
+    prove every step in 0..next.steps.size { next.is_sound_at(step, longer) }
 
     prove every step in 0..next.steps.size { next.is_best_at(step, longer) } by {
       matched_is_best(matcher, stream, longer, kind, sighting, step)
@@ -239,12 +203,6 @@ proof fn one_more_is_separate(
     pattern.is_occurrence(stream, events)
   require counted.size == 0 or end_of(counted[counted.size - 1]) < start_of(events)
   claim pattern.are_separate(stream, counted + [events])
-
-  if counted.size > 0 {
-    last = counted[counted.size - 1]
-    prove pattern.is_occurrence(stream, last)
-    prove start_of(last) <= end_of(last)
-  }
 }
 
 pub proof fn counts_the_most(matcher: Matcher, stream: [Event]) {
@@ -257,7 +215,6 @@ pub proof fn counts_the_most(matcher: Matcher, stream: [Event]) {
     matcher.recent.size == 0
   }
 
-  unfold matcher.tracks(stream)
   prove every rival: List<List<Sighting>> {
     if matcher.pattern().are_separate(stream, rival) { rival.size <= matcher.count }
   } by {
@@ -269,6 +226,4 @@ pub proof fn counts_the_most(matcher: Matcher, stream: [Event]) {
 pub proof fn can_sleep_through(matcher: Matcher, stream: [Event], kind: Str, sighting: Sighting) {
   require matcher.tracks(stream), not matcher.is_waiting_for(kind)
   claim matcher.leads_to(matcher, kind, sighting)
-
-  unfold matcher.tracks(stream)
 }
