@@ -19,3 +19,19 @@
 5. An event wakes only the patterns that are waiting for its kind.
 6. An event or a pattern that's refused changes nothing.
 7. Memory depends on the patterns, and doesn't grow with the stream.
+
+## Other rules
+- Two kinds are the same only if their text is exactly the same. Any text will do, even an empty one.
+- The same pattern may be added twice, and each copy has its own id and count.
+- An id means something only to the Counter that returned it. Another may take it for one of its own.
+- Any time is accepted that isn't older than the latest. So after an event that's wrongly dated far
+  in the future, the true ones are refused as late.
+- A refused event gets no position.
+- A report has no typical duration or example until something is counted. The mean is rounded down
+  to a microsecond.
+- The baseline's period runs from the last event before the pattern was added, or else from the
+  stream's first, to the latest event.
+- There's no baseline until that period has some length, or for several steps with a limit of zero.
+  Otherwise it's zero if some step's kind hasn't come.
+- There's no ratio if there's no baseline, or if the count and the baseline are both zero. It's
+  infinite if the pattern occurred, and chance is too small for a float to hold.

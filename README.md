@@ -1,3 +1,84 @@
 # coincidences
 Counts how often given series of events occur in order within a time limit, amid unrelated events,
-and compares each count with what chance would suggest.
+and compares each count with what chance would suggest. Does a pressure dip, then a valve alarm,
+then a restart really keep happening within ten minutes?
+
+Add it to a Stet program with `stet add PATH/TO/THIS/FOLDER local/coincidences`.
+
+```stet
+import local/coincidences { Counter }
+
+fn main() {
+  var counter = Counter()
+  hunch = counter.add(["dip", "alarm", "restart"], 10m)
+
+  log = [("dip", 0), ("door", 40), ("alarm", 90), ("restart", 300), ("dip", 5000), ("door", 9000)]
+  for (kind, seconds) in log { counter.record(kind, Moment.from_seconds(seconds)) }
+
+  report = counter.report(hunch) else panic("it hasn't been removed")
+  Console.print("count: {report.count}")  // count: 1
+  if report.typical_duration is some(duration) { Console.print("takes: {duration}") }  // 300s
+  if report.by_chance is some(count) { Console.print("by chance: {count.to_fixed(3)}") }  // 0.004
+}
+```
+
+demo/main.stet is a fuller program, which finds a planted pattern in a month's log. Build and run it
+with `stet build demo/main.stet -o tmp/demo && tmp/demo`.
+
+| Call | What it does |
+|-|-|
+| `add(steps, limit)` | Starts counting a pattern in the events from now on, and returns its id. It fails with `BadPattern` if there are no steps or the limit is negative. |
+| `remove(id)` | Forgets a pattern. It returns false if it was already gone. |
+| `record(kind, time)` | Takes the next event. It fails with `OutOfOrder` if that's older than the latest. |
+| `count(id)` | Returns a pattern's count, or none if it was removed. |
+| `report(id)`, `reports()` | Return one pattern's `Report`, or all of them in the order that they were added. |
+
+| A `Report` has | Which is |
+|-|-|
+| `id`, `steps`, `limit` | The pattern |
+| `count` | The greatest number of occurrences that don't overlap in time |
+| `typical_duration` | The mean time that the counted occurrences took |
+| `recent` | The last one counted: each event's `time`, and its `position` in the stream, from 0 |
+| `by_chance` | Roughly the count to expect if the kinds of event had nothing to do with each other |
+| `ratio_to_chance()` | `count` divided by `by_chance` |
+
+## What's counted
+An occurrence is one event for each step, in order, with at most the limit between the first and the
+last. Any events may come between them, and steps may repeat a kind. Events with the same time are
+in the order that you record them. The next occurrence has to start strictly after the last one
+ended. Each is counted as soon as it ends, and is timed from the latest start that it could have had.
+
+## Reading the baseline
+`by_chance` supposes that each kind comes at random, at the steady rate that it has had since the
+pattern was added. It's a hint, and not a test of significance.
+- Kinds that are busy at the same hours beat it without causing each other. So does a count of 1
+  against a baseline of 0.004, which may well be luck.
+- On random streams it's within about 5% if the steps are all different. It leans high if they
+  repeat a kind: by up to 20% for three in a row, and 50% for eight.
+- It supposes a clock that ticks much faster than the limit, and than the events come.
+- Time passes only with events. To include a quiet spell at the end, record an unrelated one.
+
+## Speed and memory
+A pattern keeps one partial match for each step, and nothing else of the stream. An event wakes only
+the patterns that start with its kind, or have a partial match waiting for it. In test/scale.stet,
+10,000 three-step patterns over 1,000 kinds take 2 to 5 seconds for a million events, in about 20 MB.
+
+## What's proved
+These hold for any patterns and any stream, with "occurrence" as rules.stet defines it.
+- Each count is exactly the greatest number of occurrences that don't overlap in time, among the
+  events recorded since its pattern was added.
+- No counted occurrence exceeds its time limit, uses one event twice or has its events out of order.
+  A report's example is the last of them.
+- Adding or removing a pattern never changes another pattern's count, then or later.
+- The patterns listed to be woken by a kind are exactly those that start with it or hold a partial
+  match that needs it next. A match that has run out of time is held until that kind next comes.
+- Only the patterns and events that the table above names are refused, and a refusal changes nothing.
+
+## What's only tested
+- The typical duration, the baseline and the ratio. The baseline is compared with exact formulas and
+  with random streams.
+- That `reports()` has each pattern once and in order, and that a removed pattern's id isn't reused.
+- That unrelated events and removed patterns leave nothing behind in memory.
+
+The counts are also compared with a slow search of the whole stream. Indexes, lookups and counters
+that aren't proved to be in range are checked at run time.
