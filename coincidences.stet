@@ -74,7 +74,7 @@ pub type Counter {
   claim @stream.size == @events_recorded and is_in_time_order(@stream)
   claim @latest == @stream.last()?.time
   claim every _, matcher in @matchers { matcher.tracks(@stream) }
-  // An event wakes exactly the patterns that are waiting for its kind.
+  // The waitlist has exactly the patterns that are waiting for each kind.
   claim every id, matcher in @matchers { lists(@waitlist, id, matcher) }
   claim every id: PatternId {
     @matchers.has(id) or every kind: Text { not @waitlist.has(kind, id) }
@@ -83,6 +83,10 @@ pub type Counter {
 
 spec fn Counter.pattern(self, id: PatternId) -> Pattern? {
   if @matchers.get(id) is some(matcher) { matcher.pattern() } else { none }
+}
+
+spec fn Counter.is_waiting(self, id: PatternId, kind: Str) -> Bool {
+  @matchers.get(id) is some(matcher) and matcher.is_waiting_for(kind)
 }
 
 // Whether this is the greatest number of separate occurrences that the stream has of a pattern.
@@ -170,6 +174,10 @@ pub fn Counter.record(edit self, kind: Str, time: Moment) fails OutOfOrder {
   }
 
   claim every id: PatternId { @pattern(id) == (old self).pattern(id) }
+
+  // The event is shown only to patterns that were waiting for its kind.
+  claim before wake(id: woken) { (old self).is_waiting(woken, kind) }
+  claim never uses Matcher.see except [wake]
 
   if @latest is some(latest) and time < latest { fail OutOfOrder { time, latest } }
 

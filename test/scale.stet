@@ -1,11 +1,14 @@
-// Runs many patterns over a long stream, and one very long pattern, and prints how long they take.
+// Runs the package at full size, and prints how long each case takes.
 
 import coincidences { Counter }
 import random
+import tasks
 
 data WrongCount { what: Text, count: Int, expected: Int }
 
 fn main() {
+  // This comes first since it has a time limit, and the same fault would stall the next case.
+  sleeping_patterns(100_000, 1_000_000)
   many_patterns(10_000, 1000, 1_000_000)
   long_pattern(1000)
 }
@@ -56,6 +59,25 @@ fn long_pattern(step_count: Int) {
   for second in 0..100 * step_count { counter.record("tick", Moment.from_seconds(second)) }
   check("the long pattern", counter.report(id)?.count else 0, 100)
   Console.print("a pattern of {step_count} steps: {Clock.monotonic() - started}")
+}
+
+// Every event's kind is a later step of the sleepers, which never start. This takes well under a
+// second, and even a glance at each sleeper for each event would take minutes.
+fn sleeping_patterns(pattern_count: Int, event_count: Int) {
+  started = Clock.monotonic()
+  count = tasks.isolated(limits: tasks.Limits { cpu: :total(10s) }, () => {
+    var counter = Counter()
+    for _ in 0..pattern_count { _ = counter.add(["never", "tick", "tock"], 1h) }
+    id = counter.add(["tick", "tock"], 1h)
+    for second in 0..event_count {
+      counter.record(if second % 2 == 0 { "tick" } else { "tock" }, Moment.from_seconds(second))
+    }
+
+    counter.count(id) else 0
+  })
+
+  check("the pattern among the sleepers", count, event_count / 2)
+  Console.print("{event_count} events past {pattern_count} sleepers: {Clock.monotonic() - started}")
 }
 
 fn check(what: Str, count: Int, expected: Int) {
