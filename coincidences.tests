@@ -1,3 +1,4 @@
+import sim
 import ./model { Gap, Kind, Seconds, Steps, at, events, greatest_count, names }
 import ./rules { Event }
 
@@ -150,6 +151,40 @@ test "unrelated events and removed patterns take no memory" {
   expect counter.remove(id)
   idle.play("z@0 z@3")
   expect counter.census == idle.census and counter.waitlist == idle.waitlist
+}
+
+// The bytes that a counter holds, in any field, measured by copying it.
+fn Counter.footprint(self) -> Int {
+  var copies = List<Counter>()
+  copies.reserve(1)
+  sim.bytes_allocated(() => copies.push(copy self))
+}
+
+// Each round counts occurrences, replaces and drops partial matches, has a kind that's never seen
+// again and a late event, and adds a pattern that it then removes.
+fn Counter.play_round(edit self, round: Int) {
+  passing = @add(["a", "passing {round}", "b"], 10s)
+  for event in events("a@0 a@1 b@2 c@3 a@4 b@5 a@6 c@50 b@51 a@52 b@53") {
+    @record(event.kind, event.time + round * 100s)
+    @record("passing {round}", event.time + round * 100s)
+  }
+
+  @record("unrelated {round}", at(99) + round * 100s)
+  expect @record("a", at(0)) fails OutOfOrder { .. }
+  expect @remove(passing)
+}
+
+test "a counter holds no more after a hundred rounds than after two" {
+  var counter = Counter()
+  for steps in ["a", "a a", "a b c", "a b never", "never a"] {
+    _ = counter.add(steps.words().map(word => "{word}"), 10s)
+  }
+
+  for round in 0..2 { counter.play_round(round) }
+  early = counter.footprint()
+  for round in 2..100 { counter.play_round(round) }
+  expect counter.reports().map(report => report.count) == [500, 200, 100, 0, 0]
+  expect early > 0 and counter.footprint() == early
 }
 
 // A removal's number picks one of the patterns that are still there.

@@ -11,6 +11,7 @@ fn main() {
   sleeping_patterns(100_000, 1_000_000)
   many_patterns(10_000, 1000, 1_000_000)
   long_pattern(1000)
+  long_stream(4_000_000)
 }
 
 fn many_patterns(pattern_count: Int, kind_count: Int, event_count: Int) {
@@ -78,6 +79,29 @@ fn sleeping_patterns(pattern_count: Int, event_count: Int) {
 
   check("the pattern among the sleepers", count, event_count / 2)
   Console.print("{event_count} events past {pattern_count} sleepers: {Clock.monotonic() - started}")
+}
+
+// The cap leaves no room for even a byte for each round. Unlike the tests' measure, it also counts
+// the spare room in lists and maps.
+fn long_stream(round_count: Int) {
+  started = Clock.monotonic()
+  count = tasks.isolated(limits: tasks.Limits { memory: 1 << 20 }, () => {
+    var counter = Counter()
+    id = counter.add(["dip", "alarm"], 1m)
+    for round in 0..round_count {
+      time = Moment.from_seconds(round)
+      passing = counter.add(["dip", "sensor {round}"], 1m)
+      counter.record("dip", time)
+      counter.record("door {round}", time)
+      counter.record("alarm", time)
+      _ = counter.remove(passing)
+    }
+
+    counter.count(id) else 0
+  })
+
+  check("the long stream's pattern", count, round_count)
+  Console.print("{round_count} occurrences in a megabyte: {Clock.monotonic() - started}")
 }
 
 fn check(what: Str, count: Int, expected: Int) {
