@@ -36,6 +36,8 @@ pub data Report {
 // How many times more often the pattern occurred than chance would suggest. That's none if there's
 // no baseline, or if both are zero.
 pub fn Report.ratio_to_chance(self) -> F64? {
+  claim (result is none) == (@by_chance is none or (@count == 0 and @by_chance == 0.0))
+
   by_chance = try @by_chance
   if @count == 0 and by_chance == 0.0 { none } else { F64(@count) / by_chance }
 }

@@ -144,6 +144,34 @@ test "the ratio to chance needs time to have passed, and each kind to have come"
   expect counter.report_of(id).ratio_to_chance() is some(ratio) and ratio.is_near(250.0, 1.0)
 }
 
+test "a pattern that chance suggests, and that never occurred, has a ratio of zero" {
+  var counter = Counter()
+  id = counter.add(["a", "b"], 10s)
+  counter.play("b@0 a@100")
+  report = counter.report_of(id)
+  expect report.count == 0 and report.by_chance is some(by_chance) and by_chance > 0.0
+  expect report.ratio_to_chance() == 0.0
+}
+
+test "a pattern that occurred against odds too small for a float has an infinite ratio" {
+  var counter = Counter()
+  steps = List.filled_by(50, step => "step {step}")
+  id = counter.add(steps, 1us)
+  for kind in steps { counter.record(kind, at(0)) }
+  counter.play("x@1000000")
+  report = counter.report_of(id)
+  expect report.count == 1 and report.by_chance == 0.0
+  expect report.ratio_to_chance() == F64.infinity()
+}
+
+test "a pattern that occurred has no ratio if it has no baseline" {
+  var counter = Counter()
+  id = counter.add(["a", "b"], 0s)
+  counter.play("a@0 b@0 x@100")
+  report = counter.report_of(id)
+  expect report.count == 1 and report.by_chance is none and report.ratio_to_chance() is none
+}
+
 test "unrelated events and removed patterns take no memory" {
   var counter = Counter(), idle = Counter()
   id = counter.add(["a", "b", "a"], 10s)
