@@ -33,5 +33,6 @@
   stream's first, to the latest event.
 - There's no baseline until that period has some length, or for several steps with a limit of zero.
   Otherwise it's zero if some step's kind hasn't come.
+- For the baseline, a limit that's longer than the period counts as the period.
 - There's no ratio if there's no baseline, or if the count and the baseline are both zero. It's
   infinite if the pattern occurred, and chance is too small for a float to hold.

@@ -17,6 +17,8 @@ const negligible = 1e-12
 // the events would have to share one instant, as the odds of that depend only on the clock's tick.
 pub fn expected_count(events: [Int], period: Duration, limit: Duration) -> F64? {
   require not events.is_empty(), period >= 0s, limit >= 0s
+  claim (result is none) == (period == 0s or (limit == 0s and events.size > 1))
+  claim if result is some(count) and events.has(0) { count == 0.0 }
 
   if period == 0s or (limit == 0s and events.size > 1) { return none }
   if events.has(0) { return 0.0 }
@@ -24,6 +26,12 @@ pub fn expected_count(events: [Int], period: Duration, limit: Duration) -> F64? 
   // With the period as the unit of time, a kind's rate is its number of events.
   window = min(limit, period).float_seconds() / period.float_seconds()
   1.0 / mean_wait(events.map(count => F64(count)), window)
+}
+
+// No occurrence can outlast the period, so more time than that doesn't make one any likelier.
+pub proof fn limit_counts_up_to_the_period(events: [Int], period: Duration, limit: Duration) {
+  require not events.is_empty(), 0s <= period <= limit
+  claim identical(expected_count(events, period, limit), expected_count(events, period, period))
 }
 
 // The result is infinite if an occurrence is too unlikely for a float to tell.

@@ -25,6 +25,14 @@ test "with a long limit, each occurrence takes the sum of its steps' waits" {
   expect is_within(0.001, expected_count([200, 300, 600], 1h, 1h), 100.0)
 }
 
+test "a limit that's longer than the period counts as the period" {
+  // With one event of each kind, the chance of still waiting at time t is (1 + t) / e^t. That adds
+  // up to 2 - 3/e over the period, and the 2/e that's left then finishes at a rate of 1/2. With no
+  // limit at all, the wait would be just 2.
+  wait = 2.0 + (-1.0).exp()
+  expect is_within(0.5, expected_count([1, 1], 1h, each(1h, 2h, 1000h)), 1.0 / wait)
+}
+
 test "two kinds are close to their exact formula" {
   a = each(100, 1000, 1_000_000)
   b = each(100, 1000, 1_000_000)
@@ -65,6 +73,10 @@ test "the estimate is close to what random streams give" {
 
 test "the estimate leans high if a kind is repeated" {
   expect 0.95 <= estimate_over_count(each("aa", "aba", "bbb", "abcab"), each(5s, 15s, 60s)) <= 1.2
+}
+
+test "the estimate leans higher for eight in a row, by up to about half" {
+  expect 0.95 <= estimate_over_count("aaaaaaaa", each(5s, 8s, 15s)) <= 1.55
 }
 
 test "an estimate is never negative, or more than the rarest step allows" (
