@@ -81,7 +81,9 @@ pub type Counter {
   claim every id: PatternId {
     @matchers.has(id) or every kind: Text { not @waitlist.has(kind, id) }
   }
+  // Ids are numbered in the order that they're given out, and the numbering never goes back.
   claim every id, _ in @matchers { id.number < @patterns_added }
+  claim every method { @patterns_added >= old @patterns_added }
 
 spec fn Counter.pattern(self, id: PatternId) -> Pattern? {
   if @matchers.get(id) is some(matcher) { matcher.pattern() } else { none }
@@ -125,6 +127,7 @@ pub fn Counter.add(edit self, take steps: List<Text>, limit: Duration) -> Patter
   claim fails == ((old steps).is_empty() or limit < 0s)
   claim if fails { identical(self, old self) }
   claim @stream == old @stream
+  claim if succeeds { old @patterns_added <= result.number < @patterns_added }
   claim if succeeds {
     (old self).pattern(result) is none
       and @pattern(result) == Pattern { steps: old steps, limit, from: @stream.size }
@@ -300,6 +303,10 @@ pub fn Counter.report(self, id: PatternId) -> Report? {
 // Reports on every pattern, in the order that they were added.
 pub fn Counter.reports(self) -> List<Report> {
   claim result.size == @matchers.size and every report in result { @is_true(report) }
+  claim every id, _ in @matchers { result.any(report => report.id == id) }
+  claim every j in 0..result.size {
+    every i in 0..j { result[i].id.number < result[j].id.number }
+  }
 
   var ids = @matchers.keys()
   ids.sort_by_int(id => id.number)

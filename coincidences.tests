@@ -94,6 +94,16 @@ test "reports keep the order that the patterns were added in" {
   expect counter.reports().map(report => report.id) == ids[1..]
 }
 
+test "reports keep that order when many patterns have come and gone" {
+  var counter = Counter(), kept = List<PatternId>()
+  for round in 0..300 {
+    kept.push(counter.add(["a"], 1s))
+    if round % 3 == 2 { expect counter.remove(kept.remove(round * 7 % kept.size)) }
+  }
+
+  expect counter.reports().map(report => report.id) == kept
+}
+
 test "each example is a real occurrence, after the one before" (
   steps: Steps,
   limit: Seconds,
