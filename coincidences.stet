@@ -6,7 +6,7 @@ pub module
 import ./census { Census }
 import ./chance
 import ./matcher as matching { Matcher }
-import ./rules { Event, Pattern, is_in_time_order }
+import ./rules { Event, Pattern, is_in_time_order, is_mean_time }
 import ./waitlist { Waitlist }
 
 // Names a pattern in the Counter that returned it. A Counter never gives out the same one twice.
@@ -100,13 +100,20 @@ spec fn Counter.is_exact(self, id: PatternId, count: Int) -> Bool {
     and matcher.pattern().are_the_most(@stream, matcher.counted)
 }
 
-// Whether a report's count is exact, and its example is the last occurrence that was counted.
+// Whether a report's count is exact, and its example and typical duration come from the occurrences
+// that were counted.
 spec fn Counter.is_true(self, report: Report) -> Bool {
   @is_exact(report.id, report.count)
     and @matchers.get(report.id) is some(matcher)
     and report.steps == matcher.steps
     and report.limit == matcher.limit
     and report.recent == matcher.counted.last()
+    and is_mean_time(report.typical_duration, matcher.counted)
+    and if report.typical_duration is some(duration) {
+      0s <= duration <= report.limit
+    } else {
+      true
+    }
 }
 
 // Whether a pattern is listed under just the kinds that it waits for.
@@ -319,6 +326,7 @@ fn Counter.describe(self, id: PatternId) -> Report {
 
   matcher = @matchers[id]
   proof matching.counts_the_most(matcher, @stream)
+  proof matching.times_the_mean(matcher, @stream)
   events = @census.events(id, matcher.steps)
   Report {
     id,

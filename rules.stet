@@ -49,6 +49,20 @@ pub spec fn Pattern.are_the_most(self, stream: [Event], occurrences: [List<Sight
   }
 }
 
+// The sum of the times that these occurrences took, each from its first event to its last.
+pub spec fn total_time(occurrences: [List<Sighting>]) -> Int {
+  occurrences.sum(events => end_of(events) - start_of(events))
+}
+
+// Whether this is their mean time, rounded down to a microsecond, or none if there aren't any.
+pub spec fn is_mean_time(mean: Duration?, occurrences: [List<Sighting>]) -> Bool {
+  if occurrences.size == 0 {
+    mean is none
+  } else {
+    mean is some(duration) and duration.micros() == total_time(occurrences) / occurrences.size
+  }
+}
+
 // Times here are in microseconds, and this one is longer before any Moment than any limit lasts.
 pub const long_ago = -(1 << 62)
 

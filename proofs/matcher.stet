@@ -43,11 +43,13 @@ pub spec fn Matcher.leads_to(self, next: Matcher, kind: Str, sighting: Sighting)
       next.count == @count + 1
         and next.recent == whole
         and next.counted == @counted + [whole]
+        and next.total_duration == @total_duration + (whole[whole.size - 1].time - whole[0].time)
         and every partial in next.partials { partial.size == 0 }
     } else {
       next.count == @count
         and next.recent == @recent
         and next.counted == @counted
+        and next.total_duration == @total_duration
         and every step in 0..@steps.size { next.partials[step] == @matched(step, kind, sighting) }
     }
 }
@@ -57,6 +59,7 @@ pub spec fn Matcher.tracks(self, stream: [Event]) -> Bool {
   opaque
   0 <= @from <= stream.size
     and @has_counted(stream)
+    and @has_timed()
     and @partials[@steps.size - 1].size == 0
     and (every step in 0..@steps.size { @is_sound_at(step, stream) })
     and every step in 0..@steps.size { @is_best_at(step, stream) }
@@ -69,6 +72,14 @@ spec fn Matcher.has_counted(self, stream: [Event]) -> Bool {
     and @counted.size == @count
     and @pattern().are_separate(stream, @counted)
     and @recent == (if @counted.size == 0 { [] } else { @counted[@counted.size - 1] })
+}
+
+// The total fits between the first start and the last end, so a Duration can always hold it.
+spec fn Matcher.has_timed(self) -> Bool {
+  total = @total_duration.micros()
+  total == total_time(@counted)
+    and 0 <= total <= @counted.size * @limit.micros()
+    and (@counted.size == 0 or total <= end_of(@recent) - start_of(@counted[0]))
 }
 
 // What's kept at a step is a real match, and clear of what was counted.
@@ -101,7 +112,8 @@ pub proof fn starts_on_track(matcher: Matcher, stream: [Event]) {
   require matcher.from == stream.size,
     matcher.count == 0,
     matcher.counted.size == 0,
-    matcher.recent.size == 0
+    matcher.recent.size == 0,
+    matcher.total_duration == 0s
   require every partial in matcher.partials { partial.size == 0 }
   claim matcher.tracks(stream)
 }
@@ -180,6 +192,7 @@ pub proof fn stays_on_track(
   if whole.size > 0 {
     one_more_is_separate(pattern, longer, matcher.counted, whole)
     prove next.has_counted(longer)
+    prove next.has_timed()
     prove every step in 0..next.steps.size { next.is_best_at(step, longer) } by {
       starts_are_ordered(pattern, longer, step)
     }
@@ -220,6 +233,12 @@ pub proof fn counts_the_most(matcher: Matcher, stream: [Event]) {
   } by {
     greedy_stays_ahead(matcher.pattern(), stream, rival)
   }
+}
+
+pub proof fn times_the_mean(matcher: Matcher, stream: [Event]) {
+  require matcher.tracks(stream)
+  claim is_mean_time(matcher.mean_duration(), matcher.counted)
+  claim if matcher.mean_duration() is some(mean) { 0s <= mean <= matcher.limit }
 }
 
 // An event that a matcher doesn't wait for would have left it as it was.
