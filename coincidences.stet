@@ -100,13 +100,14 @@ spec fn Counter.is_exact(self, id: PatternId, count: Int) -> Bool {
     and matcher.pattern().are_the_most(@stream, matcher.counted)
 }
 
-// Whether a report's count is exact, and its example and typical duration come from the occurrences
-// that were counted.
+// Whether a report's count is exact, and its example and typical duration come from occurrences
+// that were each counted as soon as they ended, and timed from their latest start.
 spec fn Counter.is_true(self, report: Report) -> Bool {
   @is_exact(report.id, report.count)
     and @matchers.get(report.id) is some(matcher)
     and report.steps == matcher.steps
     and report.limit == matcher.limit
+    and matcher.pattern().are_prompt(@stream, matcher.counted)
     and report.recent == matcher.counted.last()
     and is_mean_time(report.typical_duration, matcher.counted)
     and if report.typical_duration is some(duration) {
@@ -326,6 +327,7 @@ fn Counter.describe(self, id: PatternId) -> Report {
 
   matcher = @matchers[id]
   proof matching.counts_the_most(matcher, @stream)
+  proof matching.counts_promptly(matcher, @stream)
   proof matching.times_the_mean(matcher, @stream)
   events = @census.events(id, matcher.steps)
   Report {

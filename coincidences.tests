@@ -1,5 +1,5 @@
 import sim
-import ./model { Gap, Kind, Seconds, Steps, at, events, greatest_count, names }
+import ./model { Gap, Kind, Seconds, Steps, at, counted_spans, events, greatest_count, names }
 import ./rules { Event }
 
 fn Counter.play(edit self, stream: Str) {
@@ -104,7 +104,7 @@ test "reports keep that order when many patterns have come and gone" {
   expect counter.reports().map(report => report.id) == kept
 }
 
-test "each example is a real occurrence, after the one before" (
+test "each example is the soonest and tightest occurrence after the one before" (
   steps: Steps,
   limit: Seconds,
   moves: List<(Kind, Gap)>,
@@ -132,6 +132,8 @@ test "each example is a real occurrence, after the one before" (
   report = counter.report_of(id)
   expect report.count == examples.size
   expect examples.is_empty() or report.typical_duration == total / examples.size
+  expect examples.map(example => (example[0].position, example[steps.size - 1].position))
+    == counted_spans(names(steps), limit * 1s, stream)
 }
 
 test "the baseline uses only the rates since the pattern was added" {

@@ -7,7 +7,8 @@
 part proofs/matcher
 
 import ./rules {
-  Event, Pattern, end_of, is_in_time_order, is_mean_time, long_ago, start_of, total_time,
+  Event, Pattern, end_of, is_in_time_order, is_mean_time, last_position, long_ago, start_of,
+  total_time,
 }
 
 // One event of a match. Its position is the number of events that were recorded before it.

@@ -39,6 +39,24 @@ pub fn greatest_count(steps: [Text], limit: Duration, stream: [Event]) -> Int {
   most[0]
 }
 
+// The positions of the first and last events of each occurrence that's counted. Each event ends one
+// if it can, from the latest start that will do.
+pub fn counted_spans(steps: [Text], limit: Duration, stream: [Event]) -> List<(Int, Int)> {
+  var spans = List<(Int, Int)>()
+  for last in 0..stream.size {
+    for first in reverse 0..=last {
+      if stream[last].time - stream[first].time > limit { break }
+      if spans.any(span => stream[span.1].time >= stream[first].time) { break }
+      if has_in_order(stream[first..=last], steps) {
+        spans.push((first, last))
+        break
+      }
+    }
+  }
+
+  spans
+}
+
 fn has_in_order(stream: [Event], steps: [Text]) -> Bool {
   step = steps.first() else return true
   found = stream.find_where(event => event.kind == step) else return false
@@ -46,3 +64,4 @@ fn has_in_order(stream: [Event], steps: [Text]) -> Bool {
 }
 
 expect greatest_count(["a", "b"], 2s, events("a@0 a@2 b@3 a@3 b@4 a@5 b@7")) == 2
+expect counted_spans(["a", "b"], 5s, events("a@0 a@2 b@3 a@3 b@4 a@5 b@7")) == [(1, 2), (5, 6)]

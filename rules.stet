@@ -49,6 +49,23 @@ pub spec fn Pattern.are_the_most(self, stream: [Event], occurrences: [List<Sight
   }
 }
 
+// Whether each of these was taken as soon as an occurrence had ended that was clear of the one
+// before, and has the latest start of those that ended with that event.
+pub spec fn Pattern.are_prompt(self, stream: [Event], occurrences: [List<Sighting>]) -> Bool {
+  every i, events in occurrences {
+    @is_first_after(stream, if i == 0 { long_ago } else { end_of(occurrences[i - 1]) }, events)
+  }
+}
+
+pub spec fn Pattern.is_first_after(self, stream: [Event], time: Int, events: [Sighting]) -> Bool {
+  every rival: List<Sighting> {
+    if @is_occurrence(stream, rival) and start_of(rival) > time {
+      last_position(events) < last_position(rival)
+        or (last_position(events) == last_position(rival) and start_of(rival) <= start_of(events))
+    }
+  }
+}
+
 // The sum of the times that these occurrences took, each from its first event to its last.
 pub spec fn total_time(occurrences: [List<Sighting>]) -> Int {
   occurrences.sum(events => end_of(events) - start_of(events))
@@ -72,4 +89,8 @@ pub spec fn start_of(events: [Sighting]) -> Int {
 
 pub spec fn end_of(events: [Sighting]) -> Int {
   if events.size == 0 { long_ago } else { events[events.size - 1].time.micros() }
+}
+
+pub spec fn last_position(events: [Sighting]) -> Int {
+  if events.size == 0 { -1 } else { events[events.size - 1].position }
 }

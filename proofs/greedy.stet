@@ -53,7 +53,7 @@ pub proof fn starts_are_ordered(pattern: Pattern, stream: [Event], step: Int) {
   }
 }
 
-proof fn no_match_starts_later(pattern: Pattern, stream: [Event], events: [Sighting]) {
+pub proof fn no_match_starts_later(pattern: Pattern, stream: [Event], events: [Sighting]) {
   require is_in_time_order(stream), pattern.is_match(stream, events)
   claim start_of(events) <= latest_start(pattern, stream, events.size - 1)
   decreases stream.size

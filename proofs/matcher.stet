@@ -2,7 +2,9 @@
 
 part of matcher
 
-import ./greedy { greedy, greedy_stays_ahead, latest_start, now, starts_are_ordered }
+import ./greedy {
+  greedy, greedy_stays_ahead, latest_start, no_match_starts_later, now, starts_are_ordered,
+}
 
 // The partial match at a step, once any that waited for this kind has left it.
 spec fn Matcher.left_at(self, step: Int, kind: Str) -> [Sighting] {
@@ -59,6 +61,7 @@ pub spec fn Matcher.tracks(self, stream: [Event]) -> Bool {
   opaque
   0 <= @from <= stream.size
     and @has_counted(stream)
+    and @pattern().are_prompt(stream, @counted)
     and @has_timed()
     and @partials[@steps.size - 1].size == 0
     and (every step in 0..@steps.size { @is_sound_at(step, stream) })
@@ -189,7 +192,11 @@ pub proof fn stays_on_track(
   matched_is_sound(matcher, stream, longer, kind, sighting, last)
   prove every events in matcher.counted { pattern.is_occurrence(longer, events) }
 
+  stay_prompt(pattern, stream, longer, kind, sighting, matcher.counted)
+
   if whole.size > 0 {
+    whole_is_first(matcher, stream, longer, kind, sighting)
+    one_more_is_prompt(pattern, longer, matcher.counted, whole)
     one_more_is_separate(pattern, longer, matcher.counted, whole)
     prove next.has_counted(longer)
     prove next.has_timed()
@@ -216,6 +223,76 @@ proof fn one_more_is_separate(
     pattern.is_occurrence(stream, events)
   require counted.size == 0 or end_of(counted[counted.size - 1]) < start_of(events)
   claim pattern.are_separate(stream, counted + [events])
+}
+
+// A new event can only end rivals that come too late.
+proof fn stay_prompt(
+  pattern: Pattern,
+  stream: [Event],
+  longer: [Event],
+  kind: Str,
+  sighting: Sighting,
+  counted: [List<Sighting>],
+) {
+  require extends(stream, longer, kind, sighting),
+    pattern.are_separate(stream, counted),
+    pattern.are_prompt(stream, counted)
+  claim pattern.are_prompt(longer, counted)
+
+  prove every rival: List<Sighting> {
+    if pattern.is_occurrence(longer, rival) and last_position(rival) < stream.size {
+      pattern.is_occurrence(stream, rival)
+    }
+  }
+}
+
+// A rival that ended before this event would have made a greater count than the greatest.
+proof fn whole_is_first(
+  matcher: Matcher,
+  stream: [Event],
+  longer: [Event],
+  kind: Str,
+  sighting: Sighting,
+) {
+  spec pattern = matcher.pattern()
+  spec whole = matcher.matched(matcher.steps.size - 1, kind, sighting)
+
+  require matcher.tracks(stream), extends(stream, longer, kind, sighting), whole.size > 0
+
+  claim pattern.is_first_after(longer, end_of(matcher.recent), whole)
+
+  matched_is_best(matcher, stream, longer, kind, sighting, matcher.steps.size - 1)
+  matched_is_sound(matcher, stream, longer, kind, sighting, matcher.steps.size - 1)
+  prove last_position(whole) == stream.size
+  prove every rival: List<Sighting> {
+    if pattern.is_occurrence(longer, rival) and start_of(rival) > end_of(matcher.recent) {
+      last_position(rival) == stream.size and start_of(rival) <= start_of(whole)
+    }
+  } by {
+    no_match_starts_later(pattern, longer, rival)
+    if last_position(rival) < stream.size {
+      one_more_is_separate(pattern, stream, matcher.counted, rival)
+      greedy_stays_ahead(pattern, stream, matcher.counted + [rival])
+    }
+  }
+}
+
+proof fn one_more_is_prompt(
+  pattern: Pattern,
+  stream: [Event],
+  counted: [List<Sighting>],
+  events: [Sighting],
+) {
+  spec free_after = if counted.size == 0 { long_ago } else { end_of(counted[counted.size - 1]) }
+
+  require pattern.are_prompt(stream, counted), pattern.is_first_after(stream, free_after, events)
+
+  claim pattern.are_prompt(stream, counted + [events])
+}
+
+pub proof fn counts_promptly(matcher: Matcher, stream: [Event]) {
+  require matcher.tracks(stream)
+  claim matcher.pattern().are_prompt(stream, matcher.counted)
 }
 
 pub proof fn counts_the_most(matcher: Matcher, stream: [Event]) {
