@@ -1,6 +1,9 @@
 // Counts the events of each kind that a pattern names, from the time that the pattern was added.
 
+part proofs/census
+
 import ./coincidences { PatternId }
+import ./rules { Event, Pattern }
 
 // A kind's tally lasts only while some step names it, so unrelated kinds take no memory.
 type Tally { events: Int = 0, steps_naming_it: Int = 0 }
@@ -14,17 +17,71 @@ pub type Census {
   // The times of the stream's first and latest events.
   span: (Moment, Moment)? = none,
 }
+  claim every _, tally in @tallies { tally.steps_naming_it > 0 }
+
+pub spec fn Census.has(self, id: PatternId) -> Bool { @starts.has(id) }
+
+pub spec fn Census.steps_naming(self, kind: Str) -> Int { tally_of(@tallies, kind).steps_naming_it }
+
+pub spec fn Census.spans(self, stream: [Event]) -> Bool {
+  if stream.size == 0 {
+    @span is none
+  } else {
+    @span is some((first, latest))
+      and first == stream[0].time
+      and latest == stream[stream.size - 1].time
+  }
+}
+
+// Whether what's kept for a pattern is true of the stream.
+pub spec fn Census.tracks(self, id: PatternId, pattern: Pattern, stream: [Event]) -> Bool {
+  0 <= pattern.from <= stream.size
+    and @starts.get(id) is some(start)
+    and start.time == stream[..pattern.from].last()?.time
+    and start.events.size == pattern.steps.size
+    and every step, kind in pattern.steps {
+      @steps_naming(kind) > 0
+        and tally_of(@tallies, kind).events - start.events[step] == pattern.arrivals(stream, kind)
+    }
+}
 
 pub fn Census.new() -> Census { Census { tallies: Map(), starts: Map() } }
 
 pub fn Census.add(edit self, id: PatternId, steps: [Text]) {
-  for kind in steps { @tallies.get_or_insert(kind, Tally {}).steps_naming_it += 1 }
+  claim has_more_steps(@tallies, old @tallies, steps)
+  claim every other: PatternId {
+    other == id or @starts.get(other) == (old @starts).get(other)
+  }
+
+  claim @span == old @span
+  claim @starts.get(id) is some(start)
+    and start.time == @span?.1
+    and start.events.size == steps.size
+    and every step, kind in steps { start.events[step] == tally_of(@tallies, kind).events }
+
+  for done, kind in steps {
+    invariant every _, tally in @tallies { tally.steps_naming_it > 0 }
+    invariant has_more_steps(@tallies, old @tallies, steps[..done])
+
+    @tallies.get_or_insert(kind, Tally {}).steps_naming_it += 1
+  }
+
   @starts[id] = Start { time: @span?.1, events: steps.map(kind => @tallies[kind].events) }
 }
 
 pub fn Census.remove(edit self, id: PatternId, steps: [Text]) {
+  claim has_fewer_steps(@tallies, old @tallies, steps)
+  claim every other: PatternId {
+    other == id or @starts.get(other) == (old @starts).get(other)
+  }
+
+  claim @span == old @span and not @has(id)
+
   @starts.swap_remove(id)
-  for kind in steps {
+  for done, kind in steps {
+    invariant every _, tally in @tallies { tally.steps_naming_it > 0 }
+    invariant has_fewer_steps(@tallies, old @tallies, steps[..done])
+
     @tallies[kind].steps_naming_it -= 1
     if @tallies[kind].steps_naming_it == 0 { @tallies.swap_remove(kind) }
   }

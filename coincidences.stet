@@ -81,6 +81,11 @@ pub type Counter {
   claim every id: PatternId {
     @matchers.has(id) or every kind: Text { not @waitlist.has(kind, id) }
   }
+  // The census has the patterns and the kinds that they name, and nothing else.
+  claim every id: PatternId { @census.has(id) == @matchers.has(id) }
+  claim every kind: Text { @census.steps_naming(kind) == steps_naming(@matchers, kind) }
+  claim @census.spans(@stream)
+  claim every id, matcher in @matchers { @census.tracks(id, matcher.pattern(), @stream) }
   // Ids are numbered in the order that they're given out, and the numbering never goes back.
   claim every id, _ in @matchers { id.number < @patterns_added }
   claim every method { @patterns_added >= old @patterns_added }
@@ -109,6 +114,7 @@ spec fn Counter.is_true(self, report: Report) -> Bool {
     and report.limit == matcher.limit
     and matcher.pattern().are_prompt(@stream, matcher.counted)
     and report.recent == matcher.counted.last()
+    and is_baseline(report.by_chance, matcher.pattern(), @stream)
     and is_mean_time(report.typical_duration, matcher.counted)
     and if report.typical_duration is some(duration) {
       0s <= duration <= report.limit
@@ -120,6 +126,30 @@ spec fn Counter.is_true(self, report: Report) -> Bool {
 // Whether a pattern is listed under just the kinds that it waits for.
 spec fn lists(waitlist: Waitlist, id: PatternId, matcher: Matcher) -> Bool {
   every kind: Text { waitlist.has(kind, id) == matcher.is_waiting_for(kind) }
+}
+
+spec fn steps_naming(matchers: Map<PatternId, Matcher>, kind: Text) -> Int {
+  matchers.values().sum(matcher => matcher.steps.count_of(kind))
+}
+
+proof fn names_its_steps(matchers: Map<PatternId, Matcher>, id: PatternId) {
+  require matchers.has(id)
+  claim every kind in matchers[id].steps { steps_naming(matchers, kind) > 0 }
+
+  prove every kind in matchers[id].steps { steps_naming(matchers, kind) > 0 } by {
+    prove matchers[id].steps.count_of(kind) > 0
+    prove steps_naming(matchers, kind) >= matchers[id].steps.count_of(kind)
+  }
+}
+
+// Whether this is what chance.stet estimates from the stream's own rates since a pattern was added.
+spec fn is_baseline(by_chance: F64?, pattern: Pattern, stream: [Event]) -> Bool {
+  period = pattern.period(stream)
+  pattern.steps.size > 0 and period >= 0s and pattern.limit >= 0s and any events: List<Int> {
+    events.size == pattern.steps.size
+      and (every step, kind in pattern.steps { events[step] == pattern.arrivals(stream, kind) })
+      and identical(by_chance, chance.expected_count(events, period, pattern.limit))
+  }
 }
 
 pub fn Counter.new() -> Counter {
@@ -173,6 +203,11 @@ pub fn Counter.remove(edit self, id: PatternId) -> Bool {
   matcher = @matchers.swap_remove(id) else return false
   @waitlist.forget(matcher.steps, id)
   @census.remove(id, matcher.steps)
+  prove every other, kept in @matchers { @census.tracks(other, kept.pattern(), @stream) } by {
+    names_its_steps(@matchers, other)
+    census.survives_removal(old @census, @census, other, kept.pattern(), @stream)
+  }
+
   true
 }
 
@@ -212,6 +247,10 @@ pub fn Counter.record(edit self, kind: Str, time: Moment) fails OutOfOrder {
     }
 
     invariant every other: PatternId { @matchers.has(other) == (old @matchers).has(other) }
+    invariant every any_kind: Text {
+      steps_naming(@matchers, any_kind) == steps_naming(old @matchers, any_kind)
+    }
+
     invariant every other, matcher in @matchers { lists(@waitlist, other, matcher) }
     invariant every other: PatternId {
       @matchers.has(other) or every any_kind: Text { not @waitlist.has(any_kind, other) }

@@ -80,6 +80,18 @@ pub spec fn is_mean_time(mean: Duration?, occurrences: [List<Sighting>]) -> Bool
   }
 }
 
+// How many events of a kind have come since the pattern was added.
+pub spec fn Pattern.arrivals(self, stream: [Event], kind: Str) -> Int {
+  if 0 <= @from <= stream.size { stream[@from..].count(event => event.kind == kind) } else { 0 }
+}
+
+// The time from the last event before the pattern was added, or else from the stream's first, to
+// the latest event.
+pub spec fn Pattern.period(self, stream: [Event]) -> Duration {
+  if stream.size == 0 or @from > stream.size { return 0s }
+  stream[stream.size - 1].time - stream[max(@from - 1, 0)].time
+}
+
 // Times here are in microseconds, and this one is longer before any Moment than any limit lasts.
 pub const long_ago = -(1 << 62)
 
