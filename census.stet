@@ -17,7 +17,8 @@ pub type Census {
   // The times of the stream's first and latest events.
   span: (Moment, Moment)? = none,
 }
-  claim every _, tally in @tallies { tally.steps_naming_it > 0 }
+  claim are_in_use(@tallies)
+  claim every _, start in @starts { start.events.all(count => count >= 0) }
 
 pub spec fn Census.has(self, id: PatternId) -> Bool { @starts.has(id) }
 
@@ -60,7 +61,7 @@ pub fn Census.add(edit self, id: PatternId, steps: [Text]) {
     and every step, kind in steps { start.events[step] == tally_of(@tallies, kind).events }
 
   for done, kind in steps {
-    invariant every _, tally in @tallies { tally.steps_naming_it > 0 }
+    invariant are_in_use(@tallies)
     invariant has_more_steps(@tallies, old @tallies, steps[..done])
 
     @tallies.get_or_insert(kind, Tally {}).steps_naming_it += 1
@@ -70,6 +71,7 @@ pub fn Census.add(edit self, id: PatternId, steps: [Text]) {
 }
 
 pub fn Census.remove(edit self, id: PatternId, steps: [Text]) {
+  proved require every kind: Text { @steps_naming(kind) >= steps.count_of(kind) }
   claim has_fewer_steps(@tallies, old @tallies, steps)
   claim every other: PatternId {
     other == id or @starts.get(other) == (old @starts).get(other)
@@ -79,9 +81,10 @@ pub fn Census.remove(edit self, id: PatternId, steps: [Text]) {
 
   @starts.swap_remove(id)
   for done, kind in steps {
-    invariant every _, tally in @tallies { tally.steps_naming_it > 0 }
+    invariant are_in_use(@tallies)
     invariant has_fewer_steps(@tallies, old @tallies, steps[..done])
 
+    prove steps[..done].count_of(kind) < steps.count_of(kind)
     @tallies[kind].steps_naming_it -= 1
     if @tallies[kind].steps_naming_it == 0 { @tallies.swap_remove(kind) }
   }
@@ -94,12 +97,17 @@ pub fn Census.record(edit self, kind: Str, time: Moment) {
 
 // How many events of each step's kind have come since the pattern was added.
 pub fn Census.events(self, id: PatternId, steps: [Text]) -> List<Int> {
+  proved require @starts.get(id) is some(start) and start.events.size == steps.size
+  proved require every kind in steps { @tallies.has(kind) }
+
   List.filled_by(steps.size, step => @tallies[steps[step]].events - @starts[id].events[step])
 }
 
 // How long the pattern has been watched. That's from the last event before it was added, or else
 // from the stream's first.
 pub fn Census.period(self, id: PatternId) -> Duration {
+  proved require @has(id)
+
   (first, latest) = @span else return 0s
   latest - (@starts[id].time else first)
 }

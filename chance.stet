@@ -36,6 +36,8 @@ pub proof fn limit_counts_up_to_the_period(events: [Int], period: Duration, limi
 
 // The result is infinite if an occurrence is too unlikely for a float to tell.
 fn mean_wait(rates: [F64], window: F64) -> F64 {
+  require not rates.is_empty()
+
   slices = slices_per_step * rates.size
   slice = window / F64(slices)
 
@@ -56,6 +58,8 @@ fn mean_wait(rates: [F64], window: F64) -> F64 {
 
 // This is a backward Euler step, which stays stable however much the rates differ.
 fn pass_time(edit waiting: [F64], rates: [F64], slice: F64) {
+  require waiting.size == rates.size
+
   var arriving = 0.0
   for step, rate in rates {
     waiting[step] = (waiting[step] + arriving) / (1.0 + rate * slice)

@@ -3,6 +3,8 @@
 
 pub module
 
+must only panic explicitly
+
 import ./census { Census }
 import ./chance
 import ./matcher as matching { Matcher }

@@ -115,6 +115,8 @@ fn Matcher.is_free_at(self, time: Moment) -> Bool {
 }
 
 fn Matcher.count_occurrence(edit self) {
+  proved require not @partials[@steps.size - 1].is_empty()
+
   swap(edit @recent, edit @partials[@steps.size - 1])
   @count += 1
   @counted = proof_only(@counted + [@recent])

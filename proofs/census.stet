@@ -4,6 +4,10 @@ part of census
 
 spec fn tally_of(tallies: Map<Text, Tally>, kind: Str) -> Tally { tallies.get(kind) else Tally {} }
 
+spec fn are_in_use(tallies: Map<Text, Tally>) -> Bool {
+  every _, tally in tallies { tally.steps_naming_it > 0 and tally.events >= 0 }
+}
+
 spec fn has_more_steps(after: Map<Text, Tally>, before: Map<Text, Tally>, steps: [Text]) -> Bool {
   every kind: Text {
     now = tally_of(after, kind)
