@@ -165,6 +165,7 @@ pub fn Counter.new() -> Counter {
 pub fn Counter.add(edit self, take steps: List<Text>, limit: Duration) -> PatternId
     fails BadPattern {
   claim fails == ((old steps).is_empty() or limit < 0s)
+  claim (fails :no_steps) == (old steps).is_empty()
   claim if fails { identical(self, old self) }
   claim @stream == old @stream
   claim if succeeds { old @patterns_added <= result.number < @patterns_added }
@@ -196,6 +197,7 @@ pub fn Counter.add(edit self, take steps: List<Text>, limit: Duration) -> Patter
 // Stops counting a pattern and forgets it. Returns false if it had already been removed.
 pub fn Counter.remove(edit self, id: PatternId) -> Bool {
   claim result == ((old self).pattern(id) is not none) and @pattern(id) is none
+  claim result or identical(self, old self)
   claim @stream == old @stream
   claim every other: PatternId {
     other == id

@@ -47,6 +47,45 @@ test "a bad pattern or a late event is refused, and changes nothing" {
   expect counter.reports()[0].count == 1
 }
 
+test "a refusal says what was wrong" {
+  var counter = Counter(), messages = List<Text>()
+  counter.play("a@5")
+  _ = counter.add([], 1s) catch e { messages.push("{e}") }
+  _ = counter.add(["a"], -1us) catch e { messages.push("{e}") }
+  counter.record("a", at(4)) catch e { messages.push("{e}") }
+  expect messages == [
+    "a pattern needs at least one step",
+    "a pattern's time limit can't be negative",
+    "an event at 1970-01-01T00:00:04.000Z came after one at 1970-01-01T00:00:05.000Z",
+  ]
+}
+
+test "kinds are the same only if their text is exactly the same" {
+  var counter = Counter()
+  kinds = ["", " ", "a", "A", "a "]
+  for kind in kinds { _ = counter.add([kind], 0s) }
+  for second, kind in kinds { counter.record(kind, at(second)) }
+  expect counter.reports().map(report => report.count) == [1, 1, 1, 1, 1]
+}
+
+test "any times and limit give the right count, and a baseline and ratio that are numbers" (
+  steps: Steps,
+  limit: Duration,
+  moves: List<(Kind, Moment)>,
+) {
+  var counter = Counter(), stream = List<Event>()
+  id = counter.add(names(steps), limit.abs())
+  for (kind, time) in moves.sorted_by(move => move.1) {
+    stream.push(Event { kind: kind.name, time })
+    counter.record(kind.name, time)
+  }
+
+  report = counter.report_of(id)
+  expect report.count == greatest_count(names(steps), limit.abs(), stream)
+  if report.by_chance is some(by_chance) { expect by_chance.is_finite() and by_chance >= 0.0 }
+  if report.ratio_to_chance() is some(ratio) { expect ratio >= 0.0 }
+}
+
 test "a pattern is woken for a step only while a partial match waits there" {
   var counter = Counter()
   id = counter.add(["a", "b", "c"], 10s)
