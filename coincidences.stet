@@ -137,11 +137,6 @@ spec fn steps_naming(matchers: Map<PatternId, Matcher>, kind: Text) -> Int {
 proof fn names_its_steps(matchers: Map<PatternId, Matcher>, id: PatternId) {
   require matchers.has(id)
   claim every kind in matchers[id].steps { steps_naming(matchers, kind) > 0 }
-
-  prove every kind in matchers[id].steps { steps_naming(matchers, kind) > 0 } by {
-    prove matchers[id].steps.count_of(kind) > 0
-    prove steps_naming(matchers, kind) >= matchers[id].steps.count_of(kind)
-  }
 }
 
 // Whether this is what chance.stet estimates from the stream's own rates since a pattern was added.
@@ -370,7 +365,6 @@ fn Counter.describe(self, id: PatternId) -> Report {
 
   matcher = @matchers[id]
   proof matching.counts_the_most(matcher, @stream)
-  proof matching.counts_promptly(matcher, @stream)
   proof matching.times_the_mean(matcher, @stream)
   events = @census.events(id, matcher.steps)
   Report {

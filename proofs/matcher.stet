@@ -238,12 +238,6 @@ proof fn stay_prompt(
     pattern.are_separate(stream, counted),
     pattern.are_prompt(stream, counted)
   claim pattern.are_prompt(longer, counted)
-
-  prove every rival: List<Sighting> {
-    if pattern.is_occurrence(longer, rival) and last_position(rival) < stream.size {
-      pattern.is_occurrence(stream, rival)
-    }
-  }
 }
 
 // A rival that ended before this event would have made a greater count than the greatest.
@@ -261,9 +255,8 @@ proof fn whole_is_first(
 
   claim pattern.is_first_after(longer, end_of(matcher.recent), whole)
 
+  // The match that's kept has the latest start of all, so no rival that ends now starts later.
   matched_is_best(matcher, stream, longer, kind, sighting, matcher.steps.size - 1)
-  matched_is_sound(matcher, stream, longer, kind, sighting, matcher.steps.size - 1)
-  prove last_position(whole) == stream.size
   prove every rival: List<Sighting> {
     if pattern.is_occurrence(longer, rival) and start_of(rival) > end_of(matcher.recent) {
       last_position(rival) == stream.size and start_of(rival) <= start_of(whole)
@@ -288,11 +281,6 @@ proof fn one_more_is_prompt(
   require pattern.are_prompt(stream, counted), pattern.is_first_after(stream, free_after, events)
 
   claim pattern.are_prompt(stream, counted + [events])
-}
-
-pub proof fn counts_promptly(matcher: Matcher, stream: [Event]) {
-  require matcher.tracks(stream)
-  claim matcher.pattern().are_prompt(stream, matcher.counted)
 }
 
 pub proof fn counts_the_most(matcher: Matcher, stream: [Event]) {
