@@ -68,17 +68,37 @@ These hold for any patterns and any stream, with "occurrence" as rules.stet defi
 - Each count is exactly the greatest number of occurrences that don't overlap in time, among the
   events recorded since its pattern was added.
 - No counted occurrence exceeds its time limit, uses one event twice or has its events out of order.
-  A report's example is the last of them.
-- Adding or removing a pattern never changes another pattern's count, then or later.
-- The patterns listed to be woken by a kind are exactly those that start with it or hold a partial
-  match that needs it next. A match that has run out of time is held until that kind next comes.
-- Only the patterns and events that the table above names are refused, and a refusal changes nothing.
+  Each is counted as soon as it ends, and is timed from the latest start that it could have had.
+- A report's example is the last of them. Its typical duration is their mean, rounded down to a
+  microsecond, and is never more than the limit.
+- The baseline is worked out from the true number of events of each step's kind since the pattern
+  was added, and the true period. It's missing exactly when no time has passed, or several steps
+  have a limit of zero. Otherwise it's zero if a step's kind hasn't come. A limit that's longer than
+  the period counts as the period. Whether the formula is a good estimate is only tested.
+- The ratio is missing exactly when the baseline is, or when the count and the baseline are both
+  zero. Its value is only tested.
+- Adding or removing a pattern never changes another's count, typical duration or baseline, then or
+  later.
+- An event is shown only to the patterns that start with its kind, or hold a partial match that
+  needs it next. A match that has run out of time is held until that kind next comes. That the other
+  patterns cost no time is only tested.
+- `reports()` has each pattern once, in the order that they were added. No id is given out twice.
+- Only the patterns and events that the table above names are refused. A refusal changes nothing,
+  and nor does removing a pattern that's already gone.
+- No index or lookup in the package can panic.
 
 ## What's only tested
-- The typical duration, the baseline and the ratio. The baseline is compared with exact formulas and
-  with random streams.
-- That `reports()` has each pattern once and in order, and that a removed pattern's id isn't reused.
-- That unrelated events and removed patterns leave nothing behind in memory.
+- The baseline's formula, against exact formulas and random streams of up to three kinds.
+- The ratio's value, including a ratio of zero and an infinite one.
+- That memory doesn't grow with the stream. A counter holds the same number of bytes after a hundred
+  rounds of events as after two, and counts four million occurrences within a megabyte, while
+  unrelated kinds and other patterns come and go.
+- That patterns which aren't waiting cost no time: a million events pass 100,000 of them within a
+  limit on CPU time.
+- The wording of a refusal, and the times that `OutOfOrder` gives.
 
-The counts are also compared with a slow search of the whole stream. Indexes, lookups and counters
-that aren't proved to be in range are checked at run time.
+The counts, examples and typical durations are also compared with a slow search of the whole stream.
+
+## What's checked at run time
+The running counts of events, occurrences, patterns and steps panic if they would overflow 64 bits.
+The proofs don't cover that, or running out of memory.
