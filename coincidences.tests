@@ -185,6 +185,22 @@ test "the baseline uses only the rates since the pattern was added" {
   expect counter.report_of(late).by_chance == chance.expected_count([1, 2], 20s, 2s)
 }
 
+test "the baseline for fifty different steps is within 5% of what chance gives" {
+  var counter = Counter()
+  steps = List.filled_by(50, step => "step {step}")
+  id = counter.add(steps, 1ms)
+  counter.play("x@0")
+  for second in 1..=100 {
+    for kind in steps { counter.record(kind, at(second)) }
+  }
+
+  // Each kind comes once a second. So each of the 100 first steps is followed in time by the other
+  // 49 with a chance of 0.001^49 / 49!.
+  truth = 100.0 * 1e-147 / 6.0828e62
+  expect counter.report_of(id).by_chance is some(by_chance)
+    and (by_chance / truth).is_near(1.0, 0.05)
+}
+
 test "the ratio to chance needs time to have passed, and each kind to have come" {
   var counter = Counter()
   id = counter.add(["a", "b"], 1s)
