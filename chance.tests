@@ -25,6 +25,49 @@ test "with a long limit, each occurrence takes the sum of its steps' waits" {
   expect is_within(0.001, expected_count([200, 300, 600], 1h, 1h), 100.0)
 }
 
+type Events = Int where 1 <= it <= 1000
+type StepCount = Int where 1 <= it <= 40
+
+test "a short limit gives the product of the rates, for any steps" (
+  step_count: StepCount,
+  first: Events,
+  rest: List<Events>,
+) {
+  drawn = [Int(first)] + rest.map(count => Int(count))
+  events = List.filled_by(step_count, step => drawn[step % drawn.size])
+
+  // Each later step has a millionth of the period to come in, and only one order of them will do.
+  var truth = F64(first)
+  for step in 1..step_count { truth *= F64(events[step]) * 1e-6 / F64(step) }
+  expect is_within(1.0, expected_count(events, 1_000_000s, 1s), truth)
+}
+
+test "a rare pattern is expected as often as its steps come in time, however long it is" {
+  step_count = each(2, 10, 30, 100, 300, 1000)
+
+  // Each kind comes once a second, so the number of steps that follow a start within the limit has
+  // a Poisson distribution. Its terms are added as logarithms, to stay within a float's range.
+  limit = step_count * 250ms
+  mean = limit.float_seconds()
+  var log_chance = -mean
+  for step in 1..step_count { log_chance += (mean / F64(step)).ln() }
+
+  estimate = expected_count(List.filled(step_count, 1_000_000), 1_000_000s, limit)
+  expect is_within(5.0, estimate, 1e6 * log_chance.exp())
+}
+
+test "a long limit gives the sum of the waits, for any steps" (
+  step_count: StepCount,
+  first: Events,
+  rest: List<Events>,
+) {
+  // With this many events, every step is taken long before the limit.
+  drawn = [first * 1000] + rest.map(count => count * 1000)
+  events = List.filled_by(step_count, step => drawn[step % drawn.size])
+  truth = 1.0 / events.sum(count => 1.0 / F64(count))
+  expect is_within(0.001, expected_count(events, 1h, 1h), truth)
+}
+
 test "a limit that's longer than the period counts as the period" {
   // With one event of each kind, the chance of still waiting at time t is (1 + t) / e^t. That adds
   // up to 2 - 3/e over the period, and the 2/e that's left then finishes at a rate of 1/2. With no
