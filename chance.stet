@@ -8,7 +8,7 @@
 // leans high for a pattern that repeats a kind, whose occurrences come in clumps that count once.
 
 // More slices make the estimate finer and slower.
-const slices_per_step = 100
+const slices_per_step = 50
 
 // Once the chance of still waiting is this small, the rest of the wait adds nothing.
 const negligible = 1e-12
@@ -25,7 +25,14 @@ pub fn expected_count(events: [Int], period: Duration, limit: Duration) -> F64? 
 
   // With the period as the unit of time, a kind's rate is its number of events.
   window = min(limit, period).float_seconds() / period.float_seconds()
-  1.0 / mean_wait(events.map(count => F64(count)), window)
+  rates = events.map(count => F64(count))
+
+  // Slicing time puts an estimate out by a factor that grows with the number of steps. Twice the
+  // slices give about the square root of that factor, so comparing the two estimates cancels it.
+  // This is Richardson extrapolation.
+  coarse = 1.0 / mean_wait(rates, window, slices_per_step * rates.size)
+  fine = 1.0 / mean_wait(rates, window, 2 * slices_per_step * rates.size)
+  if coarse == 0.0 { 0.0 } else { fine * (fine / coarse) }
 }
 
 // No occurrence can outlast the period, so more time than that doesn't make one any likelier.
@@ -35,10 +42,9 @@ pub proof fn limit_counts_up_to_the_period(events: [Int], period: Duration, limi
 }
 
 // The result is infinite if an occurrence is too unlikely for a float to tell.
-fn mean_wait(rates: [F64], window: F64) -> F64 {
+fn mean_wait(rates: [F64], window: F64, slices: Int) -> F64 {
   require not rates.is_empty()
 
-  slices = slices_per_step * rates.size
   slice = window / F64(slices)
 
   // waiting[i] is the chance that step i is the next one needed.

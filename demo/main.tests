@@ -5,8 +5,8 @@ test "only the planted pattern stands out from chance" {
   code = with Console = edit stdout, Log = FakeLog.new() { main() }
   expect code == 0
   expect stdout.out.utf8_lossy().lines().filter(line => line.contains("ratio")) == [
-    "  chance suggests 1.5, so the ratio is 38.8",
+    "  chance suggests 1.5, so the ratio is 38.9",
     "  chance suggests 1.5, so the ratio is 0.6",
-    "  chance suggests 218.4, so the ratio is 1.0",
+    "  chance suggests 218.6, so the ratio is 1.0",
   ]
 }
