@@ -68,7 +68,10 @@ fn pass_time(edit waiting: [F64], rates: [F64], slice: F64) {
 
   var arriving = 0.0
   for step, rate in rates {
-    waiting[step] = (waiting[step] + arriving) / (1.0 + rate * slice)
-    arriving = waiting[step] * rate * slice
+    // Dividing here is much faster than below, where it would have to wait for the step before.
+    staying = 1.0 / (1.0 + rate * slice)
+    here = waiting[step] + arriving
+    waiting[step] = here * staying
+    arriving = here * (rate * slice * staying)
   }
 }
