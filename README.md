@@ -53,15 +53,25 @@ ended. Each is counted as soon as it ends, and is timed from the latest start th
 pattern was added. It's a hint, and not a test of significance.
 - Kinds that are busy at the same hours beat it without causing each other. So does a count of 1
   against a baseline of 0.004, which may well be luck.
-- On random streams it's within about 5% if the steps are all different. It leans high if they
-  repeat a kind: by up to 20% for three in a row, and 50% for eight.
-- It supposes a clock that ticks much faster than the limit, and than the events come.
+- On long random streams it's within about 5% if the steps are all different. It leans high if they
+  repeat a kind: by up to 20% for three in a row, 55% for eight and about double for twenty.
+- It's rougher until each kind has come about a hundred times, and the stream is much longer than
+  the limit. With only a few events it can be several times too high.
+- It supposes a clock that ticks much faster than the limit, and than the events come. With times
+  rounded to the minute and a limit of a minute, unrelated kinds can show a ratio of 1.4.
+- A gap in the log counts as quiet time, which makes every pattern of several steps look less likely
+  than it is. If a month's log starts with an event that's wrongly dated 1970, unrelated kinds can
+  show a ratio in the hundreds.
 - Time passes only with events. To include a quiet spell at the end, record an unrelated one.
 
 ## Speed and memory
 A pattern keeps one partial match for each step, and nothing else of the stream. An event wakes only
 the patterns that start with its kind, or have a partial match waiting for it. In test/scale.stet,
 10,000 three-step patterns over 1,000 kinds take 2 to 5 seconds for a million events, in about 20 MB.
+
+A pattern's memory, and the time that its report takes, grow with the square of its length. A report
+takes 0.4 seconds for 1,000 steps, and 40 seconds for 10,000, which can also need 2 GB. `count` is
+quick at any length.
 
 ## What's proved
 These hold for any patterns and any stream, with "occurrence" as rules.stet defines it.
@@ -82,13 +92,15 @@ These hold for any patterns and any stream, with "occurrence" as rules.stet defi
 - An event is shown only to the patterns that start with its kind, or hold a partial match that
   needs it next. A match that has run out of time is held until that kind next comes. That the other
   patterns cost no time is only tested.
-- `reports()` has each pattern once, in the order that they were added. No id is given out twice.
+- `reports()` has each pattern once, in the order that they were added. A counter never gives out
+  the same id twice, but two counters do, so use an id only with the one that returned it.
 - Only the patterns and events that the table above names are refused. A refusal changes nothing,
   and nor does removing a pattern that's already gone.
 - No index or lookup in the package can panic.
 
 ## What's only tested
-- The baseline's formula, against exact formulas and random streams of up to three kinds.
+- The baseline's formula, against known answers for up to 1,000 steps, and against long random
+  streams of up to three kinds.
 - The ratio's value, including a ratio of zero and an infinite one.
 - That memory doesn't grow with the stream. A counter holds the same number of bytes after a hundred
   rounds of events as after two, and counts four million occurrences within a megabyte, while

@@ -4,8 +4,9 @@
 // Counting starts afresh after each occurrence, so the count is about the period divided by the
 // mean wait for one. Until the time limit has passed, no match can run out of time, and the wait is
 // just one step's after another. From then on, occurrences are taken to keep coming at the rate
-// that they had reached. That's exact for very short and very long limits, and close in between. It
-// leans high for a pattern that repeats a kind, whose occurrences come in clumps that count once.
+// that they had reached. Over a long period, that's exact for very short and very long limits, and
+// close in between. It leans high for a pattern that repeats a kind, whose occurrences come in
+// clumps that count once.
 
 // More slices make the estimate finer and slower.
 const slices_per_step = 50
