@@ -55,6 +55,15 @@ BadPattern is Shown {
   }
 }
 
+// A longest gap was zero or less.
+pub data BadGap { longest_gap: Duration }
+
+BadGap is Shown {
+  fn text(self) -> Text {
+    "a longest gap has to be more than zero, and {@longest_gap} isn't"
+  }
+}
+
 // An event was older than the latest one that had been recorded.
 pub data OutOfOrder { time: Moment, latest: Moment }
 
@@ -62,11 +71,21 @@ OutOfOrder is Shown {
   fn text(self) -> Text { "an event at {@time} came after one at {@latest}" }
 }
 
+// An event was more than the longest gap after the counter's clock.
+pub data TooFarAhead { time: Moment, clock: Moment }
+
+TooFarAhead is Shown {
+  fn text(self) -> Text {
+    "an event at {@time} is too far ahead of the clock, at {@clock}"
+  }
+}
+
 // Watches one stream of events for any number of patterns.
 pub type Counter {
   matchers: Map<PatternId, Matcher>,
   waitlist: Waitlist,
   census: Census,
+  longest_gap: Duration? = none,
   patterns_added: Int = 0,
   // How many events have been recorded, which is also the position that the next one will get.
   pub readonly events_recorded: Int = 0,
@@ -91,6 +110,7 @@ pub type Counter {
   // Ids are numbered in the order that they're given out, and the numbering never goes back.
   claim every id, _ in @matchers { id.number < @patterns_added }
   claim every method { @patterns_added >= old @patterns_added }
+  claim every method { @longest_gap == old @longest_gap }
 
 spec fn Counter.pattern(self, id: PatternId) -> Pattern? {
   if @matchers.get(id) is some(matcher) { matcher.pattern() } else { none }
@@ -151,8 +171,19 @@ spec fn is_baseline(by_chance: F64?, pattern: Pattern, stream: [Event]) -> Bool 
 
 pub fn Counter.new() -> Counter {
   claim result.stream.size == 0 and every id: PatternId { result.pattern(id) is none }
+  claim result.longest_gap is none
 
   Counter { matchers: Map(), waitlist: Waitlist(), census: Census() }
+}
+
+// Makes a counter that refuses an event that's more than `longest_gap` after its clock, so that one
+// wrong date can't make all the true ones late.
+pub fn Counter.with_longest_gap(longest_gap: Duration) -> Counter fails BadGap {
+  claim fails == (longest_gap <= 0s)
+  claim if succeeds { identical(result, Counter { ..Counter(), longest_gap }) }
+
+  if longest_gap <= 0s { fail BadGap { longest_gap } }
+  Counter { ..Counter(), longest_gap }
 }
 
 // Starts to count a pattern, in the events that are recorded from now on. An occurrence is an event
@@ -211,9 +242,12 @@ pub fn Counter.remove(edit self, id: PatternId) -> Bool {
 }
 
 // Takes the next event of the stream. Events with the same time are in the order that they're
-// recorded, and one that's older than the latest is refused.
-pub fn Counter.record(edit self, kind: Str, time: Moment) fails OutOfOrder {
-  claim fails == (old @stream).any(event => event.time > time)
+// recorded. One that's older than the latest is refused, and so is one that's more than the longest
+// gap after it.
+pub fn Counter.record(edit self, kind: Str, time: Moment) fails OutOfOrder | TooFarAhead {
+  claim (fails OutOfOrder { .. }) == (old @stream).any(event => event.time > time)
+  claim (fails TooFarAhead { .. })
+    == (old @latest is some(clock) and @longest_gap is some(gap) and time - clock > gap)
   claim if fails {
     identical(self, old self)
   } else {
@@ -226,7 +260,10 @@ pub fn Counter.record(edit self, kind: Str, time: Moment) fails OutOfOrder {
   claim before wake(id: woken) { (old self).is_waiting(woken, kind) }
   claim never uses Matcher.see except [wake]
 
-  if @latest is some(latest) and time < latest { fail OutOfOrder { time, latest } }
+  if @latest is some(clock) {
+    if time < clock { fail OutOfOrder { time, latest: clock } }
+    if @longest_gap is some(gap) and time - clock > gap { fail TooFarAhead { time, clock } }
+  }
 
   sighting = Sighting { position: @events_recorded, time }
   @events_recorded += 1

@@ -60,6 +60,17 @@ test "a refusal says what was wrong" {
   ]
 }
 
+test "a refusal about the longest gap says what was wrong" {
+  var counter = Counter.with_longest_gap(1s), messages = List<Text>()
+  counter.play("a@5")
+  _ = Counter.with_longest_gap(-1s) catch e { messages.push("{e}") }
+  counter.record("a", at(7)) catch e { messages.push("{e}") }
+  expect messages == [
+    "a longest gap has to be more than zero, and -1s isn't",
+    "an event at 1970-01-01T00:00:07.000Z is too far ahead of the clock, at 1970-01-01T00:00:05.000Z",
+  ]
+}
+
 test "kinds are the same only if their text is exactly the same" {
   var counter = Counter()
   kinds = ["", " ", "a", "A", "a "]
@@ -280,6 +291,47 @@ test "a counter holds no more after a hundred rounds than after two" {
   for round in 2..100 { counter.play_round(round) }
   expect counter.reports().map(report => report.count) == [500, 200, 100, 0, 0]
   expect early > 0 and counter.footprint() == early
+}
+
+fn Counter.add_hunch(edit self) -> PatternId { @add(["dip", "alarm", "restart"], 600s) }
+
+fn Report.positions(self) -> List<Int>? { @recent?.map(event => event.position) }
+
+fn Counter.looks_like(self, other: Counter) -> Bool {
+  @reports() == other.reports()
+    and (@events_recorded, @latest) == (other.events_recorded, other.latest)
+    and @waitlist == other.waitlist
+    and @census == other.census
+}
+
+test "an event that's more than the longest gap ahead is refused, and counting goes on" {
+  var counter = Counter.with_longest_gap(86_400s)
+  id = counter.add_hunch()
+  counter.play("dip@0")
+  before = copy counter
+  expect counter.play("door@4000000000") fails TooFarAhead { time, clock }
+    and (time, clock) == (at(4_000_000_000), at(0))
+  expect counter.looks_like(before)
+  counter.play("alarm@90 restart@300")
+  expect counter.count(id) == 1 and counter.report_of(id).positions() == [0, 1, 2]
+  counter.play("door@86700")
+  expect counter.play("door@173101") fails TooFarAhead { .. }
+  expect counter.record("door", at(173_100) + 1us) fails TooFarAhead { .. }
+  expect counter.play("door@86699") fails OutOfOrder { .. }
+}
+
+test "a longest gap has to be more than zero" {
+  expect Counter.with_longest_gap(each(0s, -1s)) fails BadGap { .. }
+  expect Counter.with_longest_gap(1us) succeeds
+}
+
+test "a wrong date is believed if there's no longest gap, or no clock yet" {
+  var plain = Counter(), wary = Counter.with_longest_gap(86_400s)
+  _ = plain.add_hunch()
+  plain.play("dip@0 door@4000000000")
+  expect plain.play("alarm@90") fails OutOfOrder { .. }
+  wary.play("door@4000000000")
+  expect wary.play("alarm@90") fails OutOfOrder { .. }
 }
 
 // A removal's number picks one of the patterns that are still there.
