@@ -1,21 +1,22 @@
-// Counts the events of each kind that a pattern names, from the time that the pattern was added.
+// Counts the events of each kind that a pattern names, and the time that the log has been on, from
+// when the pattern was added.
 
 part proofs/census
 
 import ./coincidences { PatternId }
-import ./rules { Event, Pattern }
+import ./rules { Event, Outage, Pattern }
 
 // A kind's tally lasts only while some step names it, so unrelated kinds take no memory.
 type Tally { events: Int = 0, steps_naming_it: Int = 0 }
 
-// How things stood when a pattern was added: the latest event's time, and each step's tally.
-type Start { time: Moment?, events: List<Int> }
+// How things stood when a pattern was added: the uptime, and each step's tally.
+type Start { uptime: Duration, events: List<Int> }
 
 pub type Census {
   tallies: Map<Text, Tally>,
   starts: Map<PatternId, Start>,
-  // The times of the stream's first and latest events.
-  span: (Moment, Moment)? = none,
+  // How long the log has been on, in all.
+  pub readonly uptime: Duration = 0s,
 }
   claim are_in_use(@tallies)
   claim every _, start in @starts { start.events.all(count => count >= 0) }
@@ -24,21 +25,19 @@ pub spec fn Census.has(self, id: PatternId) -> Bool { @starts.has(id) }
 
 pub spec fn Census.steps_naming(self, kind: Str) -> Int { tally_of(@tallies, kind).steps_naming_it }
 
-pub spec fn Census.spans(self, stream: [Event]) -> Bool {
-  if stream.size == 0 {
-    @span is none
-  } else {
-    @span is some((first, latest))
-      and first == stream[0].time
-      and latest == stream[stream.size - 1].time
-  }
-}
-
 // Whether what's kept for a pattern is true of the stream.
-pub spec fn Census.tracks(self, id: PatternId, pattern: Pattern, stream: [Event]) -> Bool {
+pub spec fn Census.tracks(
+  self,
+  id: PatternId,
+  pattern: Pattern,
+  stream: [Event],
+  outages: [Outage],
+) -> Bool {
   0 <= pattern.from <= stream.size
+    and 0 <= pattern.outages_before <= outages.size
     and @starts.get(id) is some(start)
-    and start.time == stream[..pattern.from].last()?.time
+    and 0s <= start.uptime <= @uptime
+    and (@uptime - start.uptime).micros() == pattern.period(stream, outages)
     and start.events.size == pattern.steps.size
     and every step, kind in pattern.steps {
       @steps_naming(kind) > 0
@@ -54,9 +53,9 @@ pub fn Census.add(edit self, id: PatternId, steps: [Text]) {
     other == id or @starts.get(other) == (old @starts).get(other)
   }
 
-  claim @span == old @span
+  claim @uptime == old @uptime
   claim @starts.get(id) is some(start)
-    and start.time == @span?.1
+    and start.uptime == @uptime
     and start.events.size == steps.size
     and every step, kind in steps { start.events[step] == tally_of(@tallies, kind).events }
 
@@ -67,7 +66,7 @@ pub fn Census.add(edit self, id: PatternId, steps: [Text]) {
     @tallies.get_or_insert(kind, Tally {}).steps_naming_it += 1
   }
 
-  @starts[id] = Start { time: @span?.1, events: steps.map(kind => @tallies[kind].events) }
+  @starts[id] = Start { uptime: @uptime, events: steps.map(kind => @tallies[kind].events) }
 }
 
 pub fn Census.remove(edit self, id: PatternId, steps: [Text]) {
@@ -77,7 +76,7 @@ pub fn Census.remove(edit self, id: PatternId, steps: [Text]) {
     other == id or @starts.get(other) == (old @starts).get(other)
   }
 
-  claim @span == old @span and not @has(id)
+  claim @uptime == old @uptime and not @has(id)
 
   @starts.swap_remove(id)
   for done, kind in steps {
@@ -90,8 +89,9 @@ pub fn Census.remove(edit self, id: PatternId, steps: [Text]) {
   }
 }
 
-pub fn Census.record(edit self, kind: Str, time: Moment) {
-  @span = (@span?.0 else time, time)
+// `gap` is how long the log had been on and quiet before the event.
+pub fn Census.record(edit self, kind: Str, gap: Duration) {
+  @uptime += gap
   if edit @tallies.get(kind) is some(tally) { tally.events += 1 }
 }
 
@@ -103,11 +103,9 @@ pub fn Census.events(self, id: PatternId, steps: [Text]) -> List<Int> {
   List.filled_by(steps.size, step => @tallies[steps[step]].events - @starts[id].events[step])
 }
 
-// How long the pattern has been watched. That's from the last event before it was added, or else
-// from the stream's first.
+// How long the log has been on since the pattern was added.
 pub fn Census.period(self, id: PatternId) -> Duration {
   proved require @has(id)
 
-  (first, latest) = @span else return 0s
-  latest - (@starts[id].time else first)
+  @uptime - @starts[id].uptime
 }

@@ -8,7 +8,7 @@ must only panic explicitly
 import ./census { Census }
 import ./chance
 import ./matcher as matching { Matcher }
-import ./rules { Event, Pattern, is_in_time_order, is_mean_time }
+import ./rules { Event, Outage, Pattern, clock_after, is_in_time_order, is_mean_time }
 import ./waitlist { Waitlist }
 
 // Names a pattern in the Counter that returned it. A Counter never gives out the same one twice.
@@ -64,7 +64,7 @@ BadGap is Shown {
   }
 }
 
-// An event was older than the latest one that had been recorded.
+// An event was late: it was older than the counter's clock, which was at `latest`.
 pub data OutOfOrder { time: Moment, latest: Moment }
 
 OutOfOrder is Shown {
@@ -80,6 +80,15 @@ TooFarAhead is Shown {
   }
 }
 
+// An outage was late: its end was older than the counter's clock.
+pub data LateOutage { until: Moment, clock: Moment }
+
+LateOutage is Shown {
+  fn text(self) -> Text {
+    "an outage until {@until} ends before the clock, at {@clock}"
+  }
+}
+
 // Watches one stream of events for any number of patterns.
 pub type Counter {
   matchers: Map<PatternId, Matcher>,
@@ -91,11 +100,14 @@ pub type Counter {
   pub readonly events_recorded: Int = 0,
   // The time of the latest event.
   pub readonly latest: Moment? = none,
-  // Every event so far. Only the claims read this, and it takes no memory.
+  // The time of the latest event, or the end of the latest outage if that's later.
+  pub readonly clock: Moment? = none,
+  // Every event and outage so far. Only the claims read these, and they take no memory.
   stream: ProofOnly<List<Event>> = proof_only([]),
+  outages: ProofOnly<List<Outage>> = proof_only([]),
 }
   claim @stream.size == @events_recorded and is_in_time_order(@stream)
-  claim @latest == @stream.last()?.time
+  claim @latest == @stream.last()?.time and @clock == clock_after(@stream, @outages)
   claim every _, matcher in @matchers { matcher.tracks(@stream) }
   // The waitlist has exactly the patterns that are waiting for each kind.
   claim every id, matcher in @matchers { lists(@waitlist, id, matcher) }
@@ -105,8 +117,7 @@ pub type Counter {
   // The census has the patterns and the kinds that they name, and nothing else.
   claim every id: PatternId { @census.has(id) == @matchers.has(id) }
   claim every kind: Text { @census.steps_naming(kind) == steps_naming(@matchers, kind) }
-  claim @census.spans(@stream)
-  claim every id, matcher in @matchers { @census.tracks(id, matcher.pattern(), @stream) }
+  claim every id, matcher in @matchers { @census.tracks(id, matcher.pattern(), @stream, @outages) }
   // Ids are numbered in the order that they're given out, and the numbering never goes back.
   claim every id, _ in @matchers { id.number < @patterns_added }
   claim every method { @patterns_added >= old @patterns_added }
@@ -136,7 +147,7 @@ spec fn Counter.is_true(self, report: Report) -> Bool {
     and report.limit == matcher.limit
     and matcher.pattern().are_prompt(@stream, matcher.counted)
     and report.recent == matcher.counted.last()
-    and is_baseline(report.by_chance, matcher.pattern(), @stream)
+    and is_baseline(report.by_chance, matcher.pattern(), @stream, @outages)
     and is_mean_time(report.typical_duration, matcher.counted)
     and if report.typical_duration is some(duration) {
       0s <= duration <= report.limit
@@ -160,18 +171,19 @@ proof fn names_its_steps(matchers: Map<PatternId, Matcher>, id: PatternId) {
 }
 
 // Whether this is what chance.stet estimates from the stream's own rates since a pattern was added.
-spec fn is_baseline(by_chance: F64?, pattern: Pattern, stream: [Event]) -> Bool {
-  period = pattern.period(stream)
-  pattern.steps.size > 0 and period >= 0s and pattern.limit >= 0s and any events: List<Int> {
-    events.size == pattern.steps.size
-      and (every step, kind in pattern.steps { events[step] == pattern.arrivals(stream, kind) })
-      and identical(by_chance, chance.expected_count(events, period, pattern.limit))
+spec fn is_baseline(by_chance: F64?, pattern: Pattern, stream: [Event], outages: [Outage]) -> Bool {
+  pattern.steps.size > 0 and pattern.limit >= 0s and any period: Duration {
+    period >= 0s and period.micros() == pattern.period(stream, outages) and any events: List<Int> {
+      events.size == pattern.steps.size
+        and (every step, kind in pattern.steps { events[step] == pattern.arrivals(stream, kind) })
+        and identical(by_chance, chance.expected_count(events, period, pattern.limit))
+    }
   }
 }
 
 pub fn Counter.new() -> Counter {
   claim result.stream.size == 0 and every id: PatternId { result.pattern(id) is none }
-  claim result.longest_gap is none
+  claim result.outages.size == 0 and result.longest_gap is none
 
   Counter { matchers: Map(), waitlist: Waitlist(), census: Census() }
 }
@@ -193,11 +205,12 @@ pub fn Counter.add(edit self, take steps: List<Text>, limit: Duration) -> Patter
   claim fails == ((old steps).is_empty() or limit < 0s)
   claim (fails :no_steps) == (old steps).is_empty()
   claim if fails { identical(self, old self) }
-  claim @stream == old @stream
+  claim @stream == old @stream and @outages == old @outages
   claim if succeeds { old @patterns_added <= result.number < @patterns_added }
   claim if succeeds {
     (old self).pattern(result) is none
-      and @pattern(result) == Pattern { steps: old steps, limit, from: @stream.size }
+      and @pattern(result)
+        == Pattern { steps: old steps, limit, from: @stream.size, outages_before: @outages.size }
   }
 
   claim if succeeds {
@@ -215,7 +228,7 @@ pub fn Counter.add(edit self, take steps: List<Text>, limit: Duration) -> Patter
   @patterns_added += 1
   @waitlist.add(steps[0], id)
   @census.add(id, steps)
-  @matchers[id] = Matcher(steps, limit, @events_recorded)
+  @matchers[id] = Matcher(steps, limit, @events_recorded, proof_only(@outages.size))
   proof matching.starts_on_track(@matchers[id], @stream)
   id
 }
@@ -224,7 +237,7 @@ pub fn Counter.add(edit self, take steps: List<Text>, limit: Duration) -> Patter
 pub fn Counter.remove(edit self, id: PatternId) -> Bool {
   claim result == ((old self).pattern(id) is not none) and @pattern(id) is none
   claim result or identical(self, old self)
-  claim @stream == old @stream
+  claim @stream == old @stream and @outages == old @outages
   claim every other: PatternId {
     other == id
       or (@pattern(other) == (old self).pattern(other) and @count(other) == (old self).count(other))
@@ -233,25 +246,27 @@ pub fn Counter.remove(edit self, id: PatternId) -> Bool {
   matcher = @matchers.swap_remove(id) else return false
   @waitlist.forget(matcher.steps, id)
   @census.remove(id, matcher.steps)
-  prove every other, kept in @matchers { @census.tracks(other, kept.pattern(), @stream) } by {
+  prove every other, kept in @matchers {
+    @census.tracks(other, kept.pattern(), @stream, @outages)
+  } by {
     names_its_steps(@matchers, other)
-    census.survives_removal(old @census, @census, other, kept.pattern(), @stream)
+    census.survives_removal(old @census, @census, other, kept.pattern(), @stream, @outages)
   }
 
   true
 }
 
 // Takes the next event of the stream. Events with the same time are in the order that they're
-// recorded. One that's older than the latest is refused, and so is one that's more than the longest
+// recorded. One that's older than the clock is refused, and so is one that's more than the longest
 // gap after it.
 pub fn Counter.record(edit self, kind: Str, time: Moment) fails OutOfOrder | TooFarAhead {
-  claim (fails OutOfOrder { .. }) == (old @stream).any(event => event.time > time)
+  claim (fails OutOfOrder { .. }) == (old @clock is some(clock) and time < clock)
   claim (fails TooFarAhead { .. })
-    == (old @latest is some(clock) and @longest_gap is some(gap) and time - clock > gap)
+    == (old @clock is some(clock) and @longest_gap is some(gap) and time - clock > gap)
   claim if fails {
     identical(self, old self)
   } else {
-    @stream == old @stream + [Event { kind, time }]
+    @stream == old @stream + [Event { kind, time }] and @outages == old @outages
   }
 
   claim every id: PatternId { @pattern(id) == (old self).pattern(id) }
@@ -260,16 +275,17 @@ pub fn Counter.record(edit self, kind: Str, time: Moment) fails OutOfOrder | Too
   claim before wake(id: woken) { (old self).is_waiting(woken, kind) }
   claim never uses Matcher.see except [wake]
 
-  if @latest is some(clock) {
+  if @clock is some(clock) {
     if time < clock { fail OutOfOrder { time, latest: clock } }
     if @longest_gap is some(gap) and time - clock > gap { fail TooFarAhead { time, clock } }
   }
 
   sighting = Sighting { position: @events_recorded, time }
   @events_recorded += 1
+  @census.record(kind, time - (@clock else time))
   @latest = time
+  @clock = time
   @stream = proof_only(@stream + [Event { kind, time }])
-  @census.record(kind, time)
   prove matching.extends(old @stream, @stream, kind, sighting)
   woken = @waitlist.waiting_for(kind)
   for done, id in woken {
@@ -362,6 +378,27 @@ spec fn agree_on_others(one: Waitlist, another: Waitlist, id: PatternId) -> Bool
   every other: PatternId {
     other == id or every kind: Text { one.has(kind, other) == another.has(kind, other) }
   }
+}
+
+// Says that the log was off from the clock until this time, and moves the clock there, however far
+// ahead that is. No baseline counts the time in between, though time limits and durations do. With
+// no clock yet, it says when the log starts.
+pub fn Counter.declare_outage(edit self, until: Moment) fails LateOutage {
+  claim fails == (old @clock is some(clock) and until < clock)
+  claim if fails or old @clock == until {
+    identical(self, old self)
+  } else {
+    @outages == old @outages + [Outage { start: old @clock else until, end: until }]
+  }
+
+  claim if succeeds { @clock == until }
+  claim identical(self, Counter { ..old self, clock: @clock, outages: @outages })
+
+  if @clock is some(clock) and until < clock { fail LateOutage { until, clock } }
+  if @clock == until { return }
+
+  @outages = proof_only(@outages + [Outage { start: @clock else until, end: until }])
+  @clock = until
 }
 
 // The greatest number of a pattern's occurrences that don't overlap in time, or none if the pattern

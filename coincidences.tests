@@ -71,6 +71,13 @@ test "a refusal about the longest gap says what was wrong" {
   ]
 }
 
+test "a late outage's refusal says what was wrong" {
+  var counter = Counter()
+  counter.play("a@5")
+  expect counter.declare_outage(at(4)) fails LateOutage(e)
+    and "{e}" == "an outage until 1970-01-01T00:00:04.000Z ends before the clock, at {at(5)}"
+}
+
 test "kinds are the same only if their text is exactly the same" {
   var counter = Counter()
   kinds = ["", " ", "a", "A", "a "]
@@ -299,7 +306,7 @@ fn Report.positions(self) -> List<Int>? { @recent?.map(event => event.position) 
 
 fn Counter.looks_like(self, other: Counter) -> Bool {
   @reports() == other.reports()
-    and (@events_recorded, @latest) == (other.events_recorded, other.latest)
+    and (@events_recorded, @latest, @clock) == (other.events_recorded, other.latest, other.clock)
     and @waitlist == other.waitlist
     and @census == other.census
 }
@@ -332,6 +339,89 @@ test "a wrong date is believed if there's no longest gap, or no clock yet" {
   expect plain.play("alarm@90") fails OutOfOrder { .. }
   wary.play("door@4000000000")
   expect wary.play("alarm@90") fails OutOfOrder { .. }
+}
+
+// A pattern's count, its period and its baseline to four places.
+fn Counter.figures(self, id: PatternId) -> (Int, Duration, Text?) {
+  report = @report_of(id)
+  (report.count, @census.period(id), report.by_chance?.to_fixed(4))
+}
+
+test "the baseline leaves out an outage, as if its time had never passed" {
+  var counter = Counter(), unbroken = Counter()
+  id = counter.add_hunch()
+  counter.play("dip@0 alarm@90 restart@300 door@1000")
+  counter.declare_outage(at(1_000_000))
+  counter.play("dip@1000100 door@1001000")
+  expect counter.figures(id) == (1, 2000s, "0.0602")
+
+  _ = unbroken.add_hunch()
+  unbroken.play("dip@0 alarm@90 restart@300 door@1000 dip@1100 door@2000")
+  expect counter.reports() == unbroken.reports()
+}
+
+test "an outage before any event says when the log starts" {
+  var counter = Counter.with_longest_gap(86_400s)
+  id = counter.add_hunch()
+  counter.declare_outage(at(1000))
+  expect counter.clock == at(1000) and counter.latest is none
+  expect counter.play("boot@0") fails OutOfOrder { .. }
+  expect counter.play("boot@4000000000") fails TooFarAhead { time: _, clock } and clock == at(1000)
+  counter.play("dip@1100 alarm@1190 restart@1400 door@3000")
+  expect counter.figures(id) == (1, 2000s, "0.0332")
+  expect counter.report_of(id).positions() == [0, 1, 2]
+}
+
+test "an outage gets past a first event that's wrongly dated 1970" {
+  var counter = Counter.with_longest_gap(86_400s)
+  id = counter.add_hunch()
+  counter.play("boot@0")
+  expect counter.play("dip@1800000100") fails TooFarAhead { .. }
+  counter.declare_outage(at(1_800_000_000))
+  expect counter.report_of(id).by_chance is none
+  counter.play("dip@1800000100 alarm@1800000190 restart@1800000400 door@1800002000")
+  expect counter.figures(id) == (1, 2000s, "0.0332")
+  expect counter.report_of(id).positions() == [1, 2, 3]
+}
+
+test "an occurrence may span an outage, if it's within its limit by real time" {
+  (restart, count, duration) = each((600, 1, some(600s)), (601, 0, none))
+  var counter = Counter()
+  id = counter.add_hunch()
+  counter.play("dip@0 door@100")
+  counter.declare_outage(at(400))
+  counter.play("alarm@500 restart@{restart}")
+  expect counter.count(id) == count and counter.report_of(id).typical_duration == duration
+}
+
+test "an outage moves the clock, never back, and isn't an event" {
+  var counter = Counter()
+  _ = counter.add_hunch()
+  dips = counter.add(["dip"], 0s)
+  counter.play("door@1000")
+  before = copy counter
+  expect counter.declare_outage(at(999)) fails LateOutage { until, clock }
+    and (until, clock) == (at(999), at(1000))
+  counter.declare_outage(at(1000))
+  expect counter.looks_like(before)
+
+  counter.declare_outage(at(5000))
+  expect counter.events_recorded == 1 and counter.latest == at(1000) and counter.clock == at(5000)
+  expect counter.play("dip@4999") fails OutOfOrder { time, latest }
+    and (time, latest) == (at(4999), at(5000))
+  counter.play("dip@5000")
+  expect counter.report_of(dips).positions() == [1]
+}
+
+test "a pattern has the same period whether it's added before or after some outages" {
+  var counter = Counter()
+  counter.play("door@0 door@200")
+  early = counter.add_hunch()
+  counter.declare_outage(at(700))
+  counter.declare_outage(at(1000))
+  late = counter.add_hunch()
+  counter.play("dip@1100 alarm@1190 restart@1400 door@3000")
+  expect counter.figures(each(early, late)) == (1, 2000s, "0.0332")
 }
 
 // A removal's number picks one of the patterns that are still there.

@@ -5,8 +5,12 @@ import ./matcher { Sighting }
 
 pub data Event { kind: Text, time: Moment }
 
-// `from` is the position of the first event that was recorded after the pattern was added.
-pub spec data Pattern { steps: List<Text>, limit: Duration, from: Int }
+// An outage that only says when the log starts has no length.
+pub data Outage { start: Moment, end: Moment }
+
+// `from` is the position of the first event that was recorded after the pattern was added, and
+// `outages_before` is how many outages had been declared by then.
+pub spec data Pattern { steps: List<Text>, limit: Duration, from: Int, outages_before: Int }
 
 pub spec fn is_in_time_order(stream: [Event]) -> Bool {
   every j in 0..stream.size {
@@ -85,11 +89,29 @@ pub spec fn Pattern.arrivals(self, stream: [Event], kind: Str) -> Int {
   if 0 <= @from <= stream.size { stream[@from..].count(event => event.kind == kind) } else { 0 }
 }
 
-// The time from the last event before the pattern was added, or else from the stream's first, to
-// the latest event.
-pub spec fn Pattern.period(self, stream: [Event]) -> Duration {
-  if stream.size == 0 or @from > stream.size { return 0s }
-  stream[stream.size - 1].time - stream[max(@from - 1, 0)].time
+// The time of the latest event, or the end of the latest outage if that's later.
+pub spec fn clock_after(stream: [Event], outages: [Outage]) -> Moment? {
+  outage = outages.last() else return stream.last()?.time
+  event = stream.last() else return outage.end
+  max(event.time, outage.end)
+}
+
+// The first time that the clock had.
+pub spec fn first_clock(stream: [Event], outages: [Outage]) -> Moment? {
+  outage = outages.first() else return stream.first()?.time
+  event = stream.first() else return outage.end
+  min(event.time, outage.end)
+}
+
+// The microseconds from the clock when the pattern was added, or else from the first time that the
+// clock had, to the clock now, less the outages in between.
+pub spec fn Pattern.period(self, stream: [Event], outages: [Outage]) -> Int {
+  if not (0 <= @from <= stream.size and 0 <= @outages_before <= outages.size) { return 0 }
+  when_added = clock_after(stream[..@from], outages[..@outages_before])
+  start = (when_added else first_clock(stream, outages)) else return 0
+  now = clock_after(stream, outages) else return 0
+  time_off = outages[@outages_before..].sum(outage => outage.end.micros() - outage.start.micros())
+  now.micros() - start.micros() - time_off
 }
 
 // Times here are in microseconds, and this one is longer before any Moment than any limit lasts.

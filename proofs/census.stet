@@ -33,12 +33,14 @@ pub proof fn survives_removal(
   id: PatternId,
   pattern: Pattern,
   stream: [Event],
+  outages: [Outage],
 ) {
-  require before.tracks(id, pattern, stream), after.starts.get(id) == before.starts.get(id)
+  require before.tracks(id, pattern, stream, outages)
+  require after.starts.get(id) == before.starts.get(id), after.uptime == before.uptime
   require every kind in pattern.steps {
     after.steps_naming(kind) > 0
       and tally_of(after.tallies, kind).events == tally_of(before.tallies, kind).events
   }
 
-  claim after.tracks(id, pattern, stream)
+  claim after.tracks(id, pattern, stream, outages)
 }
