@@ -1,5 +1,8 @@
 import sim
-import ./model { Gap, Kind, Seconds, Steps, at, counted_spans, events, greatest_count, names }
+import ./model {
+  Entry, Gap, Kind, Seconds, Steps, at, clock_of, counted_spans, events, events_of, greatest_count,
+  names, period_of,
+}
 import ./rules { Event }
 
 fn Counter.play(edit self, stream: Str) {
@@ -274,7 +277,7 @@ fn Counter.footprint(self) -> Int {
 }
 
 // Each round counts occurrences, replaces and drops partial matches, has a kind that's never seen
-// again and a late event, and adds a pattern that it then removes.
+// again, an outage and a late event, and adds a pattern that it then removes.
 fn Counter.play_round(edit self, round: Int) {
   passing = @add(["a", "passing {round}", "b"], 10s)
   for event in events("a@0 a@1 b@2 c@3 a@4 b@5 a@6 c@50 b@51 a@52 b@53") {
@@ -282,6 +285,7 @@ fn Counter.play_round(edit self, round: Int) {
     @record("passing {round}", event.time + round * 100s)
   }
 
+  @declare_outage(at(90) + round * 100s)
   @record("unrelated {round}", at(99) + round * 100s)
   expect @record("a", at(0)) fails OutOfOrder { .. }
   expect @remove(passing)
@@ -413,6 +417,18 @@ test "an outage moves the clock, never back, and isn't an event" {
   expect counter.report_of(dips).positions() == [1]
 }
 
+test "an outage or a period can span all of time" {
+  all_time = Duration.from_seconds(Int.max_value())
+  var counter = Counter.with_longest_gap(all_time)
+  id = counter.add(["a", "b"], all_time)
+  counter.record("a", at(0) - all_time)
+  is_off = each(false, true)
+  if is_off { counter.declare_outage(at(0) + all_time) }
+  counter.record("b", at(0) + all_time)
+  expect counter.report_of(id).typical_duration == all_time
+  expect counter.census.period(id) == if is_off { 0s } else { all_time }
+}
+
 test "a pattern has the same period whether it's added before or after some outages" {
   var counter = Counter()
   counter.play("door@0 door@200")
@@ -469,4 +485,68 @@ fn report_alone(watch: Watch, stream: [Event]) -> Report {
   id = counter.add(watch.steps, watch.limit)
   for event in stream[watch.from..] { counter.record(event.kind, event.time) }
   counter.report_of(id)
+}
+
+// A jump is the seconds from the clock to the time that's given.
+type Jump = Int where -1 <= it <= 5
+type LongestGap = Int where 1 <= it <= 4
+type Call = add(Steps, Seconds) | record(List<(Kind, Jump)>) | outage(Jump)
+
+test "refusals and reports follow the model, with any longest gap and outages" (
+  longest: LongestGap?,
+  calls: List<Call>,
+) {
+  var counter = if longest is some(gap) { Counter.with_longest_gap(gap * 1s) } else { Counter() }
+  var log = List<Entry>(), watches = List<Watch>()
+
+  // This one is given the same patterns and the accepted events, and is told of no outage.
+  var untold = Counter()
+  for call in calls {
+    match call {
+      :add(steps, seconds) => {
+        id = counter.add(names(steps), seconds * 1s)
+        _ = untold.add(names(steps), seconds * 1s)
+        watches.push(Watch { id, steps: names(steps), limit: seconds * 1s, from: log.size })
+      }
+      :record(moves) => for (kind, jump) in moves {
+        time = (clock_of(log) else at(0)) + jump * 1s
+        if not log.is_empty() and jump < 0 {
+          expect counter.record(kind.name, time) fails OutOfOrder(e)
+            and e.time == time
+            and e.latest == clock_of(log)
+        } else if not log.is_empty() and longest is some(gap) and jump > gap {
+          expect counter.record(kind.name, time) fails TooFarAhead(e)
+            and e.time == time
+            and e.clock == clock_of(log)
+        } else {
+          counter.record(kind.name, time)
+          untold.record(kind.name, time)
+          log.push(Entry { kind: "{kind.name}", time })
+        }
+      }
+      :outage(jump) => {
+        until = (clock_of(log) else at(0)) + jump * 1s
+        if not log.is_empty() and jump < 0 {
+          expect counter.declare_outage(until) fails LateOutage(e)
+            and e.until == until
+            and e.clock == clock_of(log)
+        } else {
+          counter.declare_outage(until)
+          log.push(Entry { kind: none, time: until })
+        }
+      }
+    }
+
+    expect counter.clock == clock_of(log) and counter.latest == untold.latest
+    expect counter.events_recorded == untold.events_recorded and counter.waitlist == untold.waitlist
+  }
+
+  for index, plain in untold.reports() {
+    watch = watches[index]
+    seen = events_of(log[watch.from..])
+    arrivals = watch.steps.map(kind => seen.count(event => event.kind == kind))
+    by_chance = chance.expected_count(arrivals, period_of(log, watch.from), watch.limit)
+    expect counter.report_of(watch.id) == Report { ..plain, id: watch.id, by_chance }
+    expect counter.count(watch.id) == greatest_count(watch.steps, watch.limit, seen)
+  }
 }

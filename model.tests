@@ -65,3 +65,25 @@ fn has_in_order(stream: [Event], steps: [Text]) -> Bool {
 
 expect greatest_count(["a", "b"], 2s, events("a@0 a@2 b@3 a@3 b@4 a@5 b@7")) == 2
 expect counted_spans(["a", "b"], 5s, events("a@0 a@2 b@3 a@3 b@4 a@5 b@7")) == [(1, 2), (5, 6)]
+
+// Something that a counter accepted: an event of some kind, or with none, the end of an outage.
+pub data Entry { kind: Text?, time: Moment }
+
+pub fn clock_of(log: [Entry]) -> Moment? { log.map(entry => entry.time).max() }
+
+pub fn events_of(log: [Entry]) -> List<Event> {
+  log.filter_map(entry => Event { kind: try entry.kind, time: entry.time })
+}
+
+// The baseline's period, for a pattern that was added after the log's first `from` entries.
+pub fn period_of(log: [Entry], from: Int) -> Duration {
+  now = clock_of(log) else return 0s
+  var period = now - (clock_of(log[..from]) else log[0].time)
+  for index in from..log.size {
+    if log[index].kind is none and clock_of(log[..index]) is some(start) {
+      period -= log[index].time - start
+    }
+  }
+
+  period
+}
