@@ -4,7 +4,7 @@
 part proofs/census
 
 import ./coincidences { PatternId }
-import ./rules { Event, Outage, Pattern }
+import ./rules { Event, Outage, Pattern, clock_after, first_clock }
 
 // A kind's tally lasts only while some step names it, so unrelated kinds take no memory.
 type Tally { events: Int = 0, steps_naming_it: Int = 0 }
@@ -25,6 +25,16 @@ pub spec fn Census.has(self, id: PatternId) -> Bool { @starts.has(id) }
 
 pub spec fn Census.steps_naming(self, kind: Str) -> Int { tally_of(@tallies, kind).steps_naming_it }
 
+// Whether the outages are over by the clock, and the uptime is no more than the time that it has
+// run.
+pub spec fn Census.spans(self, stream: [Event], outages: [Outage]) -> Bool {
+  if first_clock(stream, outages) is some(first) and clock_after(stream, outages) is some(now) {
+    0s <= @uptime <= now - first and every outage in outages { outage.start <= outage.end <= now }
+  } else {
+    @uptime == 0s
+  }
+}
+
 // Whether what's kept for a pattern is true of the stream.
 pub spec fn Census.tracks(
   self,
@@ -34,7 +44,7 @@ pub spec fn Census.tracks(
   outages: [Outage],
 ) -> Bool {
   0 <= pattern.from <= stream.size
-    and 0 <= pattern.outages_before <= outages.size
+    and is_no_later(pattern.added_at, clock_after(stream, outages))
     and @starts.get(id) is some(start)
     and 0s <= start.uptime <= @uptime
     and (@uptime - start.uptime).micros() == pattern.period(stream, outages)

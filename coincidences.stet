@@ -117,10 +117,12 @@ pub type Counter {
   // The census has the patterns and the kinds that they name, and nothing else.
   claim every id: PatternId { @census.has(id) == @matchers.has(id) }
   claim every kind: Text { @census.steps_naming(kind) == steps_naming(@matchers, kind) }
+  claim @census.spans(@stream, @outages)
   claim every id, matcher in @matchers { @census.tracks(id, matcher.pattern(), @stream, @outages) }
   // Ids are numbered in the order that they're given out, and the numbering never goes back.
   claim every id, _ in @matchers { id.number < @patterns_added }
   claim every method { @patterns_added >= old @patterns_added }
+  claim if @longest_gap is some(gap) { gap > 0s }
   claim every method { @longest_gap == old @longest_gap }
 
 spec fn Counter.pattern(self, id: PatternId) -> Pattern? {
@@ -210,7 +212,7 @@ pub fn Counter.add(edit self, take steps: List<Text>, limit: Duration) -> Patter
   claim if succeeds {
     (old self).pattern(result) is none
       and @pattern(result)
-        == Pattern { steps: old steps, limit, from: @stream.size, outages_before: @outages.size }
+        == Pattern { steps: old steps, limit, from: @stream.size, added_at: @clock }
   }
 
   claim if succeeds {
@@ -228,7 +230,7 @@ pub fn Counter.add(edit self, take steps: List<Text>, limit: Duration) -> Patter
   @patterns_added += 1
   @waitlist.add(steps[0], id)
   @census.add(id, steps)
-  @matchers[id] = Matcher(steps, limit, @events_recorded, proof_only(@outages.size))
+  @matchers[id] = Matcher(steps, limit, @events_recorded, @clock)
   proof matching.starts_on_track(@matchers[id], @stream)
   id
 }

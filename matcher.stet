@@ -24,16 +24,16 @@ pub type Matcher {
   total_duration: Duration = 0s,
   // The occurrence that was counted last, which is empty until there is one.
   pub readonly recent: List<Sighting> = [],
-  // For the claims: how many events and outages came before the pattern, and all that has been
-  // counted.
+  // For the claims: the position of the pattern's first event, the clock when it was added, and all
+  // that has been counted.
   from: ProofOnly<Int>,
-  outages_before: ProofOnly<Int>,
+  added_at: ProofOnly<Moment?>,
   pub readonly counted: ProofOnly<List<List<Sighting>>> = proof_only([]),
 }
   claim @steps.size >= 1 and @partials.size == @steps.size and @limit >= 0s
 
 pub spec fn Matcher.pattern(self) -> Pattern {
-  Pattern { steps: @steps, limit: @limit, from: @from, outages_before: @outages_before }
+  Pattern { steps: @steps, limit: @limit, from: @from, added_at: @added_at }
 }
 
 // `from` is the position of the first event that the matcher will be shown.
@@ -41,15 +41,13 @@ pub fn Matcher.new(
   take steps: List<Text>,
   limit: Duration,
   from: Int = 0,
-  outages_before: ProofOnly<Int> = no_outages(),
+  added_at: Moment? = none,
 ) -> Matcher {
   require not steps.is_empty(), limit >= 0s
 
   partials = List.filled(steps.size, List<Sighting>())
-  Matcher { steps, limit, partials, from: proof_only(from), outages_before }
+  Matcher { steps, limit, partials, from: proof_only(from), added_at: proof_only(added_at) }
 }
-
-fn no_outages() -> ProofOnly<Int> { proof_only(0) }
 
 // Whether an event of this kind could start a match or move one on. A partial match that has run
 // out of time still waits, until the next event of its kind drops it.

@@ -9,8 +9,8 @@ pub data Event { kind: Text, time: Moment }
 pub data Outage { start: Moment, end: Moment }
 
 // `from` is the position of the first event that was recorded after the pattern was added, and
-// `outages_before` is how many outages had been declared by then.
-pub spec data Pattern { steps: List<Text>, limit: Duration, from: Int, outages_before: Int }
+// `added_at` is what the clock was then.
+pub spec data Pattern { steps: List<Text>, limit: Duration, from: Int, added_at: Moment? }
 
 pub spec fn is_in_time_order(stream: [Event]) -> Bool {
   every j in 0..stream.size {
@@ -106,12 +106,18 @@ pub spec fn first_clock(stream: [Event], outages: [Outage]) -> Moment? {
 // The microseconds from the clock when the pattern was added, or else from the first time that the
 // clock had, to the clock now, less the outages in between.
 pub spec fn Pattern.period(self, stream: [Event], outages: [Outage]) -> Int {
-  if not (0 <= @from <= stream.size and 0 <= @outages_before <= outages.size) { return 0 }
-  when_added = clock_after(stream[..@from], outages[..@outages_before])
-  start = (when_added else first_clock(stream, outages)) else return 0
+  start = (@added_at else first_clock(stream, outages)) else return 0
   now = clock_after(stream, outages) else return 0
-  time_off = outages[@outages_before..].sum(outage => outage.end.micros() - outage.start.micros())
-  now.micros() - start.micros() - time_off
+  now.micros() - start.micros() - time_off(outages, start)
+}
+
+// The microseconds that the log has been off since a time that the clock had.
+pub spec fn time_off(outages: [Outage], since: Moment) -> Int {
+  outages.sum(outage => if outage.start >= since {
+    outage.end.micros() - outage.start.micros()
+  } else {
+    0
+  })
 }
 
 // Times here are in microseconds, and this one is longer before any Moment than any limit lasts.

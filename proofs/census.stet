@@ -44,3 +44,7 @@ pub proof fn survives_removal(
 
   claim after.tracks(id, pattern, stream, outages)
 }
+
+spec fn is_no_later(earlier: Moment?, clock: Moment?) -> Bool {
+  earlier is none or (earlier is some(then) and clock is some(now) and then <= now)
+}

@@ -41,7 +41,7 @@ pub spec fn Matcher.leads_to(self, next: Matcher, kind: Str, sighting: Sighting)
   next.steps == @steps
     and next.limit == @limit
     and next.from == @from
-    and next.outages_before == @outages_before
+    and next.added_at == @added_at
     and if whole.size > 0 {
       next.count == @count + 1
         and next.recent == whole
