@@ -108,6 +108,10 @@ pub type Counter {
 }
   claim @stream.size == @events_recorded and is_in_time_order(@stream)
   claim @latest == @stream.last()?.time and @clock == clock_after(@stream, @outages)
+  // No event is counted in time that the baseline leaves out.
+  claim every outage in @outages {
+    every event in @stream { not (outage.start < event.time < outage.end) }
+  }
   claim every _, matcher in @matchers { matcher.tracks(@stream) }
   // The waitlist has exactly the patterns that are waiting for each kind.
   claim every id, matcher in @matchers { lists(@waitlist, id, matcher) }
@@ -265,6 +269,15 @@ pub fn Counter.record(edit self, kind: Str, time: Moment) fails OutOfOrder | Too
   claim (fails OutOfOrder { .. }) == (old @clock is some(clock) and time < clock)
   claim (fails TooFarAhead { .. })
     == (old @clock is some(clock) and @longest_gap is some(gap) and time - clock > gap)
+  claim if fails OutOfOrder(late) { late.time == time and late.latest == old @clock }
+  claim if fails TooFarAhead(ahead) { ahead.time == time and ahead.clock == old @clock }
+
+  // A caller who has neither a longest gap nor an outage is refused only events that are out of
+  // order.
+  claim if @longest_gap is none and @outages.size == 0 {
+    fails == (old @stream).any(event => event.time > time)
+  }
+
   claim if fails {
     identical(self, old self)
   } else {
@@ -387,6 +400,7 @@ spec fn agree_on_others(one: Waitlist, another: Waitlist, id: PatternId) -> Bool
 // no clock yet, it says when the log starts.
 pub fn Counter.declare_outage(edit self, until: Moment) fails LateOutage {
   claim fails == (old @clock is some(clock) and until < clock)
+  claim if fails LateOutage(late) { late.until == until and late.clock == old @clock }
   claim if fails or old @clock == until {
     identical(self, old self)
   } else {
@@ -395,6 +409,9 @@ pub fn Counter.declare_outage(edit self, until: Moment) fails LateOutage {
 
   claim if succeeds { @clock == until }
   claim identical(self, Counter { ..old self, clock: @clock, outages: @outages })
+
+  // However long it is, it changes no count, example, typical duration or baseline.
+  claim every id: PatternId { identical(@report(id), (old self).report(id)) }
 
   if @clock is some(clock) and until < clock { fail LateOutage { until, clock } }
   if @clock == until { return }

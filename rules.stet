@@ -111,6 +111,15 @@ pub spec fn Pattern.period(self, stream: [Event], outages: [Outage]) -> Int {
   now.micros() - start.micros() - time_off(outages, start)
 }
 
+// With no outage, it runs from the last event before the pattern was added, or else from the
+// stream's first, to the latest event.
+pub proof fn period_without_outages(pattern: Pattern, stream: [Event]) {
+  require stream.size > 0, 0 <= pattern.from <= stream.size
+  require pattern.added_at == clock_after(stream[..pattern.from], [])
+  claim pattern.period(stream, [])
+    == (stream[stream.size - 1].time - stream[max(pattern.from - 1, 0)].time).micros()
+}
+
 // The microseconds that the log has been off since a time that the clock had.
 pub spec fn time_off(outages: [Outage], since: Moment) -> Int {
   outages.sum(outage => if outage.start >= since {
