@@ -62,8 +62,9 @@ fn long_pattern(step_count: Int) {
   Console.print("a pattern of {step_count} steps: {Clock.monotonic() - started}")
 }
 
-// Every event's kind is a later step of the sleepers, which never start. This takes well under a
-// second, and even a glance at each sleeper for each event would take minutes.
+// Every event's kind is a later step of the sleepers, which never start, and an outage comes before
+// each event. This takes well under a second, and even a glance at each sleeper for each event or
+// outage would take minutes.
 fn sleeping_patterns(pattern_count: Int, event_count: Int) {
   started = Clock.monotonic()
   count = tasks.isolated(limits: tasks.Limits { cpu: :total(10s) }, () => {
@@ -71,6 +72,7 @@ fn sleeping_patterns(pattern_count: Int, event_count: Int) {
     for _ in 0..pattern_count { _ = counter.add(["never", "tick", "tock"], 1h) }
     id = counter.add(["tick", "tock"], 1h)
     for second in 0..event_count {
+      counter.declare_outage(Moment.from_seconds(second) - 500ms)
       counter.record(if second % 2 == 0 { "tick" } else { "tock" }, Moment.from_seconds(second))
     }
 
@@ -90,6 +92,7 @@ fn long_stream(round_count: Int) {
     id = counter.add(["dip", "alarm"], 1m)
     for round in 0..round_count {
       time = Moment.from_seconds(round)
+      counter.declare_outage(time - 500ms)
       passing = counter.add(["dip", "sensor {round}"], 1m)
       counter.record("dip", time)
       counter.record("door {round}", time)
