@@ -27,9 +27,13 @@ with `stet build demo/main.stet -o tmp/demo && tmp/demo`.
 
 | Call | What it does |
 |-|-|
+| `Counter()` | Makes a counter with no longest gap. |
+| `Counter.with_longest_gap(gap)` | Makes one that refuses an event more than `gap` after its clock. It fails with `BadGap` if that's zero or less. |
 | `add(steps, limit)` | Starts counting a pattern in the events from now on, and returns its id. It fails with `BadPattern` if there are no steps or the limit is negative. |
 | `remove(id)` | Forgets a pattern. It returns false if it was already gone. |
-| `record(kind, time)` | Takes the next event. It fails with `OutOfOrder` if that's older than the latest. |
+| `record(kind, time)` | Takes the next event. It fails with `OutOfOrder` if that's older than the clock, or with `TooFarAhead` if it's more than the longest gap after the clock. |
+| `declare_outage(until)` | Says that the log was off from the clock until then, and moves the clock there. It fails with `LateOutage` if that's older than the clock. |
+| `clock` | The time of the latest event, or the end of the latest outage if that's later. A new counter has none. |
 | `count(id)` | Returns a pattern's count, or none if it was removed. |
 | `report(id)`, `reports()` | Return one pattern's `Report`, or all of them in the order that they were added. |
 
@@ -48,9 +52,66 @@ last. Any events may come between them, and steps may repeat a kind. Events with
 in the order that you record them. The next occurrence has to start strictly after the last one
 ended. Each is counted as soon as it ends, and is timed from the latest start that it could have had.
 
+## Wrong dates and outages
+One event that's dated far ahead would make all the true ones after it late. To refuse it, give the
+counter a longest gap. Times alone can't tell a wrong date from an outage or a quiet spell, so after
+a `TooFarAhead` it's for you to say which it was.
+- If the date is wrong, skip the event. The refusal changed nothing.
+- If the log was off, declare the outage, and record the event again.
+- If the log was on but quiet, record unrelated events to bridge the spell, at most the longest gap
+  apart, and then record the event again. Or choose a gap that's longer than any quiet spell.
+
+```stet
+import local/coincidences { Counter, TooFarAhead }
+
+fn main() {
+  var counter = Counter.with_longest_gap(24h)
+  hunch = counter.add(["dip", "alarm", "restart"], 10m)
+  counter.declare_outage(Moment.from_seconds(1000))  // This says when the log starts.
+
+  // This comes from the logger's own records, and not from the event's date.
+  back_on = Moment.from_seconds(1_000_000)
+
+  log = [
+    ("dip", 1100),
+    ("door", 4_000_000_000),  // This date is wrong.
+    ("alarm", 1190),
+    ("restart", 1400),
+    ("door", 1_001_600),  // This is the first event after the outage.
+  ]
+  for (kind, seconds) in log {
+    time = Moment.from_seconds(seconds)
+    counter.record(kind, time) catch TooFarAhead(refusal) {
+      if refusal.clock < back_on <= time <= back_on + 24h {
+        counter.declare_outage(back_on)
+        counter.record(kind, time)
+      } else {
+        Log.line("skipped: {refusal}")
+      }
+    }
+  }
+
+  report = counter.report(hunch) else panic("it hasn't been removed")
+  Console.print("count: {report.count}")  // count: 1
+  if report.by_chance is some(count) { Console.print("by chance: {count.to_fixed(3)}") }  // 0.033
+}
+```
+
+You can declare an outage on any counter, with no refusal first, but do it before you record the
+events that follow it. It isn't an event, so it has no position. Baselines leave its time out. Time
+limits and durations still go by real time, so an occurrence may span it.
+
+This has its limits:
+- A wrong date within the longest gap is believed, and true events are late until they catch up.
+- So is a first event, whatever its date, unless you gave the log's start by `declare_outage`.
+- An outage's end is believed, however far ahead it is. So don't take it from a date that you doubt.
+- An outage that nobody declares counts as quiet time.
+
 ## Reading the baseline
-`by_chance` supposes that each kind comes at random, at the steady rate that it has had since the
-pattern was added. It's a hint, and not a test of significance.
+`by_chance` supposes that each kind comes at random, at the steady rate that it has had over the
+pattern's period. That runs from the clock when the pattern was added, or else from the first time
+that the clock had, to the clock now, less the outages in between. It's a hint, and not a test of
+significance.
 - Kinds that are busy at the same hours beat it without causing each other. So does a count of 1
   against a baseline of 0.004, which may well be luck.
 - On long random streams it's within about 5% if the steps are all different. It leans high if they
@@ -59,10 +120,10 @@ pattern was added. It's a hint, and not a test of significance.
   the limit. With only a few events it can be several times too high.
 - It supposes a clock that ticks much faster than the limit, and than the events come. With times
   rounded to the minute and a limit of a minute, unrelated kinds can show a ratio of 1.4.
-- A gap in the log counts as quiet time, which makes every pattern of several steps look less likely
-  than it is. If a month's log starts with an event that's wrongly dated 1970, unrelated kinds can
-  show a ratio in the hundreds.
-- Time passes only with events. To include a quiet spell at the end, record an unrelated one.
+- A gap in the log that isn't declared as an outage counts as quiet time, which makes every
+  pattern of several steps look less likely than it is. If a month's log starts with an event that's
+  wrongly dated 1970, unrelated kinds can show a ratio in the hundreds.
+- The period grows only with events. To include a quiet spell at the end, record an unrelated one.
 
 ## Speed and memory
 A pattern keeps one partial match for each step, and nothing else of the stream. An event wakes only
@@ -82,9 +143,16 @@ These hold for any patterns and any stream, with "occurrence" as rules.stet defi
 - A report's example is the last of them. Its typical duration is their mean, rounded down to a
   microsecond, and is never more than the limit.
 - The baseline is worked out from the true number of events of each step's kind since the pattern
-  was added, and the true period. It's missing exactly when no time has passed, or several steps
-  have a limit of zero. Otherwise it's zero if a step's kind hasn't come. A limit that's longer than
-  the period counts as the period. Whether the formula is a good estimate is only tested.
+  was added, and the true period, less the declared outages. It's missing exactly when that period
+  is zero, or several steps have a limit of zero. Otherwise it's zero if a step's kind hasn't come. A
+  limit that's longer than the period counts as the period. Whether the formula is a good estimate
+  is only tested.
+- Declaring an outage leaves every report as it was, and the number of events and the latest event's
+  time too. Later counts, examples and typical durations follow the rules above, in which outages
+  play no part. No accepted event is dated strictly inside an outage.
+- With no longest gap and no outage, only an event that's older than an earlier one is refused, and
+  the period runs from the last event before the pattern was added, or else from the first, to the
+  latest.
 - The ratio is missing exactly when the baseline is, or when the count and the baseline are both
   zero. Its value is only tested.
 - Adding or removing a pattern never changes another's count, typical duration or baseline, then or
@@ -94,8 +162,9 @@ These hold for any patterns and any stream, with "occurrence" as rules.stet defi
   patterns cost no time is only tested.
 - `reports()` has each pattern once, in the order that they were added. A counter never gives out
   the same id twice, but two counters do, so use an id only with the one that returned it.
-- Only the patterns and events that the table above names are refused. A refusal changes nothing,
-  and nor does removing a pattern that's already gone.
+- Exactly the gaps, patterns, events and outages that the table above names are refused. A refused
+  event or outage gives its own time and the clock's. A refusal changes nothing, and nor does an
+  outage that ends at the clock, or removing a pattern that's already gone.
 - No index or lookup in the package can panic.
 
 ## What's only tested
@@ -104,12 +173,13 @@ These hold for any patterns and any stream, with "occurrence" as rules.stet defi
 - The ratio's value, including a ratio of zero and an infinite one.
 - That memory doesn't grow with the stream. A counter holds the same number of bytes after a hundred
   rounds of events as after two, and counts four million occurrences within a megabyte, while
-  unrelated kinds and other patterns come and go.
-- That patterns which aren't waiting cost no time: a million events pass 100,000 of them within a
-  limit on CPU time.
-- The wording of a refusal, and the times that `OutOfOrder` gives.
+  unrelated kinds, outages and other patterns come and go.
+- That patterns which aren't waiting cost no time: a million events and as many outages pass
+  100,000 of them within a limit on CPU time.
+- The wording of a refusal.
 
-The counts, examples and typical durations are also compared with a slow search of the whole stream.
+The counts, examples and typical durations are also compared with a slow search of the whole stream,
+and the refusals and periods with a slow model of the clock.
 
 ## What's checked at run time
 The running counts of events, occurrences, patterns and steps panic if they would overflow 64 bits.
