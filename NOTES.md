@@ -1,21 +1,27 @@
 # Notes
 
 ## Open questions
-- **May a late event's message be reworded?** It says "an event at … came after one at …", and the
-  second time is the clock's, which may now be the end of an outage and not an event's. Here the
-  words are kept, since a caller who declares no outage has to get every answer as before.
+None.
 
 ## Rules that must always hold
 1. A pattern's count is exactly the greatest number of its occurrences that don't overlap in time.
+   For a pattern by source, that holds of each source's count and its own occurrences.
 2. No counted occurrence takes longer than its pattern's time limit.
 3. No counted occurrence uses one event twice, or has its events out of order.
 4. Adding or removing a pattern never changes another pattern's count.
-5. An event wakes only the patterns that are waiting for its kind.
+5. An event wakes only the patterns that are waiting for its kind. One by source is waiting if it
+   starts with that kind, or if the event's own source has a partial match that needs it.
 6. An event, an outage or a pattern that's refused changes nothing.
-7. Memory depends on the patterns, and doesn't grow with the stream.
+7. Memory doesn't grow with the number of events. It depends on the patterns, and on the sources
+   that have sent a kind which some pattern by source names. Removing all such patterns frees that.
 8. Declaring an outage never changes the count, example or typical duration that the accepted events
    give, and no time in it counts toward any baseline.
 9. A longest gap and outages change no answer for a caller who uses neither.
+10. No other source's events change a source's count or typical duration, or take part in its
+    occurrences.
+11. A pattern's totals always agree with its lines.
+12. Giving events sources changes no report of a pattern that isn't by source.
+13. Recording an event, or asking for a count or one line, takes no more work with more sources.
 
 ## Other rules
 - Two kinds are the same only if their text is exactly the same. Any text will do, even an empty one.
@@ -28,6 +34,7 @@
   later. A new counter has none, and takes any time for its first event or outage.
 - An event or an outage's end that's older than the clock is refused as late. An event that's more
   than the longest gap after the clock is refused as too far ahead. Each refusal gives both times.
+  A late event's message is "an event at … is older than the clock, at …".
 - A counter has a longest gap only if it was made with one, which has to be more than zero.
 - An outage runs from the clock to the time given, and moves the clock there, however far ahead that
   is. One that ends at the clock changes nothing. With no clock yet, it says when the log starts.
@@ -46,3 +53,14 @@
 - There's no ratio if there's no baseline, or if the count and the baseline are both zero. It's
   infinite if the pattern occurred, and chance is too small for a float to hold.
 - A pattern may have any number of steps, at the cost that README.md gives.
+- Sources are compared as kinds are, and aren't declared. An empty source isn't the same as none.
+- Positions, the clock, the longest gap, outages and refusals belong to the whole counter.
+- A pattern by source is counted in each source's events separately, and passes over those with no
+  source. Occurrences on different sources may overlap, and all count.
+- It has a line for each source that has sent one of its kinds since it was added. The highest count
+  comes first, and ties go by the sources' code points. Any other pattern has no lines.
+- A line's baseline uses its source's own numbers of events, over the whole pattern's period.
+- The pattern's count is the sum of its lines', and its typical duration is the mean of all their
+  occurrences. Its example is the one whose last event was recorded last.
+- Its baseline is missing just when any other pattern's would be. Otherwise it's the sum of its
+  lines', or zero with no lines.
