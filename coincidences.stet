@@ -68,7 +68,7 @@ BadGap is Shown {
 pub data OutOfOrder { time: Moment, latest: Moment }
 
 OutOfOrder is Shown {
-  fn text(self) -> Text { "an event at {@time} came after one at {@latest}" }
+  fn text(self) -> Text { "an event at {@time} is older than the clock, at {@latest}" }
 }
 
 // An event was more than the longest gap after the counter's clock.

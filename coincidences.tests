@@ -59,7 +59,7 @@ test "a refusal says what was wrong" {
   expect messages == [
     "a pattern needs at least one step",
     "a pattern's time limit can't be negative",
-    "an event at 1970-01-01T00:00:04.000Z came after one at 1970-01-01T00:00:05.000Z",
+    "an event at 1970-01-01T00:00:04.000Z is older than the clock, at 1970-01-01T00:00:05.000Z",
   ]
 }
 
