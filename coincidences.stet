@@ -9,7 +9,7 @@ import ./census { Census }
 import ./chance
 import ./matcher as matching { Matcher }
 import ./rules { Event, Outage, Pattern, clock_after, is_in_time_order, is_mean_time }
-import ./waitlist { Waitlist }
+import ./waitlist { Waitlist, lists, wake }
 
 // Names a pattern in the Counter that returned it. A Counter never gives out the same one twice.
 pub type PatternId { number: Int }
@@ -160,11 +160,6 @@ spec fn Counter.is_true(self, report: Report) -> Bool {
     } else {
       true
     }
-}
-
-// Whether a pattern is listed under just the kinds that it waits for.
-spec fn lists(waitlist: Waitlist, id: PatternId, matcher: Matcher) -> Bool {
-  every kind: Text { waitlist.has(kind, id) == matcher.is_waiting_for(kind) }
 }
 
 spec fn steps_naming(matchers: Map<PatternId, Matcher>, kind: Text) -> Int {
@@ -335,63 +330,6 @@ pub fn Counter.record(edit self, kind: Str, time: Moment) fails OutOfOrder | Too
     }
 
     matching.stays_on_track(before, matcher, old @stream, @stream, kind, sighting)
-  }
-}
-
-// Shows an event to a pattern, and then lists the pattern under just the kinds that it now waits
-// for.
-fn wake(
-  edit matcher: Matcher,
-  edit waitlist: Waitlist,
-  id: PatternId,
-  kind: Str,
-  sighting: Sighting,
-) {
-  proved require lists(waitlist, id, matcher)
-  claim (old matcher).leads_to(matcher, kind, sighting)
-  claim lists(waitlist, id, matcher)
-  claim agree_on_others(waitlist, old waitlist, id)
-
-  count_before = matcher.count
-  matcher.see(kind, sighting)
-  if matcher.count > count_before {
-    for done, step in matcher.steps {
-      invariant every any_kind: Text {
-        waitlist.has(any_kind, id)
-          == (any_kind == matcher.steps[0]
-            or ((old waitlist).has(any_kind, id) and not matcher.steps[..done].has(any_kind)))
-      }
-
-      if step != matcher.steps[0] { waitlist.remove(step, id) }
-    }
-
-    return
-  }
-
-  if not matcher.waits_for(kind) { waitlist.remove(kind, id) }
-  for step in 1..matcher.steps.size {
-    invariant agree_on_others(waitlist, old waitlist, id)
-    invariant every any_kind: Text {
-      if waitlist.has(any_kind, id) { matcher.is_waiting_for(any_kind) }
-    }
-
-    invariant every any_kind: Text {
-      if (old waitlist).has(any_kind, id) and matcher.is_waiting_for(any_kind) {
-        waitlist.has(any_kind, id)
-      }
-    }
-
-    invariant every done in 1..step {
-      if matcher.has_just_reached(done, sighting) { waitlist.has(matcher.steps[done], id) }
-    }
-
-    if matcher.has_just_reached(step, sighting) { waitlist.add(matcher.steps[step], id) }
-  }
-}
-
-spec fn agree_on_others(one: Waitlist, another: Waitlist, id: PatternId) -> Bool {
-  every other: PatternId {
-    other == id or every kind: Text { one.has(kind, other) == another.has(kind, other) }
   }
 }
 

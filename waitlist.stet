@@ -1,6 +1,7 @@
 // Says which patterns are waiting for each kind of event, so that an event wakes no others.
 
 import ./coincidences { PatternId }
+import ./matcher { Matcher, Sighting }
 
 pub type Waitlist { by_kind: Map<Text, Set<PatternId>> }
 
@@ -55,5 +56,67 @@ pub fn Waitlist.forget(edit self, kinds: [Text], id: PatternId) {
   for kind in kinds {
     @remove(kind, id)
     if @by_kind.get(kind) is some(waiting) and waiting.is_empty() { @by_kind.swap_remove(kind) }
+  }
+}
+
+// Whether a pattern is listed under just the kinds that it waits for.
+pub spec fn lists(waitlist: Waitlist, id: PatternId, matcher: Matcher) -> Bool {
+  every kind: Text { waitlist.has(kind, id) == matcher.is_waiting_for(kind) }
+}
+
+// Shows an event to a pattern, and then lists the pattern under just the kinds that it now waits
+// for.
+pub fn wake(
+  edit matcher: Matcher,
+  edit waitlist: Waitlist,
+  id: PatternId,
+  kind: Str,
+  sighting: Sighting,
+) {
+  proved require lists(waitlist, id, matcher)
+  claim (old matcher).leads_to(matcher, kind, sighting)
+  claim lists(waitlist, id, matcher)
+  claim agree_on_others(waitlist, old waitlist, id)
+
+  count_before = matcher.count
+  matcher.see(kind, sighting)
+  if matcher.count > count_before {
+    for done, step in matcher.steps {
+      invariant every any_kind: Text {
+        waitlist.has(any_kind, id)
+          == (any_kind == matcher.steps[0]
+            or ((old waitlist).has(any_kind, id) and not matcher.steps[..done].has(any_kind)))
+      }
+
+      if step != matcher.steps[0] { waitlist.remove(step, id) }
+    }
+
+    return
+  }
+
+  if not matcher.waits_for(kind) { waitlist.remove(kind, id) }
+  for step in 1..matcher.steps.size {
+    invariant agree_on_others(waitlist, old waitlist, id)
+    invariant every any_kind: Text {
+      if waitlist.has(any_kind, id) { matcher.is_waiting_for(any_kind) }
+    }
+
+    invariant every any_kind: Text {
+      if (old waitlist).has(any_kind, id) and matcher.is_waiting_for(any_kind) {
+        waitlist.has(any_kind, id)
+      }
+    }
+
+    invariant every done in 1..step {
+      if matcher.has_just_reached(done, sighting) { waitlist.has(matcher.steps[done], id) }
+    }
+
+    if matcher.has_just_reached(step, sighting) { waitlist.add(matcher.steps[step], id) }
+  }
+}
+
+spec fn agree_on_others(one: Waitlist, another: Waitlist, id: PatternId) -> Bool {
+  every other: PatternId {
+    other == id or every kind: Text { one.has(kind, other) == another.has(kind, other) }
   }
 }
