@@ -9,6 +9,8 @@ import ./census { Census }
 import ./chance
 import ./matcher as matching { Matcher }
 import ./rules { Event, Outage, Pattern, clock_after, is_in_time_order, is_mean_time }
+import ./sources { Sources }
+import ./split { Split }
 import ./waitlist { Waitlist, lists, wake }
 
 // Names a pattern in the Counter that returned it. A Counter never gives out the same one twice.
@@ -91,9 +93,11 @@ LateOutage is Shown {
 
 // Watches one stream of events for any number of patterns.
 pub type Counter {
+  // These are for the patterns that take every event, and `sources` has the rest.
   matchers: Map<PatternId, Matcher>,
   waitlist: Waitlist,
   census: Census,
+  sources: Sources,
   longest_gap: Duration? = none,
   patterns_added: Int = 0,
   // How many events have been recorded, which is also the position that the next one will get.
@@ -186,7 +190,7 @@ pub fn Counter.new() -> Counter {
   claim result.stream.size == 0 and every id: PatternId { result.pattern(id) is none }
   claim result.outages.size == 0 and result.longest_gap is none
 
-  Counter { matchers: Map(), waitlist: Waitlist(), census: Census() }
+  Counter { matchers: Map(), waitlist: Waitlist(), census: Census(), sources: Sources() }
 }
 
 // Makes a counter that refuses an event that's more than `longest_gap` after its clock, so that one
@@ -222,15 +226,30 @@ pub fn Counter.add(edit self, take steps: List<Text>, limit: Duration) -> Patter
     }
   }
 
+  id = @next_id(steps, limit)
+  @waitlist.add(steps[0], id)
+  @census.add(id, steps)
+  @matchers[id] = Matcher(steps, limit, @events_recorded, @clock)
+  proof matching.starts_on_track(@matchers[id], @stream)
+  id
+}
+
+// Starts to count a pattern for each source separately, in just that source's events from now on.
+// It passes over events that have no source.
+pub fn Counter.add_by_source(edit self, take steps: List<Text>, limit: Duration) -> PatternId
+    fails BadPattern {
+  id = @next_id(steps, limit)
+  @sources.add(id, Split(steps, limit))
+  id
+}
+
+// Gives a pattern of either sort its id, or refuses it.
+fn Counter.next_id(edit self, steps: [Text], limit: Duration) -> PatternId fails BadPattern {
   if steps.is_empty() { fail BadPattern.no_steps }
   if limit < 0s { fail BadPattern.negative_limit }
 
   id = PatternId { number: @patterns_added }
   @patterns_added += 1
-  @waitlist.add(steps[0], id)
-  @census.add(id, steps)
-  @matchers[id] = Matcher(steps, limit, @events_recorded, @clock)
-  proof matching.starts_on_track(@matchers[id], @stream)
   id
 }
 
@@ -244,7 +263,7 @@ pub fn Counter.remove(edit self, id: PatternId) -> Bool {
       or (@pattern(other) == (old self).pattern(other) and @count(other) == (old self).count(other))
   }
 
-  matcher = @matchers.swap_remove(id) else return false
+  matcher = @matchers.swap_remove(id) else return @sources.remove(id)
   @waitlist.forget(matcher.steps, id)
   @census.remove(id, matcher.steps)
   prove every other, kept in @matchers {
@@ -259,8 +278,9 @@ pub fn Counter.remove(edit self, id: PatternId) -> Bool {
 
 // Takes the next event of the stream. Events with the same time are in the order that they're
 // recorded. One that's older than the clock is refused, and so is one that's more than the longest
-// gap after it.
-pub fn Counter.record(edit self, kind: Str, time: Moment) fails OutOfOrder | TooFarAhead {
+// gap after it. Its source may be any text, and only the patterns by source take notice of that.
+pub fn Counter.record(edit self, kind: Str, time: Moment, source: Str? = none)
+    fails OutOfOrder | TooFarAhead {
   claim (fails OutOfOrder { .. }) == (old @clock is some(clock) and time < clock)
   claim (fails TooFarAhead { .. })
     == (old @clock is some(clock) and @longest_gap is some(gap) and time - clock > gap)
@@ -297,6 +317,7 @@ pub fn Counter.record(edit self, kind: Str, time: Moment) fails OutOfOrder | Too
   @clock = time
   @stream = proof_only(@stream + [Event { kind, time }])
   prove matching.extends(old @stream, @stream, kind, sighting)
+  if source is some(name) { @sources.record(name, kind, sighting) }
   woken = @waitlist.waiting_for(kind)
   for done, id in woken {
     invariant every other, matcher in @matchers {
@@ -359,12 +380,12 @@ pub fn Counter.declare_outage(edit self, until: Moment) fails LateOutage {
 }
 
 // The greatest number of a pattern's occurrences that don't overlap in time, or none if the pattern
-// has been removed.
+// has been removed. For a pattern by source, it's the sum of that for each source.
 pub fn Counter.count(self, id: PatternId) -> Int? {
   claim (result is none) == (@pattern(id) is none)
   claim if result is some(count) { @is_exact(id, count) }
 
-  matcher = try @matchers.get(id)
+  matcher = @matchers.get(id) else return @sources.splits.get(id)?.count
   proof matching.counts_the_most(matcher, @stream)
   matcher.count
 }

@@ -6,7 +6,7 @@ import ./model {
 import ./rules { Event }
 
 fn Counter.play(edit self, stream: Str) {
-  for event in events(stream) { @record(event.kind, event.time) }
+  for event in events(stream) { @record(event.kind, event.time, event.source) }
 }
 
 test "patterns that share events are each counted in full" {

@@ -13,11 +13,13 @@ pub fn at(seconds: Int) -> Moment { Moment.from_seconds(seconds) }
 
 pub fn names(kinds: [Kind]) -> List<Text> { kinds.map(kind => "{kind.name}") }
 
-// Reads a stream such as "dip@0 alarm@5", whose times are in seconds.
+// Reads a stream such as "dip@0 alarm@5", whose times are in seconds. "dip@0/A" is from source A,
+// and "dip@0/" is from the source whose text is empty.
 pub fn events(text: Str) -> List<Event> {
   text.words().map(word => {
-    (kind, seconds) = word.cut('@')
-    Event { kind, time: at(seconds?.to_int() else panic("{word} has no time")) }
+    (event, source) = word.cut('/')
+    (kind, seconds) = event.cut('@')
+    Event { kind, time: at(seconds?.to_int() else panic("{word} has no time")), source }
   })
 }
 

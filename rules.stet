@@ -3,7 +3,7 @@
 
 import ./matcher { Sighting }
 
-pub data Event { kind: Text, time: Moment }
+pub data Event { kind: Text, time: Moment, source: Text? = none }
 
 // An outage that only says when the log starts has no length.
 pub data Outage { start: Moment, end: Moment }

@@ -11,6 +11,8 @@ pub spec fn Waitlist.has(self, kind: Str, id: PatternId) -> Bool {
 
 pub fn Waitlist.new() -> Waitlist { Waitlist { by_kind: Map() } }
 
+pub fn Waitlist.is_empty(self) -> Bool { @by_kind.is_empty() }
+
 pub fn Waitlist.waiting_for(self, kind: Str) -> List<PatternId> {
   claim every id: PatternId { result.has(id) == @has(kind, id) }
   claim every j in 0..result.size {

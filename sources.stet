@@ -1,0 +1,48 @@
+// Keeps the patterns by source, and shows each event to those that its source has waiting.
+
+import ./coincidences { PatternId }
+import ./matcher { Sighting }
+import ./split { Split }
+import ./waitlist { Waitlist }
+
+pub type Sources {
+  pub readonly splits: Map<PatternId, Split>,
+  // Each pattern is under its first step's kind, which it waits for from any source.
+  starters: Waitlist,
+  // A source has one while some pattern has a matcher for it.
+  waitlists: Map<Text, Waitlist>,
+}
+
+pub fn Sources.new() -> Sources {
+  Sources { splits: Map(), starters: Waitlist(), waitlists: Map() }
+}
+
+pub fn Sources.add(edit self, id: PatternId, take split: Split) {
+  @starters.add(split.steps[0], id)
+  @splits[id] = split
+}
+
+// Returns false if there's no such pattern.
+pub fn Sources.remove(edit self, id: PatternId) -> Bool {
+  split = @splits.swap_remove(id) else return false
+  @starters.forget(split.steps, id)
+  for source, _ in split.matchers {
+    @waitlists[source].forget(split.steps, id)
+    if @waitlists[source].is_empty() { @waitlists.swap_remove(source) }
+  }
+
+  // A map keeps the room of the entries that it has lost.
+  if not split.matchers.is_empty() { @waitlists.shrink_to_fit() }
+  true
+}
+
+pub fn Sources.record(edit self, source: Str, kind: Str, sighting: Sighting) {
+  starting = @starters.waiting_for(kind)
+  if starting.is_empty() and not @waitlists.has(source) { return }
+
+  edit waitlist = @waitlists.get_or_insert_by(source, () => Waitlist())
+  for id in starting { @splits[id].admit(source, edit waitlist, id) }
+  for id in waitlist.waiting_for(kind) {
+    @splits[id].see(source, edit waitlist, id, kind, sighting)
+  }
+}
