@@ -2,6 +2,7 @@
 
 import ./coincidences { PatternId }
 import ./matcher { Sighting }
+import ./source_census { SourceCensus }
 import ./split { Split }
 import ./waitlist { Waitlist }
 
@@ -11,14 +12,16 @@ pub type Sources {
   starters: Waitlist,
   // A source has one while some pattern has a matcher for it.
   waitlists: Map<Text, Waitlist>,
+  census: SourceCensus,
 }
 
 pub fn Sources.new() -> Sources {
-  Sources { splits: Map(), starters: Waitlist(), waitlists: Map() }
+  Sources { splits: Map(), starters: Waitlist(), waitlists: Map(), census: SourceCensus() }
 }
 
 pub fn Sources.add(edit self, id: PatternId, take split: Split) {
   @starters.add(split.steps[0], id)
+  @census.add(id, split.steps)
   @splits[id] = split
 }
 
@@ -26,6 +29,7 @@ pub fn Sources.add(edit self, id: PatternId, take split: Split) {
 pub fn Sources.remove(edit self, id: PatternId) -> Bool {
   split = @splits.swap_remove(id) else return false
   @starters.forget(split.steps, id)
+  @census.remove(id, split.steps)
   for source, _ in split.matchers {
     @waitlists[source].forget(split.steps, id)
     if @waitlists[source].is_empty() { @waitlists.swap_remove(source) }
@@ -37,6 +41,7 @@ pub fn Sources.remove(edit self, id: PatternId) -> Bool {
 }
 
 pub fn Sources.record(edit self, source: Str, kind: Str, sighting: Sighting) {
+  @census.record(source, kind)
   starting = @starters.waiting_for(kind)
   if starting.is_empty() and not @waitlists.has(source) { return }
 
