@@ -42,8 +42,27 @@ pub data Report {
 pub fn Report.ratio_to_chance(self) -> F64? {
   claim (result is none) == (@by_chance is none or (@count == 0 and @by_chance == 0.0))
 
-  by_chance = try @by_chance
-  if @count == 0 and by_chance == 0.0 { none } else { F64(@count) / by_chance }
+  ratio(@count, try @by_chance)
+}
+
+// What has been seen of a pattern by source in one source's events. The figures are as in a Report.
+pub data Line {
+  source: Text,
+  count: Int,
+  typical_duration: Duration?,
+  recent: List<Sighting>?,
+  // This comes from the source's own numbers of events, over the whole pattern's period.
+  by_chance: F64?,
+}
+
+pub fn Line.ratio_to_chance(self) -> F64? {
+  claim (result is none) == (@by_chance is none or (@count == 0 and @by_chance == 0.0))
+
+  ratio(@count, try @by_chance)
+}
+
+fn ratio(count: Int, by_chance: F64) -> F64? {
+  if count == 0 and by_chance == 0.0 { none } else { F64(count) / by_chance }
 }
 
 pub type BadPattern = no_steps | negative_limit
@@ -239,7 +258,7 @@ pub fn Counter.add(edit self, take steps: List<Text>, limit: Duration) -> Patter
 pub fn Counter.add_by_source(edit self, take steps: List<Text>, limit: Duration) -> PatternId
     fails BadPattern {
   id = @next_id(steps, limit)
-  @sources.add(id, Split(steps, limit))
+  @sources.add(id, Split(steps, limit, @census.uptime))
   id
 }
 
@@ -398,6 +417,12 @@ pub fn Counter.report(self, id: PatternId) -> Report? {
   if @matchers.has(id) { @describe(id) } else { none }
 }
 
+// One source's line of a pattern by source. It's none if the source has sent none of the pattern's
+// kinds since that was added, or if the pattern isn't by source or has been removed.
+pub fn Counter.line(self, id: PatternId, source: Str) -> Line? {
+  @sources.line(id, source, @census.uptime)
+}
+
 // Reports on every pattern, in the order that they were added.
 pub fn Counter.reports(self) -> List<Report> {
   claim result.size == @matchers.size and every report in result { @is_true(report) }
@@ -425,7 +450,7 @@ fn Counter.describe(self, id: PatternId) -> Report {
     limit: matcher.limit,
     count: matcher.count,
     typical_duration: matcher.mean_duration(),
-    recent: if matcher.recent.is_empty() { none } else { matcher.recent },
+    recent: matcher.example(),
     by_chance: chance.expected_count(events, @census.period(id), matcher.limit),
   }
 }

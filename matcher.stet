@@ -136,3 +136,7 @@ fn Matcher.count_occurrence(edit self) {
 pub fn Matcher.mean_duration(self) -> Duration? {
   if @count == 0 { none } else { @total_duration / @count }
 }
+
+pub fn Matcher.example(self) -> List<Sighting>? {
+  if @recent.is_empty() { none } else { @recent }
+}

@@ -1,6 +1,7 @@
 // Keeps the patterns by source, and shows each event to those that its source has waiting.
 
-import ./coincidences { PatternId }
+import ./chance
+import ./coincidences { Line, PatternId }
 import ./matcher { Sighting }
 import ./source_census { SourceCensus }
 import ./split { Split }
@@ -49,5 +50,24 @@ pub fn Sources.record(edit self, source: Str, kind: Str, sighting: Sighting) {
   for id in starting { @splits[id].admit(source, edit waitlist, id) }
   for id in waitlist.waiting_for(kind) {
     @splits[id].see(source, edit waitlist, id, kind, sighting)
+  }
+}
+
+// `uptime` is how long the log has been on, in all.
+pub fn Sources.line(self, id: PatternId, source: Str, uptime: Duration) -> Line? {
+  split = try @splits.get(id)
+  if @census.events(id, split.steps, source).all(count => count == 0) { return none }
+  @line_of(id, source, uptime)
+}
+
+fn Sources.line_of(self, id: PatternId, source: Str, uptime: Duration) -> Line {
+  split = @splits[id]
+  events = @census.events(id, split.steps, source)
+  by_chance = chance.expected_count(events, uptime - split.prior_uptime, split.limit)
+  if split.matchers.get(source) is some(matcher) {
+    typical_duration = matcher.mean_duration()
+    Line { source, count: matcher.count, typical_duration, recent: matcher.example(), by_chance }
+  } else {
+    Line { source, count: 0, typical_duration: none, recent: none, by_chance }
   }
 }

@@ -46,7 +46,7 @@ test "a pattern by source is refused and removed like any other" {
 test "a pattern is woken for a step only by a source that has a partial match waiting there" {
   var sources = Sources(), counter = Counter()
   id = counter.add_by_source(["a", "b", "c"], 10s)
-  sources.add(id, Split(["a", "b", "c"], 10s))
+  sources.add(id, Split(["a", "b", "c"], 10s, 0s))
   woken_by = ["|", "a b|", "a b|", "a c|", "a c|a b", "a|a b", "a|a"]
   for position, event in events("c@0/X a@1/X b@2/Y b@2/X a@3/Y c@4/X b@99/Y") {
     sources.record(event.source else panic("it has one"), event.kind, Sighting {
@@ -63,4 +63,25 @@ test "a pattern is woken for a step only by a source that has a partial match wa
   }
 
   expect sources.remove(id) and sources.starters.is_empty() and sources.waitlists.is_empty()
+}
+
+fn positions(example: List<Sighting>?) -> List<Int>? { example?.map(event => event.position) }
+
+test "a line has its source's own count, duration, example, baseline and ratio" {
+  var (counter, id, _) = both_ways()
+  counter.play("dip@0/A dip@10/B alarm@50/B alarm@90/A restart@300/A restart@411/B door@2000")
+  (source, duration, example) = each(("A", 300s, [0, 3, 4]), ("B", 401s, [1, 2, 5]))
+  line = counter.line(id, source) else panic("it has sent events")
+  expect line.source == source and line.count == 1 and line.typical_duration == duration
+  expect positions(line.recent) == example
+  expect line.by_chance?.to_fixed(4) == "0.0332" and line.ratio_to_chance()?.to_fixed(0) == "30"
+}
+
+test "a source has a line once it has sent any of the pattern's kinds" {
+  var (counter, id, plain) = both_ways()
+  counter.play("restart@0/A door@10/B dip@20")
+  expect counter.line(id, "A")
+    == Line { source: "A", count: 0, typical_duration: none, recent: none, by_chance: 0.0 }
+  expect counter.line(id, each("B", "a", "A ", "")) is none and counter.line(plain, "A") is none
+  expect counter.remove(id) and counter.line(id, "A") is none
 }

@@ -7,6 +7,8 @@ import ./waitlist { Waitlist, wake }
 pub type Split {
   pub readonly steps: List<Text>,
   pub readonly limit: Duration,
+  // How long the log had been on when the pattern was added.
+  pub readonly prior_uptime: Duration,
   // A source has one once it has sent the first step's kind. Until then it can have no match.
   pub readonly matchers: Map<Text, Matcher>,
   // The sum of their counts, which is kept so that asking for it visits none of them.
@@ -14,10 +16,10 @@ pub type Split {
 }
   claim @steps.size >= 1 and @limit >= 0s
 
-pub fn Split.new(take steps: List<Text>, limit: Duration) -> Split {
+pub fn Split.new(take steps: List<Text>, limit: Duration, prior_uptime: Duration) -> Split {
   require not steps.is_empty(), limit >= 0s
 
-  Split { steps, limit, matchers: Map() }
+  Split { steps, limit, prior_uptime, matchers: Map() }
 }
 
 // Gives a source its matcher, unless it has one, and puts that on the source's waitlist.
