@@ -14,14 +14,19 @@ const slices_per_step = 50
 // Once the chance of still waiting is this small, the rest of the wait adds nothing.
 const negligible = 1e-12
 
-// `events` has the number of events of each step's kind that came in the period. Returns none if
-// the events would have to share one instant, as the odds of that depend only on the clock's tick.
+// There's no estimate if the events would have to share one instant, as the odds of that depend
+// only on the clock's tick.
+pub fn has_estimate(step_count: Int, period: Duration, limit: Duration) -> Bool {
+  period != 0s and (limit != 0s or step_count <= 1)
+}
+
+// `events` has the number of events of each step's kind that came in the period.
 pub fn expected_count(events: [Int], period: Duration, limit: Duration) -> F64? {
   require not events.is_empty(), period >= 0s, limit >= 0s
   claim (result is none) == (period == 0s or (limit == 0s and events.size > 1))
   claim if result is some(count) and events.has(0) { count == 0.0 }
 
-  if period == 0s or (limit == 0s and events.size > 1) { return none }
+  if not has_estimate(events.size, period, limit) { return none }
   if events.has(0) { return 0.0 }
 
   // With the period as the unit of time, a kind's rate is its number of events.

@@ -21,7 +21,8 @@ PatternId is Equal
 // One event of an occurrence, with its `time` and its `position` in the stream, from 0.
 pub type Sighting = matching.Sighting
 
-// What has been seen of one pattern since it was added.
+// What has been seen of one pattern since it was added. For a pattern by source, the figures are
+// the totals of its lines.
 pub data Report {
   id: PatternId,
   steps: List<Text>,
@@ -35,6 +36,12 @@ pub data Report {
   // Roughly the count to expect if each kind came at random, at the rate that it has had. It's none
   // until time has passed, or if several steps have a limit of zero.
   by_chance: F64?,
+  is_by_source: Bool = false,
+  // The source of `recent`, if the pattern is by source.
+  recent_source: Text? = none,
+  // One for each source that has sent one of the pattern's kinds, if it's by source. The highest
+  // count comes first, and ties go by the sources' code points.
+  lines: List<Line> = [],
 }
 
 // How many times more often the pattern occurred than chance would suggest. That's none if there's
@@ -414,7 +421,7 @@ pub fn Counter.report(self, id: PatternId) -> Report? {
   claim (result is none) == (@pattern(id) is none)
   claim if result is some(report) { report.id == id and @is_true(report) }
 
-  if @matchers.has(id) { @describe(id) } else { none }
+  if @matchers.has(id) or @sources.splits.has(id) { @describe(id) } else { none }
 }
 
 // One source's line of a pattern by source. It's none if the source has sent none of the pattern's
@@ -431,16 +438,16 @@ pub fn Counter.reports(self) -> List<Report> {
     every i in 0..j { result[i].id.number < result[j].id.number }
   }
 
-  var ids = @matchers.keys()
+  var ids = @matchers.keys() + @sources.splits.keys()
   ids.sort_by_int(id => id.number)
   ids.map(id => @describe(id))
 }
 
 fn Counter.describe(self, id: PatternId) -> Report {
-  require @matchers.has(id)
+  require @matchers.has(id) or @sources.splits.has(id)
   claim result.id == id and @is_true(result)
 
-  matcher = @matchers[id]
+  matcher = @matchers.get(id) else return @sources.report(id, @census.uptime)
   proof matching.counts_the_most(matcher, @stream)
   proof matching.times_the_mean(matcher, @stream)
   events = @census.events(id, matcher.steps)

@@ -21,7 +21,7 @@ pub type Matcher {
   partials: List<List<Sighting>>,
   pub readonly count: Int = 0,
   // The counted occurrences don't overlap, so their total is no longer than the stream.
-  total_duration: Duration = 0s,
+  pub readonly total_duration: Duration = 0s,
   // The occurrence that was counted last, which is empty until there is one.
   pub readonly recent: List<Sighting> = [],
   // For the claims: the position of the pattern's first event, the clock when it was added, and all

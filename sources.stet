@@ -1,7 +1,7 @@
 // Keeps the patterns by source, and shows each event to those that its source has waiting.
 
 import ./chance
-import ./coincidences { Line, PatternId }
+import ./coincidences { Line, PatternId, Report }
 import ./matcher { Sighting }
 import ./source_census { SourceCensus }
 import ./split { Split }
@@ -54,6 +54,32 @@ pub fn Sources.record(edit self, source: Str, kind: Str, sighting: Sighting) {
 }
 
 // `uptime` is how long the log has been on, in all.
+pub fn Sources.report(self, id: PatternId, uptime: Duration) -> Report {
+  split = @splits[id]
+  var lines = @census.senders(id, split.steps).map(source => @line_of(id, source, uptime))
+  lines.sort_by(line => (-line.count, line.source[..]))
+  latest = counted_last(lines)
+  has_baseline = chance.has_estimate(split.steps.size, uptime - split.prior_uptime, split.limit)
+  Report {
+    id,
+    steps: split.steps,
+    limit: split.limit,
+    count: split.count,
+    typical_duration: split.mean_duration(),
+    recent: latest?.recent,
+    by_chance: if has_baseline { lines.filter_map(line => line.by_chance).sum() } else { none },
+    is_by_source: true,
+    recent_source: latest?.source,
+    lines,
+  }
+}
+
+// The line whose example was counted last, if any has one. Times can tie, and positions can't.
+fn counted_last(lines: [Line]) -> read Line? {
+  latest = try lines.max_by(line => line.recent?.last()?.position else -1)
+  if latest.recent is none { none } else { latest }
+}
+
 pub fn Sources.line(self, id: PatternId, source: Str, uptime: Duration) -> Line? {
   split = try @splits.get(id)
   if @census.events(id, split.steps, source).all(count => count == 0) { return none }

@@ -1,4 +1,4 @@
-import ./coincidences { Counter }
+import ./coincidences { Counter, OutOfOrder, TooFarAhead }
 import ./model { at, events }
 
 fn Counter.play(edit self, stream: Str) {
@@ -15,16 +15,44 @@ fn both_ways() -> (Counter, PatternId, PatternId) {
   (counter, by_source, plain)
 }
 
+fn Counter.report_of(self, id: PatternId) -> Report { @report(id) else panic("it was removed") }
+
+fn positions(example: List<Sighting>?) -> List<Int>? { example?.map(event => event.position) }
+
+fn rounded(by_chance: F64?) -> Text { by_chance?.to_fixed(4) else "none" }
+
+// The count and the baseline, and then each line's source, count and baseline.
+fn Report.figures(self) -> Text {
+  lines = @lines.map(line => "; {line.source} {line.count} {rounded(line.by_chance)}")
+  "{@count} {rounded(@by_chance)}{lines.join("")}"
+}
+
 test "one source's events are no part of another's occurrences" {
   var (counter, id, plain) = both_ways()
   counter.play("dip@0/A alarm@90/B restart@300/A door@2000")
   expect counter.count(plain) == 1 and counter.count(id) == 0
+  expect counter.report_of(plain).figures() == "1 0.0332"
+
+  report = counter.report_of(id)
+  expect report.is_by_source and not counter.report_of(plain).is_by_source
+  expect report.figures() == "0 0.0000; A 0 0.0000; B 0 0.0000"
+  expect report.typical_duration is none and report.ratio_to_chance() is none
+  expect report.recent is none and report.recent_source is none
 }
 
 test "occurrences on different sources may overlap, and all count" {
   var (counter, id, plain) = both_ways()
   counter.play("dip@0/A dip@10/B alarm@50/B alarm@90/A restart@300/A restart@411/B door@2000")
   expect counter.count(plain) == 1 and counter.count(id) == 2
+  whole = counter.report_of(plain)
+  expect whole.figures() == "1 0.1950" and whole.typical_duration == 290s
+  expect whole.recent_source is none
+
+  report = counter.report_of(id)
+  expect report.figures() == "2 0.0665; A 1 0.0332; B 1 0.0332"
+  expect report.typical_duration == 350.5s
+  expect report.recent_source == "B" and positions(report.recent) == [1, 2, 5]
+  expect report.lines == ["A", "B"].filter_map(source => counter.line(id, source))
 }
 
 test "an empty source is a source, and events with none are passed over" {
@@ -33,6 +61,9 @@ test "an empty source is a source, and events with none are passed over" {
   expect counter.count(plain) == 2 and counter.count(id) == 0
   counter.play("alarm@60/ restart@70/")
   expect counter.count(plain) == 2 and counter.count(id) == 1
+  report = counter.report_of(id)
+  expect positions(report.recent) == [3, 6, 7] and report.recent_source == ""
+  expect report.lines.map(line => line.source) == [""]
 }
 
 test "a pattern by source is refused and removed like any other" {
@@ -65,8 +96,6 @@ test "a pattern is woken for a step only by a source that has a partial match wa
   expect sources.remove(id) and sources.starters.is_empty() and sources.waitlists.is_empty()
 }
 
-fn positions(example: List<Sighting>?) -> List<Int>? { example?.map(event => event.position) }
-
 test "a line has its source's own count, duration, example, baseline and ratio" {
   var (counter, id, _) = both_ways()
   counter.play("dip@0/A dip@10/B alarm@50/B alarm@90/A restart@300/A restart@411/B door@2000")
@@ -84,4 +113,86 @@ test "a source has a line once it has sent any of the pattern's kinds" {
     == Line { source: "A", count: 0, typical_duration: none, recent: none, by_chance: 0.0 }
   expect counter.line(id, each("B", "a", "A ", "")) is none and counter.line(plain, "A") is none
   expect counter.remove(id) and counter.line(id, "A") is none
+}
+
+test "the highest count comes first, and the typical duration is the mean of all occurrences" {
+  var counter = Counter()
+  id = counter.add_by_source(["dip", "alarm"], 60s)
+  counter.play("dip@0/b alarm@10/b dip@10/b alarm@20/b dip@20/a alarm@50/a dip@60/b alarm@80/b")
+  counter.play("dip@80/B alarm@140/B alarm@150/c door@200/d")
+  report = counter.report_of(id)
+  expect report.lines.map(line => (line.source, line.count, line.typical_duration))
+    == [("b", 2, 15s), ("B", 1, 60s), ("a", 1, 30s), ("c", 0, none)]
+  expect counter.line(id, "d") is none
+  expect report.count == 4 and report.typical_duration == 30s
+  expect report.recent_source == "B" and positions(report.recent) == [8, 9]
+}
+
+test "lines that tie go by code points, and not by UTF-16 or by a language's order" {
+  var counter = Counter()
+  id = counter.add_by_source(["a"], 0s)
+  sources = ["", "10", "9", "Z", "a", "a ", "e\u{301}", "z", "é", "\u{FF21}", "\u{1F600}"]
+  for source in sources.reversed() { counter.record("a", at(0), source) }
+  expect counter.report_of(id).lines.map(line => line.source) == sources.map(source => "{source}")
+}
+
+test "a pattern by source has only the events and sources that come after it's added" {
+  var (counter, first, plain) = both_ways()
+  counter.play("dip@0/A dip@50/C dip@100/B")
+  second = counter.add_by_source(hunch, 600s)
+  counter.play("alarm@150/A dip@200/B alarm@290/B restart@400/A restart@500/B door@2100")
+  expect counter.report_of(first).figures() == "2 0.0863; A 1 0.0306; B 1 0.0557; C 0 0.0000"
+  report = counter.report_of(second)
+  expect report.figures() == "1 0.0332; B 1 0.0332; A 0 0.0000"
+  expect counter.reports().map(each_report => each_report.id) == [first, plain, second]
+  expect counter.remove(first) and counter.remove(plain) and counter.reports() == [report]
+}
+
+test "positions, refusals and outages belong to the whole counter" {
+  var counter = Counter.with_longest_gap(86_400s)
+  id = counter.add_by_source(hunch, 600s)
+  counter.play("dip@0/A door@100/B")
+  expect counter.play("alarm@50/C") fails OutOfOrder(late)
+    and "{late}" == "an event at {at(50)} is older than the clock, at {at(100)}"
+  expect counter.play("alarm@4000000000/C") fails TooFarAhead { .. }
+  counter.declare_outage(at(400))
+  counter.play("alarm@500/A restart@600/A door@2300")
+  report = counter.report_of(id)
+  expect report.figures() == "1 0.0332; A 1 0.0332"
+  expect report.lines[0].typical_duration == 600s and positions(report.lines[0].recent) == [0, 2, 3]
+}
+
+test "sources may each have an occurrence at one instant, which has no baseline" {
+  var counter = Counter()
+  id = counter.add_by_source(["restart"], 0s)
+  plain = counter.add(["restart"], 0s)
+  counter.play("restart@5/A restart@5/B restart@5/A")
+  report = counter.report_of(id)
+  expect counter.count(plain) == 1 and report.figures() == "2 none; A 1 none; B 1 none"
+  expect report.recent_source == "B" and positions(report.recent) == [1]
+  counter.play("door@10")
+  expect counter.report_of(id).figures() == "2 3.0000; A 1 2.0000; B 1 1.0000"
+}
+
+test "with no lines the baseline is zero, unless any pattern's would be missing" {
+  var (counter, id, _) = both_ways()
+  instant = counter.add_by_source(hunch, 0s)
+  expect counter.report_of(id).figures() == "0 none"
+  counter.play("dip@0 alarm@10 restart@20")
+  expect counter.report_of(id).figures() == "0 0.0000"
+  expect counter.report_of(instant).figures() == "0 none"
+}
+
+test "the mean is exact when the sources' occurrences add up to more than all of time" {
+  var counter = Counter()
+  all_time = Duration.from_seconds(Int.max_value())
+  id = counter.add_by_source(["a", "b"], all_time)
+  for source in 0..100 { counter.record("a", at(0) - all_time, "{source}") }
+  counter.record("a", at(0) - all_time + 1us, "0")
+  counter.record("a", at(0), "quick")
+  counter.record("b", at(0), "quick")
+  for source in 0..100 { counter.record("b", at(0) + all_time, "{source}") }
+  total = counter.report_of(id).lines.sum(line => i128(line.typical_duration?.micros() else 0))
+  expect total > Int.max_value()
+  expect counter.report_of(id).typical_duration == Int(total / 101) * 1us
 }

@@ -45,3 +45,13 @@ pub fn Split.see(
   wake(edit matcher, edit waitlist, id, kind, sighting)
   if matcher.count > count_before { @count += 1 }
 }
+
+// The mean of all the sources' occurrences. Those may overlap, so their total can be too long for a
+// Duration.
+pub fn Split.mean_duration(self) -> Duration? {
+  if @count == 0 { return none }
+
+  var micros: i128 = 0
+  for _, matcher in @matchers { micros += matcher.total_duration.micros() }
+  Int(micros / @count) * 1us
+}
