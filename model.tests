@@ -69,12 +69,12 @@ expect greatest_count(["a", "b"], 2s, events("a@0 a@2 b@3 a@3 b@4 a@5 b@7")) == 
 expect counted_spans(["a", "b"], 5s, events("a@0 a@2 b@3 a@3 b@4 a@5 b@7")) == [(1, 2), (5, 6)]
 
 // Something that a counter accepted: an event of some kind, or with none, the end of an outage.
-pub data Entry { kind: Text?, time: Moment }
+pub data Entry { kind: Text?, time: Moment, source: Text? = none }
 
 pub fn clock_of(log: [Entry]) -> Moment? { log.map(entry => entry.time).max() }
 
 pub fn events_of(log: [Entry]) -> List<Event> {
-  log.filter_map(entry => Event { kind: try entry.kind, time: entry.time })
+  log.filter_map(entry => Event { kind: try entry.kind, time: entry.time, source: entry.source })
 }
 
 // The baseline's period, for a pattern that was added after the log's first `from` entries.
@@ -88,4 +88,12 @@ pub fn period_of(log: [Entry], from: Int) -> Duration {
   }
 
   period
+}
+
+// The stream as one source's line sees it. Every other event keeps its position, and is unrelated.
+pub fn seen_by(source: Str, stream: [Event]) -> List<Event> {
+  stream.map(event => Event {
+    kind: if event.source == source { event.kind } else { "unrelated" },
+    time: event.time,
+  })
 }

@@ -1,5 +1,8 @@
 import ./coincidences { Counter, OutOfOrder, TooFarAhead }
-import ./model { at, events }
+import ./model {
+  Entry, Gap, Kind, Seconds, Steps, at, clock_of, counted_spans, events, events_of, greatest_count,
+  names, period_of, seen_by,
+}
 
 fn Counter.play(edit self, stream: Str) {
   for event in events(stream) { @record(event.kind, event.time, event.source) }
@@ -195,4 +198,132 @@ test "the mean is exact when the sources' occurrences add up to more than all of
   total = counter.report_of(id).lines.sum(line => i128(line.typical_duration?.micros() else 0))
   expect total > Int.max_value()
   expect counter.report_of(id).typical_duration == Int(total / 101) * 1us
+}
+
+// These are in order of code points.
+const machines: List<Text> = ["", "B", "a"]
+
+type Machine = Int where 0 <= it <= 2
+
+// An event that's dated this far from the clock is late if it's negative.
+type Jump = Int where -1 <= it <= 2
+
+// A removal's number picks one of the patterns that are still there.
+type Call =
+  | add(Steps, Seconds, Bool)
+  | remove(u8)
+  | record(List<(Kind, Jump, Machine?)>)
+  | outage(Gap)
+
+// `from` is the number of entries that the log had when the pattern was added.
+type Watch { id: PatternId, steps: List<Text>, limit: Duration, is_by_source: Bool, from: Int }
+
+test "lines and totals follow the model, as patterns of both sorts come and go" (
+  steps: Steps,
+  limit: Seconds,
+  calls: List<Call>,
+) {
+  var counter = Counter(), log = List<Entry>(), watches = List<Watch>()
+
+  // This one is given the same calls, and no event's source.
+  var untold = Counter()
+  for call in [Call.add(steps, limit, true)] + calls {
+    match call {
+      :add(kinds, seconds, is_by_source) => {
+        id = counter.add_either(names(kinds), seconds * 1s, is_by_source)
+        _ = untold.add_either(names(kinds), seconds * 1s, is_by_source)
+        watches.push(Watch {
+          id,
+          steps: names(kinds),
+          limit: seconds * 1s,
+          is_by_source,
+          from: log.size,
+        })
+      }
+      :remove(pick) => if not watches.is_empty() {
+        id = watches.remove(Int(pick) % watches.size).id
+        expect counter.remove(id) and untold.remove(id)
+      }
+      :record(moves) => for (kind, jump, machine) in moves {
+        time = (clock_of(log) else at(0)) + jump * 1s
+        source = machine.map(number => copy machines[number])
+        if not log.is_empty() and jump < 0 {
+          expect counter.record(kind.name, time, source) fails OutOfOrder { .. }
+        } else {
+          counter.record(kind.name, time, source)
+          untold.record(kind.name, time)
+          log.push(Entry { kind: "{kind.name}", time, source })
+        }
+      }
+      :outage(gap) => {
+        until = (clock_of(log) else at(0)) + gap * 1s
+        counter.declare_outage(until)
+        untold.declare_outage(until)
+        log.push(Entry { kind: none, time: until })
+      }
+    }
+
+    expect counter.reports().map(report => report.id) == watches.map(watch => watch.id)
+    for watch in watches {
+      if watch.is_by_source {
+        expect_model(counter, watch, log)
+      } else {
+        expect counter.report(watch.id) == untold.report(watch.id)
+      }
+    }
+  }
+}
+
+fn Counter.add_either(edit self, steps: [Text], limit: Duration, is_by_source: Bool) -> PatternId {
+  if is_by_source { @add_by_source(copy steps, limit) } else { @add(copy steps, limit) }
+}
+
+fn mean(durations: [Duration]) -> Duration? {
+  if durations.is_empty() { none } else { durations.sum(d => d.micros()) / durations.size * 1us }
+}
+
+fn expect_model(counter: Counter, watch: Watch, log: [Entry]) {
+  first_position = events_of(log[..watch.from]).size
+  stream = events_of(log[watch.from..])
+  period = period_of(log, watch.from)
+  var lines = List<Line>(), all_durations = List<Duration>(), last_end = -1
+  for source in machines {
+    own = seen_by(source, stream)
+    arrivals = watch.steps.map(kind => own.count(event => event.kind == kind))
+    expect (counter.line(watch.id, source) is none) == (arrivals.sum() == 0)
+    line = counter.line(watch.id, source) else continue
+
+    spans = counted_spans(watch.steps, watch.limit, own)
+    durations = spans.map(span => own[span.1].time - own[span.0].time)
+    expect line.source == source and line.count == greatest_count(watch.steps, watch.limit, own)
+    expect line.typical_duration == mean(durations)
+    expect line.by_chance == chance.expected_count(arrivals, period, watch.limit)
+
+    example = (line.recent else []).map(event => event.position - first_position)
+    expect (line.recent is none) == spans.is_empty()
+    if spans.last() is some(span) {
+      expect example.map(position => own[position].kind) == watch.steps
+      expect (example[0], example[example.size - 1]) == span
+      last_end = max(last_end, span.1)
+    }
+
+    all_durations.extend(durations)
+    lines.insert(lines.count(other => other.count >= line.count), line)
+  }
+
+  recent_source = stream.get(last_end)?.source
+  has_baseline = period > 0s and (watch.limit > 0s or watch.steps.size == 1)
+  expect counter.count(watch.id) == all_durations.size
+  expect counter.report_of(watch.id) == Report {
+    id: watch.id,
+    steps: watch.steps,
+    limit: watch.limit,
+    count: lines.sum(line => line.count),
+    typical_duration: mean(all_durations),
+    recent: lines.first_where(line => line.source == recent_source)?.recent,
+    by_chance: if has_baseline { lines.filter_map(line => line.by_chance).sum() } else { none },
+    is_by_source: true,
+    recent_source,
+    lines,
+  }
 }
