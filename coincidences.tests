@@ -304,6 +304,44 @@ test "a counter holds no more after a hundred rounds than after two" {
   expect early > 0 and counter.footprint() == early
 }
 
+test "the same sources take no more memory after a hundred rounds than after two" {
+  var counter = Counter()
+  id = counter.add_by_source(["a", "b", "c"], 10s)
+  var early = 0
+  for round in 0..100 {
+    if round == 2 { early = counter.footprint() }
+    passing = counter.add_by_source(["a", "passing {round}", "b"], 10s)
+    for event in events("a@0/X a@1/Y b@2/X b@2/Z c@3/X a@4/X b@5/X c@50/X c@50/Y") {
+      time = event.time + round * 100s
+      counter.record(event.kind, time, event.source)
+      counter.record("passing {round}", time, "passing {round}")
+      counter.record("unrelated", time, "unrelated {round}")
+    }
+
+    expect counter.remove(passing)
+  }
+
+  expect counter.count(id) == 100 and counter.footprint() == early
+}
+
+// What a counter holds once some sources have sent the kinds of patterns that were then removed.
+fn footprint_after_removal(source_count: Int, keeps_another: Bool) -> Int {
+  var counter = Counter()
+  if keeps_another { _ = counter.add_by_source(["x", "y"], 10s) }
+  early = counter.add_by_source(["a", "b", "a"], 10s)
+  for source in 0..source_count { counter.record("a", at(0), "{source}") }
+  late = counter.add_by_source(["b", "a", "c"], 10s)
+  for source in 0..source_count { counter.record("b", at(1), "{source}") }
+  counter.play("x@2/0")
+  expect counter.remove(early) and counter.remove(late)
+  counter.footprint()
+}
+
+test "removing the patterns that name a source's kinds frees its memory" {
+  keeps_another = each(false, true)
+  expect footprint_after_removal(1000, keeps_another) == footprint_after_removal(1, keeps_another)
+}
+
 fn Counter.add_hunch(edit self) -> PatternId { @add(["dip", "alarm", "restart"], 600s) }
 
 fn Report.positions(self) -> List<Int>? { @recent?.map(event => event.position) }

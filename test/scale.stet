@@ -7,8 +7,12 @@ import tasks
 data WrongCount { what: Text, count: Int, expected: Int }
 
 fn main() {
-  // This comes first since it has a time limit, and the same fault would stall the next case.
+  // These come first since they have time limits, and the same fault would stall a later case.
   sleeping_patterns(100_000, 1_000_000)
+  sleeping_by_source(20_000, 1_000_000)
+  many_sources(100_000, 1_000_000)
+  sources_come_and_go(100_000)
+  unrelated_sources(1_000_000)
   many_patterns(10_000, 1000, 1_000_000)
   long_pattern(1000)
   long_stream(4_000_000)
@@ -81,6 +85,99 @@ fn sleeping_patterns(pattern_count: Int, event_count: Int) {
 
   check("the pattern among the sleepers", count, event_count / 2)
   Console.print("{event_count} events past {pattern_count} sleepers: {Clock.monotonic() - started}")
+}
+
+// One source has every sleeper waiting for a tick, and then only the others send ticks and tocks.
+// This takes about a second, and a glance at each sleeper for each event would take minutes.
+fn sleeping_by_source(pattern_count: Int, event_count: Int) {
+  started = Clock.monotonic()
+  count = tasks.isolated(limits: tasks.Limits { cpu: :total(10s) }, () => {
+    var counter = Counter()
+    for _ in 0..pattern_count { _ = counter.add_by_source(["once", "tick", "tock"], 1h) }
+    id = counter.add_by_source(["tick", "tock"], 1h)
+    counter.record("once", Moment.epoch(), "idle")
+    for second in 0..event_count {
+      kind = if second % 2 == 0 { "tick" } else { "tock" }
+      counter.record(kind, Moment.from_seconds(second), "busy {second / 2 % 100}")
+    }
+
+    counter.count(id) else 0
+  })
+
+  check("the pattern among the sleepers by source", count, event_count / 2)
+  Console.print("the same, past {pattern_count} by source: {Clock.monotonic() - started}")
+}
+
+// The count and a line are asked for after each restart, so a visit to each source for that, or for
+// an event, would pass the limit on time.
+fn many_sources(source_count: Int, door_count: Int) {
+  started = Clock.monotonic()
+  tasks.isolated(limits: tasks.Limits { cpu: :total(20s) }, () => {
+    var counter = Counter()
+    id = counter.add_by_source(["dip", "alarm", "restart"], 600s)
+    plain = counter.add(["dip", "alarm", "restart"], 600s)
+    for source in 0..source_count { counter.record("dip", Moment.from_seconds(0), "{source}") }
+    for source in 0..source_count { counter.record("alarm", Moment.from_seconds(90), "{source}") }
+    for source in 0..source_count {
+      counter.record("restart", Moment.from_seconds(300), "{source}")
+      check("the count so far", counter.count(id) else 0, source + 1)
+      check("a line", counter.line(id, "{source}")?.count else 0, 1)
+    }
+
+    for door in 0..door_count {
+      counter.record("door", Moment.from_seconds(400), "door {door}")
+    }
+
+    report = counter.report(id) else panic("it hasn't been removed")
+    check("the plain pattern", counter.count(plain) else 0, 1)
+    check("the pattern by source", report.count, source_count)
+    check("its lines", report.lines.size, source_count)
+    check("its microseconds", report.typical_duration?.micros() else 0, 300_000_000)
+  })
+
+  Console.print("{source_count} sources, and their report: {Clock.monotonic() - started}")
+}
+
+// The cap is the 2 KB for each source that README.md gives. Each counter is kept, so its sources
+// have to be freed when its pattern is removed, along with the spare room in its maps.
+fn sources_come_and_go(source_count: Int) {
+  started = Clock.monotonic()
+  tasks.isolated(limits: tasks.Limits { memory: source_count * 2000 }, () => {
+    var counters = List.filled(10, Counter())
+    for edit counter in counters {
+      id = counter.add_by_source(["dip", "alarm", "restart"], 600s)
+      for second, kind in ["dip", "alarm", "restart"] {
+        for source in 0..source_count {
+          counter.record(kind, Moment.from_seconds(second), "{source}")
+        }
+      }
+
+      check("the passing pattern", counter.count(id) else 0, source_count)
+      _ = counter.remove(id)
+    }
+  })
+
+  Console.print("{source_count} sources, ten times over: {Clock.monotonic() - started}")
+}
+
+// Each door is from a new source, and the cap leaves no room to remember those.
+fn unrelated_sources(round_count: Int) {
+  started = Clock.monotonic()
+  count = tasks.isolated(limits: tasks.Limits { memory: 1 << 20 }, () => {
+    var counter = Counter()
+    id = counter.add_by_source(["dip", "alarm"], 1m)
+    for round in 0..round_count {
+      time = Moment.from_seconds(round)
+      counter.record("dip", time, "machine {round % 40}")
+      counter.record("door", time, "door {round}")
+      counter.record("alarm", time, "machine {round % 40}")
+    }
+
+    counter.count(id) else 0
+  })
+
+  check("the machines' pattern", count, round_count)
+  Console.print("{round_count} unrelated sources in a megabyte: {Clock.monotonic() - started}")
 }
 
 // The cap leaves no room for even a byte for each round. Unlike the tests' measure, it also counts
