@@ -24,29 +24,38 @@ pub type Matcher {
   pub readonly total_duration: Duration = 0s,
   // The occurrence that was counted last, which is empty until there is one.
   pub readonly recent: List<Sighting> = [],
-  // For the claims: the position of the pattern's first event, the clock when it was added, and all
-  // that has been counted.
+  // For the claims: the position of the pattern's first event, the clock when it was added, the one
+  // source that it takes, if any, and all that has been counted.
   from: ProofOnly<Int>,
   added_at: ProofOnly<Moment?>,
+  source: ProofOnly<Text?>,
   pub readonly counted: ProofOnly<List<List<Sighting>>> = proof_only([]),
 }
   claim @steps.size >= 1 and @partials.size == @steps.size and @limit >= 0s
 
 pub spec fn Matcher.pattern(self) -> Pattern {
-  Pattern { steps: @steps, limit: @limit, from: @from, added_at: @added_at }
+  Pattern { steps: @steps, limit: @limit, from: @from, added_at: @added_at, source: @source }
 }
 
-// `from` is the position of the first event that the matcher will be shown.
+// `from` is the position of the first event that was recorded after the pattern was added.
 pub fn Matcher.new(
   take steps: List<Text>,
   limit: Duration,
   from: Int = 0,
   added_at: Moment? = none,
+  source: Str? = none,
 ) -> Matcher {
   require not steps.is_empty(), limit >= 0s
 
   partials = List.filled(steps.size, List<Sighting>())
-  Matcher { steps, limit, partials, from: proof_only(from), added_at: proof_only(added_at) }
+  Matcher {
+    steps,
+    limit,
+    partials,
+    from: proof_only(from),
+    added_at: proof_only(added_at),
+    source: proof_only(source),
+  }
 }
 
 // Whether an event of this kind could start a match or move one on. A partial match that has run

@@ -10,7 +10,21 @@ pub data Outage { start: Moment, end: Moment }
 
 // `from` is the position of the first event that was recorded after the pattern was added, and
 // `added_at` is what the clock was then.
-pub spec data Pattern { steps: List<Text>, limit: Duration, from: Int, added_at: Moment? }
+pub spec data Pattern {
+  steps: List<Text>,
+  limit: Duration,
+  from: Int,
+  added_at: Moment?,
+  // A pattern by source is counted as one pattern for each source, which takes only its events.
+  is_by_source: Bool = false,
+  source: Text? = none,
+}
+
+pub spec fn Pattern.for_source(self, source: Str) -> Pattern {
+  Pattern { ..self, is_by_source: false, source }
+}
+
+pub spec fn Pattern.takes(self, event: Event) -> Bool { @source is none or event.source == @source }
 
 pub spec fn is_in_time_order(stream: [Event]) -> Bool {
   every j in 0..stream.size {
@@ -24,6 +38,7 @@ pub spec fn Pattern.is_match(self, stream: [Event], events: [Sighting]) -> Bool 
   1 <= events.size <= @steps.size
     and (every step, event in events {
       max(@from, 0) <= event.position < stream.size
+        and @takes(stream[event.position])
         and stream[event.position].kind == @steps[step]
         and stream[event.position].time == event.time
     })
@@ -84,9 +99,13 @@ pub spec fn is_mean_time(mean: Duration?, occurrences: [List<Sighting>]) -> Bool
   }
 }
 
-// How many events of a kind have come since the pattern was added.
+// How many events of a kind the pattern has taken since it was added.
 pub spec fn Pattern.arrivals(self, stream: [Event], kind: Str) -> Int {
-  if 0 <= @from <= stream.size { stream[@from..].count(event => event.kind == kind) } else { 0 }
+  if 0 <= @from <= stream.size {
+    stream[@from..].count(event => event.kind == kind and @takes(event))
+  } else {
+    0
+  }
 }
 
 // The time of the latest event, or the end of the latest outage if that's later.

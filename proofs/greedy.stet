@@ -12,7 +12,8 @@ pub spec fn now(stream: [Event]) -> Int {
 pub spec fn latest_start(pattern: Pattern, stream: [Event], step: Int) -> Int {
   if stream.size <= max(pattern.from, 0) or not 0 <= step < pattern.steps.size { return long_ago }
   earlier = stream[..stream.size - 1]
-  if stream[stream.size - 1].kind != pattern.steps[step] {
+  event = stream[stream.size - 1]
+  if event.kind != pattern.steps[step] or not pattern.takes(event) {
     latest_start(pattern, earlier, step)
   } else if step == 0 {
     now(stream)
@@ -101,5 +102,22 @@ pub proof fn greedy_stays_ahead(pattern: Pattern, stream: [Event], rival: [List<
 
     // If greedy was already ahead, it has still ended no later.
     last_end_has_passed(pattern, stream)
+  }
+}
+
+// Nothing can be matched or counted until the first step's kind has come.
+pub proof fn nothing_starts_early(pattern: Pattern, stream: [Event], step: Int) {
+  require 0 <= pattern.from <= stream.size, pattern.steps.size > 0
+  require pattern.arrivals(stream, pattern.steps[0]) == 0
+  claim latest_start(pattern, stream, step) == long_ago
+  claim greedy(pattern, stream).count == 0
+  decreases stream.size
+
+  if stream.size > pattern.from {
+    earlier = stream[..stream.size - 1]
+    nothing_starts_early(pattern, earlier, step)
+    nothing_starts_early(pattern, earlier, step - 1)
+    nothing_starts_early(pattern, earlier, pattern.steps.size - 1)
+    nothing_starts_early(pattern, earlier, pattern.steps.size - 2)
   }
 }

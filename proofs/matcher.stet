@@ -3,7 +3,8 @@
 part of matcher
 
 import ./greedy {
-  greedy, greedy_stays_ahead, latest_start, no_match_starts_later, now, starts_are_ordered,
+  greedy, greedy_stays_ahead, latest_start, no_match_starts_later, nothing_starts_early, now,
+  starts_are_ordered,
 }
 
 // The partial match at a step, once any that waited for this kind has left it.
@@ -42,6 +43,7 @@ pub spec fn Matcher.leads_to(self, next: Matcher, kind: Str, sighting: Sighting)
     and next.limit == @limit
     and next.from == @from
     and next.added_at == @added_at
+    and next.source == @source
     and if whole.size > 0 {
       next.count == @count + 1
         and next.recent == whole
@@ -112,14 +114,24 @@ spec fn Matcher.is_best_at(self, step: Int, stream: [Event]) -> Bool {
     }
 }
 
+pub spec fn Matcher.is_new(self) -> Bool {
+  @count == 0
+    and @counted.size == 0
+    and @recent.size == 0
+    and @total_duration == 0s
+    and every partial in @partials { partial.size == 0 }
+}
+
+// A matcher can be made at any time before its first step's kind comes.
 pub proof fn starts_on_track(matcher: Matcher, stream: [Event]) {
-  require matcher.from == stream.size,
-    matcher.count == 0,
-    matcher.counted.size == 0,
-    matcher.recent.size == 0,
-    matcher.total_duration == 0s
-  require every partial in matcher.partials { partial.size == 0 }
+  require matcher.is_new(), 0 <= matcher.pattern().from <= stream.size
+  require matcher.pattern().arrivals(stream, matcher.steps[0]) == 0
   claim matcher.tracks(stream)
+
+  nothing_starts_early(matcher.pattern(), stream, 0)
+  prove every step in 0..matcher.steps.size { matcher.is_best_at(step, stream) } by {
+    nothing_starts_early(matcher.pattern(), stream, step)
+  }
 }
 
 // Whether `longer` is the stream with this event added, and is still in order of time.
@@ -143,6 +155,7 @@ proof fn matched_is_sound(
 ) {
   require matcher.tracks(stream),
     extends(stream, longer, kind, sighting),
+    matcher.pattern().takes(longer[stream.size]),
     0 <= step < matcher.steps.size
 
   spec partial = matcher.matched(step, kind, sighting)
@@ -162,6 +175,7 @@ proof fn matched_is_best(
 ) {
   require matcher.tracks(stream),
     extends(stream, longer, kind, sighting),
+    matcher.pattern().takes(longer[stream.size]),
     0 <= step < matcher.steps.size
 
   spec best = latest_start(matcher.pattern(), longer, step)
@@ -184,6 +198,7 @@ pub proof fn stays_on_track(
 ) {
   require matcher.tracks(stream),
     extends(stream, longer, kind, sighting),
+    matcher.pattern().takes(longer[stream.size]),
     matcher.leads_to(next, kind, sighting)
   claim next.tracks(longer)
 
@@ -253,6 +268,7 @@ proof fn whole_is_first(
   spec whole = matcher.matched(matcher.steps.size - 1, kind, sighting)
 
   require matcher.tracks(stream), extends(stream, longer, kind, sighting), whole.size > 0
+  require pattern.takes(longer[stream.size])
 
   claim pattern.is_first_after(longer, end_of(matcher.recent), whole)
 
@@ -311,4 +327,25 @@ pub proof fn times_the_mean(matcher: Matcher, stream: [Event]) {
 pub proof fn can_sleep_through(matcher: Matcher, stream: [Event], kind: Str, sighting: Sighting) {
   require matcher.tracks(stream), not matcher.is_waiting_for(kind)
   claim matcher.leads_to(matcher, kind, sighting)
+}
+
+// Another source's event leaves a matcher on track, though it isn't shown that.
+pub proof fn can_pass_over(
+  matcher: Matcher,
+  stream: [Event],
+  longer: [Event],
+  kind: Str,
+  sighting: Sighting,
+) {
+  require matcher.tracks(stream), extends(stream, longer, kind, sighting)
+  require not matcher.pattern().takes(longer[stream.size])
+  claim matcher.tracks(longer)
+
+  pattern = matcher.pattern()
+  prove every events in matcher.counted { pattern.is_occurrence(longer, events) }
+  stay_prompt(pattern, stream, longer, kind, sighting, matcher.counted)
+  prove matcher.is_best_at(matcher.steps.size - 1, stream)
+  prove matcher.has_counted(longer)
+  prove every step in 0..matcher.steps.size { matcher.is_sound_at(step, longer) }
+  prove every step in 0..matcher.steps.size { matcher.is_best_at(step, longer) }
 }
