@@ -35,6 +35,19 @@ pub spec fn Census.spans(self, stream: [Event], outages: [Outage]) -> Bool {
   }
 }
 
+// Whether the uptime that has been added to `prior` is a pattern's period.
+pub spec fn Census.gives_period(
+  self,
+  prior: Duration,
+  pattern: Pattern,
+  stream: [Event],
+  outages: [Outage],
+) -> Bool {
+  is_no_later(pattern.added_at, clock_after(stream, outages))
+    and 0s <= prior <= @uptime
+    and (@uptime - prior).micros() == pattern.period(stream, outages)
+}
+
 // Whether what's kept for a pattern is true of the stream.
 pub spec fn Census.tracks(
   self,
@@ -44,10 +57,8 @@ pub spec fn Census.tracks(
   outages: [Outage],
 ) -> Bool {
   0 <= pattern.from <= stream.size
-    and is_no_later(pattern.added_at, clock_after(stream, outages))
     and @starts.get(id) is some(start)
-    and 0s <= start.uptime <= @uptime
-    and (@uptime - start.uptime).micros() == pattern.period(stream, outages)
+    and @gives_period(start.uptime, pattern, stream, outages)
     and start.events.size == pattern.steps.size
     and every step, kind in pattern.steps {
       @steps_naming(kind) > 0

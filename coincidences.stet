@@ -9,8 +9,9 @@ import ./census { Census }
 import ./chance
 import ./matcher as matching { Matcher }
 import ./rules { Event, Outage, Pattern, clock_after, is_in_time_order, is_mean_time }
+import ./source_rules { has_sent, is_exact_total, is_true_line, is_true_report }
 import ./sources { Sources }
-import ./split { Split }
+import ./split as splitting { Split }
 import ./waitlist { Waitlist, lists, wake }
 
 // Names a pattern in the Counter that returned it. A Counter never gives out the same one twice.
@@ -142,7 +143,9 @@ pub type Counter {
   claim every outage in @outages {
     every event in @stream { not (outage.start < event.time < outage.end) }
   }
-  claim every _, matcher in @matchers { matcher.tracks(@stream) }
+  claim every _, matcher in @matchers {
+    matcher.pattern().source is none and matcher.tracks(@stream)
+  }
   // The waitlist has exactly the patterns that are waiting for each kind.
   claim every id, matcher in @matchers { lists(@waitlist, id, matcher) }
   claim every id: PatternId {
@@ -153,22 +156,30 @@ pub type Counter {
   claim every kind: Text { @census.steps_naming(kind) == steps_naming(@matchers, kind) }
   claim @census.spans(@stream, @outages)
   claim every id, matcher in @matchers { @census.tracks(id, matcher.pattern(), @stream, @outages) }
+  claim @sources.tracks(@stream)
+  claim every _, split in @sources.splits {
+    @census.gives_period(split.prior_uptime, split.pattern(), @stream, @outages)
+  }
   // Ids are numbered in the order that they're given out, and the numbering never goes back.
   claim every id, _ in @matchers { id.number < @patterns_added }
+  claim every id, _ in @sources.splits { id.number < @patterns_added and not @matchers.has(id) }
   claim every method { @patterns_added >= old @patterns_added }
   claim if @longest_gap is some(gap) { gap > 0s }
   claim every method { @longest_gap == old @longest_gap }
 
 spec fn Counter.pattern(self, id: PatternId) -> Pattern? {
-  if @matchers.get(id) is some(matcher) { matcher.pattern() } else { none }
+  if @matchers.get(id) is some(matcher) { return matcher.pattern() }
+  if @sources.splits.get(id) is some(split) { split.pattern() } else { none }
 }
 
-spec fn Counter.is_waiting(self, id: PatternId, kind: Str) -> Bool {
-  @matchers.get(id) is some(matcher) and matcher.is_waiting_for(kind)
+spec fn Counter.is_waiting(self, id: PatternId, kind: Str, source: Str?) -> Bool {
+  (@matchers.get(id) is some(matcher) and matcher.is_waiting_for(kind))
+    or (source is some(name) and @sources.may_wake(id, name, kind))
 }
 
 // Whether this is the greatest number of separate occurrences that the stream has of a pattern.
 spec fn Counter.is_exact(self, id: PatternId, count: Int) -> Bool {
+  if @sources.splits.get(id) is some(split) { return is_exact_total(count, split, @stream) }
   @matchers.get(id) is some(matcher)
     and count == matcher.counted.size
     and matcher.pattern().are_the_most(@stream, matcher.counted)
@@ -177,7 +188,14 @@ spec fn Counter.is_exact(self, id: PatternId, count: Int) -> Bool {
 // Whether a report's count is exact, and its example and typical duration come from occurrences
 // that were each counted as soon as they ended, and timed from their latest start.
 spec fn Counter.is_true(self, report: Report) -> Bool {
+  if @sources.splits.get(report.id) is some(split) {
+    return @has_true_period(split) and is_true_report(report, split, @stream, @period_of(split))
+  }
+
   @is_exact(report.id, report.count)
+    and not report.is_by_source
+    and report.recent_source is none
+    and report.lines.size == 0
     and @matchers.get(report.id) is some(matcher)
     and report.steps == matcher.steps
     and report.limit == matcher.limit
@@ -190,6 +208,10 @@ spec fn Counter.is_true(self, report: Report) -> Bool {
     } else {
       true
     }
+}
+
+spec fn Counter.has_true_period(self, split: Split) -> Bool {
+  @period_of(split).micros() == split.pattern().period(@stream, @outages)
 }
 
 spec fn steps_naming(matchers: Map<PatternId, Matcher>, kind: Text) -> Int {
@@ -257,6 +279,13 @@ pub fn Counter.add(edit self, take steps: List<Text>, limit: Duration) -> Patter
   @census.add(id, steps)
   @matchers[id] = Matcher(steps, limit, @events_recorded, @clock)
   proof matching.starts_on_track(@matchers[id], @stream)
+  prove every other, kept in old @matchers {
+    @census.tracks(other, kept.pattern(), @stream, @outages)
+  } by {
+    census.survives_removal(old @census, @census, other, kept.pattern(), @stream, @outages)
+  }
+
+  prove @census.tracks(id, @matchers[id].pattern(), @stream, @outages)
   id
 }
 
@@ -264,13 +293,46 @@ pub fn Counter.add(edit self, take steps: List<Text>, limit: Duration) -> Patter
 // It passes over events that have no source.
 pub fn Counter.add_by_source(edit self, take steps: List<Text>, limit: Duration) -> PatternId
     fails BadPattern {
+  claim fails == ((old steps).is_empty() or limit < 0s)
+  claim (fails :no_steps) == (old steps).is_empty()
+  claim if fails { identical(self, old self) }
+  claim @stream == old @stream and @outages == old @outages
+  claim if succeeds { old @patterns_added <= result.number < @patterns_added }
+  claim if succeeds {
+    (old self).pattern(result) is none
+      and @pattern(result) == Pattern {
+        steps: old steps,
+        limit,
+        from: @stream.size,
+        added_at: @clock,
+        is_by_source: true,
+      }
+  }
+
+  claim if succeeds {
+    every other: PatternId {
+      other == result
+        or (@pattern(other) == (old self).pattern(other)
+          and @count(other) == (old self).count(other))
+    }
+  }
+
   id = @next_id(steps, limit)
-  @sources.add(id, Split(steps, limit, @census.uptime))
+  @sources.add(id, Split(steps, limit, @events_recorded, @clock, @census.uptime))
   id
 }
 
 // Gives a pattern of either sort its id, or refuses it.
 fn Counter.next_id(edit self, steps: [Text], limit: Duration) -> PatternId fails BadPattern {
+  claim fails == (steps.is_empty() or limit < 0s)
+  claim (fails :no_steps) == steps.is_empty()
+  claim if fails {
+    identical(self, old self)
+  } else {
+    result.number == old @patterns_added
+      and identical(self, Counter { ..old self, patterns_added: result.number + 1 })
+  }
+
   if steps.is_empty() { fail BadPattern.no_steps }
   if limit < 0s { fail BadPattern.negative_limit }
 
@@ -322,13 +384,13 @@ pub fn Counter.record(edit self, kind: Str, time: Moment, source: Str? = none)
   claim if fails {
     identical(self, old self)
   } else {
-    @stream == old @stream + [Event { kind, time }] and @outages == old @outages
+    @stream == old @stream + [Event { kind, time, source }] and @outages == old @outages
   }
 
   claim every id: PatternId { @pattern(id) == (old self).pattern(id) }
 
   // The event is shown only to patterns that were waiting for its kind.
-  claim before wake(id: woken) { (old self).is_waiting(woken, kind) }
+  claim before wake(id: woken) { (old self).is_waiting(woken, kind, source) }
   claim never uses Matcher.see except [wake]
 
   if @clock is some(clock) {
@@ -341,9 +403,20 @@ pub fn Counter.record(edit self, kind: Str, time: Moment, source: Str? = none)
   @census.record(kind, time - (@clock else time))
   @latest = time
   @clock = time
-  @stream = proof_only(@stream + [Event { kind, time }])
+  @stream = proof_only(@stream + [Event { kind, time, source }])
   prove matching.extends(old @stream, @stream, kind, sighting)
-  if source is some(name) { @sources.record(name, kind, sighting) }
+  prove every id, matcher in @matchers {
+    @census.tracks(id, matcher.pattern(), @stream, @outages)
+  } by {
+    rules.one_more_event(matcher.pattern(), old @stream, @stream)
+  }
+
+  if source is some(name) {
+    @sources.record(name, kind, sighting, proof_only(old @stream))
+  } else {
+    proof sources.can_pass_over(@sources, old @stream, @stream, kind, sighting)
+  }
+
   woken = @waitlist.waiting_for(kind)
   for done, id in woken {
     invariant every other, matcher in @matchers {
@@ -411,9 +484,14 @@ pub fn Counter.count(self, id: PatternId) -> Int? {
   claim (result is none) == (@pattern(id) is none)
   claim if result is some(count) { @is_exact(id, count) }
 
-  matcher = @matchers.get(id) else return @sources.splits.get(id)?.count
-  proof matching.counts_the_most(matcher, @stream)
-  matcher.count
+  if @matchers.get(id) is some(matcher) {
+    proof matching.counts_the_most(matcher, @stream)
+    return matcher.count
+  }
+
+  split = try @sources.splits.get(id)
+  proof splitting.totals_the_most(split, @stream)
+  split.count
 }
 
 // Returns none if the pattern has been removed.
@@ -427,13 +505,30 @@ pub fn Counter.report(self, id: PatternId) -> Report? {
 // One source's line of a pattern by source. It's none if the source has sent none of the pattern's
 // kinds since that was added, or if the pattern isn't by source or has been removed.
 pub fn Counter.line(self, id: PatternId, source: Str) -> Line? {
-  @sources.line(id, source, @census.uptime)
+  claim (result is not none)
+    == (@pattern(id) is some(pattern)
+      and pattern.is_by_source
+      and has_sent(pattern, source, @stream))
+  claim if result is some(line) {
+    line.source == source
+      and @sources.splits.get(id) is some(split)
+      and @has_true_period(split)
+      and is_true_line(line, split, @stream, @period_of(split))
+  }
+
+  split = try @sources.splits.get(id)
+  @sources.line(id, source, @period_of(split), @stream)
 }
+
+// How long the log has been on since a pattern by source was added.
+fn Counter.period_of(self, split: Split) -> Duration { @census.uptime - split.prior_uptime }
 
 // Reports on every pattern, in the order that they were added.
 pub fn Counter.reports(self) -> List<Report> {
-  claim result.size == @matchers.size and every report in result { @is_true(report) }
+  claim result.size == @matchers.size + @sources.splits.size
+  claim every report in result { @is_true(report) }
   claim every id, _ in @matchers { result.any(report => report.id == id) }
+  claim every id, _ in @sources.splits { result.any(report => report.id == id) }
   claim every j in 0..result.size {
     every i in 0..j { result[i].id.number < result[j].id.number }
   }
@@ -447,7 +542,11 @@ fn Counter.describe(self, id: PatternId) -> Report {
   require @matchers.has(id) or @sources.splits.has(id)
   claim result.id == id and @is_true(result)
 
-  matcher = @matchers.get(id) else return @sources.report(id, @census.uptime)
+  if @sources.splits.get(id) is some(split) {
+    return @sources.report(id, @period_of(split), @stream)
+  }
+
+  matcher = @matchers[id]
   proof matching.counts_the_most(matcher, @stream)
   proof matching.times_the_mean(matcher, @stream)
   events = @census.events(id, matcher.steps)

@@ -108,6 +108,15 @@ pub spec fn Pattern.arrivals(self, stream: [Event], kind: Str) -> Int {
   }
 }
 
+pub proof fn one_more_event(pattern: Pattern, stream: [Event], longer: [Event]) {
+  require longer.size == stream.size + 1, longer[..stream.size] == stream
+  require 0 <= pattern.from <= stream.size
+  claim every kind: Text {
+    is_taken = longer[stream.size].kind == kind and pattern.takes(longer[stream.size])
+    pattern.arrivals(longer, kind) == pattern.arrivals(stream, kind) + if is_taken { 1 } else { 0 }
+  }
+}
+
 // The time of the latest event, or the end of the latest outage if that's later.
 pub spec fn clock_after(stream: [Event], outages: [Outage]) -> Moment? {
   outage = outages.last() else return stream.last()?.time

@@ -9,6 +9,10 @@ type Tally {
   // What `events` was when each pattern that names the kind was added.
   starts: Map<PatternId, Map<Text, Int>> = Map(),
 }
+  claim every _, count in @events { count >= 0 }
+  claim every _, start in @starts {
+    every _, count in start { count >= 0 }
+  }
 
 fn Tally.since(self, id: PatternId, source: Str) -> Int {
   proved require @starts.has(id)
@@ -18,17 +22,54 @@ fn Tally.since(self, id: PatternId, source: Str) -> Int {
 
 pub type SourceCensus { tallies: Map<Text, Tally> }
 
+// Whether a kind is being counted for a pattern.
+pub spec fn SourceCensus.has(self, id: PatternId, kind: Str) -> Bool {
+  @tallies.get(kind) is some(tally) and tally.starts.has(id)
+}
+
+// How many events of that kind a source has sent since the pattern was added.
+pub spec fn SourceCensus.sent(self, id: PatternId, kind: Str, source: Str) -> Int {
+  tally = @tallies.get(kind) else return 0
+  start = tally.starts.get(id) else return 0
+  (tally.events.get(source) else 0) - (start.get(source) else 0)
+}
+
+// Whether the two have the same figures for every pattern but this one.
+pub spec fn SourceCensus.agrees_on_others(self, another: SourceCensus, id: PatternId) -> Bool {
+  every other: PatternId {
+    other == id or every kind: Text {
+      @has(other, kind) == another.has(other, kind) and every source: Text {
+        @sent(other, kind, source) == another.sent(other, kind, source)
+      }
+    }
+  }
+}
+
 pub fn SourceCensus.new() -> SourceCensus { SourceCensus { tallies: Map() } }
 
 pub fn SourceCensus.add(edit self, id: PatternId, steps: [Text]) {
-  for kind in steps {
+  claim @agrees_on_others(old self, id)
+  claim every kind in steps {
+    @has(id, kind) and every source: Text { @sent(id, kind, source) == 0 }
+  }
+
+  for done, kind in steps {
+    invariant @agrees_on_others(old self, id)
+    invariant every added in steps[..done] {
+      @has(id, added) and every source: Text { @sent(id, added, source) == 0 }
+    }
+
     edit tally = @tallies.get_or_insert_by(kind, () => Tally {})
     tally.starts[id] = tally.events
   }
 }
 
 pub fn SourceCensus.remove(edit self, id: PatternId, steps: [Text]) {
+  claim @agrees_on_others(old self, id)
+
   for kind in steps {
+    invariant @agrees_on_others(old self, id)
+
     edit tally = @tallies.get(kind) else continue  // An earlier step had the same kind.
     tally.starts.swap_remove(id)
     if tally.starts.is_empty() { @tallies.swap_remove(kind) }
@@ -36,18 +77,41 @@ pub fn SourceCensus.remove(edit self, id: PatternId, steps: [Text]) {
 }
 
 pub fn SourceCensus.record(edit self, source: Str, kind: Str) {
-  if edit @tallies.get(kind) is some(tally) { tally.events.increment(source) }
+  claim every id: PatternId {
+    every any_kind: Text {
+      @has(id, any_kind) == (old self).has(id, any_kind) and every any_source: Text {
+        is_counted = @has(id, any_kind) and any_kind == kind and any_source == source
+        @sent(id, any_kind, any_source)
+          == (old self).sent(id, any_kind, any_source) + if is_counted { 1 } else { 0 }
+      }
+    }
+  }
+
+  if edit @tallies.get(kind) is some(tally) { tally.events.get_or_insert(source, 0) += 1 }
 }
 
 // How many events of each step's kind a source has sent since the pattern was added.
 pub fn SourceCensus.events(self, id: PatternId, steps: [Text], source: Str) -> List<Int> {
+  proved require every kind in steps { @has(id, kind) }
+  claim result.size == steps.size
+  claim every step, kind in steps { result[step] == @sent(id, kind, source) }
+
   List.filled_by(steps.size, step => @tallies[steps[step]].since(id, source))
 }
 
 // The sources that have sent one of the pattern's kinds since it was added.
 pub fn SourceCensus.senders(self, id: PatternId, steps: [Text]) -> Set<Text> {
+  proved require every kind in steps { @has(id, kind) }
+  claim every source: Text {
+    result.has(source) == any kind in steps { @sent(id, kind, source) > 0 }
+  }
+
   var senders = Set<Text>()
-  for kind in steps {
+  for done, kind in steps {
+    invariant every source: Text {
+      senders.has(source) == any earlier in steps[..done] { @sent(id, earlier, source) > 0 }
+    }
+
     tally = @tallies[kind]
     for source, _ in tally.events {
       if tally.since(id, source) > 0 { senders.add(source) }

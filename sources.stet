@@ -1,11 +1,15 @@
 // Keeps the patterns by source, and shows each event to those that its source has waiting.
 
+part proofs/sources
+
 import ./chance
 import ./coincidences { Line, PatternId, Report }
-import ./matcher { Sighting }
+import ./matcher as matching { Sighting }
+import ./rules { Event, Pattern, is_in_time_order, last_position, total_time }
 import ./source_census { SourceCensus }
-import ./split { Split }
-import ./waitlist { Waitlist }
+import ./source_rules { are_true_lines, has_sent, is_true_line, is_true_report }
+import ./split as splitting { Split }
+import ./waitlist { Waitlist, wake }
 
 pub type Sources {
   pub readonly splits: Map<PatternId, Split>,
@@ -15,12 +19,42 @@ pub type Sources {
   waitlists: Map<Text, Waitlist>,
   census: SourceCensus,
 }
+  claim every id: PatternId {
+    every kind: Text {
+      @starters.has(kind, id) == (@splits.get(id) is some(split) and split.steps[0] == kind)
+    }
+  }
+  // A source's waitlist has exactly the patterns whose matchers for it are waiting for each kind.
+  claim are_listed(@waitlists, @splits)
+  claim every id, split in @splits {
+    every kind in split.steps { @census.has(id, kind) }
+  }
+
+// Whether a pattern starts with this kind, or the source has a partial match that's waiting for it.
+pub spec fn Sources.may_wake(self, id: PatternId, source: Str, kind: Str) -> Bool {
+  @splits.get(id) is some(split) and (split.steps[0] == kind or split.is_waiting_for(source, kind))
+}
+
+// Whether what's kept for each pattern is true of the stream.
+pub spec fn Sources.tracks(self, stream: [Event]) -> Bool {
+  every id, split in @splits {
+    split.tracks(stream) and has_tallied(@census, id, split.pattern(), stream)
+  }
+}
 
 pub fn Sources.new() -> Sources {
+  claim result.splits.size == 0
+
   Sources { splits: Map(), starters: Waitlist(), waitlists: Map(), census: SourceCensus() }
 }
 
 pub fn Sources.add(edit self, id: PatternId, take split: Split) {
+  proved require not @splits.has(id) and split.matchers.is_empty()
+  claim @agrees_on_others(old self, id) and identical(@splits.get(id), some(old split))
+  claim every kind in (old split).steps {
+    every source: Text { @census.sent(id, kind, source) == 0 }
+  }
+
   @starters.add(split.steps[0], id)
   @census.add(id, split.steps)
   @splits[id] = split
@@ -28,10 +62,25 @@ pub fn Sources.add(edit self, id: PatternId, take split: Split) {
 
 // Returns false if there's no such pattern.
 pub fn Sources.remove(edit self, id: PatternId) -> Bool {
+  claim result == (old @splits).has(id) and not @splits.has(id)
+  claim result or identical(self, old self)
+  claim @agrees_on_others(old self, id)
+
   split = @splits.swap_remove(id) else return false
   @starters.forget(split.steps, id)
   @census.remove(id, split.steps)
   for source, _ in split.matchers {
+    invariant every other: PatternId {
+      every any_source: Text {
+        every kind: Text {
+          is_listed(@waitlists, any_source, kind, other)
+            == (is_listed(old @waitlists, any_source, kind, other)
+              and (other != id or _rest.has(any_source)))
+        }
+      }
+    }
+
+    prove is_listed(old @waitlists, source, split.steps[0], id)
     @waitlists[source].forget(split.steps, id)
     if @waitlists[source].is_empty() { @waitlists.swap_remove(source) }
   }
@@ -41,25 +90,116 @@ pub fn Sources.remove(edit self, id: PatternId) -> Bool {
   true
 }
 
-pub fn Sources.record(edit self, source: Str, kind: Str, sighting: Sighting) {
-  @census.record(source, kind)
-  starting = @starters.waiting_for(kind)
-  if starting.is_empty() and not @waitlists.has(source) { return }
+// Takes the next event, if that has a source. `stream` is all the events before it.
+pub fn Sources.record(
+  edit self,
+  source: Str,
+  kind: Str,
+  sighting: Sighting,
+  stream: ProofOnly<List<Event>>,
+) {
+  spec longer = stream + [Event { kind, time: sighting.time, source }]
 
-  edit waitlist = @waitlists.get_or_insert_by(source, () => Waitlist())
-  for id in starting { @splits[id].admit(source, edit waitlist, id) }
-  for id in waitlist.waiting_for(kind) {
+  proved require @tracks(stream) and matching.extends(stream, longer, kind, sighting)
+
+  claim before wake(id: woken) { (old self).may_wake(woken, source, kind) }
+  claim @tracks(longer)
+  claim every id: PatternId { @splits.has(id) == (old @splits).has(id) }
+  claim every id, split in @splits { split.differs_only_at((old @splits)[id], source) }
+
+  @census.record(source, kind)
+  @admit(source, kind)
+  spec admitted = @splits
+  prove every id: PatternId {
+    if is_waiting(admitted, id, source, kind) { (old self).may_wake(id, source, kind) }
+  }
+
+  @show(source, kind, sighting)
+
+  prove every id, split in @splits { split.tracks(longer) } by {
+    splitting.admits_on_track((old @splits)[id], admitted[id], source, stream)
+    splitting.stays_on_track(admitted[id], split, stream, longer, kind, sighting)
+  }
+
+  prove every id, split in @splits { has_tallied(@census, id, split.pattern(), longer) } by {
+    stays_tallied(old @census, @census, id, split.pattern(), stream, longer)
+  }
+}
+
+// Gives a source a matcher for each pattern that starts with this kind, unless it has one.
+fn Sources.admit(edit self, source: Str, kind: Str) {
+  claim identical(@census, old @census)
+  claim every id: PatternId { @splits.has(id) == (old @splits).has(id) }
+  claim every id, split in @splits {
+    split.may_have_admitted((old @splits)[id], source)
+      and (split.steps[0] != kind or split.matchers.has(source))
+  }
+
+  starting = @starters.waiting_for(kind)
+  for done, id in starting {
+    invariant every other: PatternId { @splits.has(other) == (old @splits).has(other) }
+    invariant every other, split in @splits {
+      split.may_have_admitted((old @splits)[other], source)
+        and (not starting[..done].has(other) or split.matchers.has(source))
+    }
+
+    invariant are_listed(@waitlists, @splits)
+
+    if @splits[id].matchers.has(source) { continue }
+    @splits[id].admit(source)
+    @waitlists.get_or_insert_by(source, () => Waitlist()).add(kind, id)
+  }
+}
+
+// Shows an event to each of its source's matchers that's waiting for its kind.
+fn Sources.show(edit self, source: Str, kind: Str, sighting: Sighting) {
+  claim before wake(id: woken) { is_waiting(old @splits, woken, source, kind) }
+  claim identical(@census, old @census)
+  claim every id: PatternId { @splits.has(id) == (old @splits).has(id) }
+  claim every id, split in @splits { (old @splits)[id].leads_to(split, source, kind, sighting) }
+
+  edit waitlist = @waitlists.get(source) else return
+  woken = waitlist.waiting_for(kind)
+  for done, id in woken {
+    invariant every other: PatternId { @splits.has(other) == (old @splits).has(other) }
+    invariant every other, split in @splits {
+      if woken[..done].has(other) {
+        (old @splits)[other].leads_to(split, source, kind, sighting)
+      } else {
+        identical(split, (old @splits)[other])
+      }
+    }
+
+    invariant every other: PatternId {
+      every any_kind: Text {
+        waitlist.has(any_kind, other) == is_waiting(@splits, other, source, any_kind)
+      }
+    }
+
     @splits[id].see(source, edit waitlist, id, kind, sighting)
   }
 }
 
-// `uptime` is how long the log has been on, in all.
-pub fn Sources.report(self, id: PatternId, uptime: Duration) -> Report {
+// `period` is how long the log has been on since the pattern was added.
+pub fn Sources.report(
+  self,
+  id: PatternId,
+  period: Duration,
+  stream: ProofOnly<List<Event>>,
+) -> Report {
+  proved require @splits.has(id) and period >= 0s and @tracks(stream) and is_in_time_order(stream)
+  claim result.id == id and is_true_report(result, @splits[id], stream, period)
+
   split = @splits[id]
-  var lines = @census.senders(id, split.steps).map(source => @line_of(id, source, uptime))
-  lines.sort_by(line => (-line.count, line.source[..]))
+  lines = @lines(id, period, stream)
   latest = counted_last(lines)
-  has_baseline = chance.has_estimate(split.steps.size, uptime - split.prior_uptime, split.limit)
+  has_baseline = chance.has_estimate(split.steps.size, period, split.limit)
+  proof splitting.keeps_true_totals(split, stream)
+  proof splitting.totals_the_most(split, stream)
+  proof lines_add_up(lines, split, stream, period)
+  prove split.matchers.values().sum(matcher => matcher.total_duration.micros())
+    == lines.sum(line => total_time(split.counted(line.source)))
+  prove split.count == lines.sum(line => line.count)
   Report {
     id,
     steps: split.steps,
@@ -76,21 +216,72 @@ pub fn Sources.report(self, id: PatternId, uptime: Duration) -> Report {
 
 // The line whose example was counted last, if any has one. Times can tie, and positions can't.
 fn counted_last(lines: [Line]) -> read Line? {
+  proved require every line in lines {
+    if line.recent is some(example) { last_position(example) >= 0 }
+  }
+
+  claim if result is some(latest) {
+    latest.recent is some(example)
+      and (any line in lines { identical(line, latest) })
+      and every line in lines { last_position(line.recent else []) <= last_position(example) }
+  } else {
+    every line in lines { line.recent is none }
+  }
+
   latest = try lines.max_by(line => line.recent?.last()?.position else -1)
   if latest.recent is none { none } else { latest }
 }
 
-pub fn Sources.line(self, id: PatternId, source: Str, uptime: Duration) -> Line? {
-  split = try @splits.get(id)
-  if @census.events(id, split.steps, source).all(count => count == 0) { return none }
-  @line_of(id, source, uptime)
+fn Sources.lines(
+  self,
+  id: PatternId,
+  period: Duration,
+  stream: ProofOnly<List<Event>>,
+) -> List<Line> {
+  proved require @splits.has(id) and period >= 0s and @tracks(stream) and is_in_time_order(stream)
+  claim are_true_lines(result, @splits[id], stream, period)
+
+  senders = @census.senders(id, @splits[id].steps).into_list()
+  var lines = senders.map(source => @line_of(id, source, period, stream))
+  lines.sort_by(line => (-line.count, line.source[..]))
+  lines
 }
 
-fn Sources.line_of(self, id: PatternId, source: Str, uptime: Duration) -> Line {
+pub fn Sources.line(
+  self,
+  id: PatternId,
+  source: Str,
+  period: Duration,
+  stream: ProofOnly<List<Event>>,
+) -> Line? {
+  proved require @splits.has(id) and period >= 0s and @tracks(stream) and is_in_time_order(stream)
+  claim (result is not none) == has_sent(@splits[id].pattern(), source, stream)
+  claim if result is some(line) {
+    line.source == source and is_true_line(line, @splits[id], stream, period)
+  }
+
+  if not @census.events(id, @splits[id].steps, source).any(count => count > 0) { return none }
+  @line_of(id, source, period, stream)
+}
+
+fn Sources.line_of(
+  self,
+  id: PatternId,
+  source: Str,
+  period: Duration,
+  stream: ProofOnly<List<Event>>,
+) -> Line {
+  proved require @splits.has(id) and period >= 0s and @tracks(stream) and is_in_time_order(stream)
+  claim result.source == source
+    and result.count >= 0
+    and is_true_line(result, @splits[id], stream, period)
+
   split = @splits[id]
-  events = @census.events(id, split.steps, source)
-  by_chance = chance.expected_count(events, uptime - split.prior_uptime, split.limit)
+  by_chance = chance.expected_count(@census.events(id, split.steps, source), period, split.limit)
+  proof splitting.counts_the_most(split, source, stream)
   if split.matchers.get(source) is some(matcher) {
+    proof matching.counts_the_most(matcher, stream)
+    proof matching.times_the_mean(matcher, stream)
     typical_duration = matcher.mean_duration()
     Line { source, count: matcher.count, typical_duration, recent: matcher.example(), by_chance }
   } else {

@@ -80,13 +80,11 @@ test "a pattern by source is refused and removed like any other" {
 test "a pattern is woken for a step only by a source that has a partial match waiting there" {
   var sources = Sources(), counter = Counter()
   id = counter.add_by_source(["a", "b", "c"], 10s)
-  sources.add(id, Split(["a", "b", "c"], 10s, 0s))
+  sources.add(id, Split(["a", "b", "c"], 10s))
   woken_by = ["|", "a b|", "a b|", "a c|", "a c|a b", "a|a b", "a|a"]
   for position, event in events("c@0/X a@1/X b@2/Y b@2/X a@3/Y c@4/X b@99/Y") {
-    sources.record(event.source else panic("it has one"), event.kind, Sighting {
-      position,
-      time: event.time,
-    })
+    sighting = Sighting { position, time: event.time }
+    sources.record(event.source else panic("it has one"), event.kind, sighting, proof_only([]))
 
     kinds = ["X", "Y"].map(source => {
       waitlist = sources.waitlists.get(source) else return ""

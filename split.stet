@@ -1,13 +1,20 @@
 // Counts the occurrences of one pattern by source, with a Matcher for each source.
 
+part proofs/split
+
 import ./coincidences { PatternId }
-import ./matcher { Matcher, Sighting }
-import ./waitlist { Waitlist, wake }
+import ./matcher as matching { Matcher, Sighting }
+import ./rules { Event, Pattern, is_in_time_order, one_more_event, total_time }
+import ./source_rules { is_exact_total }
+import ./waitlist { Waitlist, agree_on_others, lists, wake }
 
 pub type Split {
   pub readonly steps: List<Text>,
   pub readonly limit: Duration,
-  // How long the log had been on when the pattern was added.
+  // How things stood when the pattern was added: the next position, the clock, and how long the log
+  // had been on.
+  from: Int,
+  added_at: Moment?,
   pub readonly prior_uptime: Duration,
   // A source has one once it has sent the first step's kind. Until then it can have no match.
   pub readonly matchers: Map<Text, Matcher>,
@@ -15,18 +22,42 @@ pub type Split {
   pub readonly count: Int = 0,
 }
   claim @steps.size >= 1 and @limit >= 0s
+  claim every source, matcher in @matchers { matcher.pattern() == @pattern().for_source(source) }
+  claim @count == @matchers.values().sum(matcher => matcher.count)
 
-pub fn Split.new(take steps: List<Text>, limit: Duration, prior_uptime: Duration) -> Split {
-  require not steps.is_empty(), limit >= 0s
-
-  Split { steps, limit, prior_uptime, matchers: Map() }
+pub spec fn Split.pattern(self) -> Pattern {
+  Pattern { steps: @steps, limit: @limit, from: @from, added_at: @added_at, is_by_source: true }
 }
 
-// Gives a source its matcher, unless it has one, and puts that on the source's waitlist.
-pub fn Split.admit(edit self, source: Str, edit waitlist: Waitlist, id: PatternId) {
-  if @matchers.has(source) { return }
-  @matchers[source] = Matcher(@steps, @limit)
-  waitlist.add(@steps[0], id)
+// The occurrences that have been counted for a source.
+pub spec fn Split.counted(self, source: Str) -> [List<Sighting>] {
+  if @matchers.get(source) is some(matcher) { matcher.counted } else { [] }
+}
+
+// Whether a source has a matcher that's waiting for this kind.
+pub spec fn Split.is_waiting_for(self, source: Str, kind: Str) -> Bool {
+  @matchers.get(source) is some(matcher) and matcher.is_waiting_for(kind)
+}
+
+pub fn Split.new(
+  take steps: List<Text>,
+  limit: Duration,
+  from: Int = 0,
+  added_at: Moment? = none,
+  prior_uptime: Duration = 0s,
+) -> Split {
+  require not steps.is_empty(), limit >= 0s
+
+  Split { steps, limit, from, added_at, prior_uptime, matchers: Map() }
+}
+
+// Gives a source its matcher.
+pub fn Split.admit(edit self, source: Str) {
+  proved require not @matchers.has(source)
+  claim @differs_only_at(old self, source)
+  claim @matchers.get(source) is some(matcher) and matcher.is_new()
+
+  @matchers[source] = Matcher(@steps, @limit, @from, @added_at, source)
 }
 
 // Shows an event to its source's matcher. The waitlist is that source's too.
@@ -38,7 +69,11 @@ pub fn Split.see(
   kind: Str,
   sighting: Sighting,
 ) {
-  proved require @matchers.has(source)
+  proved require @matchers.has(source) and lists(waitlist, id, @matchers[source])
+  claim before wake(id: woken) { woken == id }
+  claim @differs_only_at(old self, source) and @matchers.has(source)
+  claim (old @matchers)[source].leads_to(@matchers[source], kind, sighting)
+  claim lists(waitlist, id, @matchers[source]) and agree_on_others(waitlist, old waitlist, id)
 
   edit matcher = @matchers[source]
   count_before = matcher.count
@@ -49,9 +84,19 @@ pub fn Split.see(
 // The mean of all the sources' occurrences. Those may overlap, so their total can be too long for a
 // Duration.
 pub fn Split.mean_duration(self) -> Duration? {
+  proved require every _, matcher in @matchers {
+    0 <= matcher.count and 0 <= matcher.total_duration.micros() <= matcher.count * @limit.micros()
+  }
+
+  spec total = @matchers.values().sum(matcher => matcher.total_duration.micros())
+  claim (result is none) == (@count == 0)
+  claim if result is some(mean) { mean.micros() == total / @count and 0s <= mean <= @limit }
+
   if @count == 0 { return none }
 
-  var micros: i128 = 0
-  for _, matcher in @matchers { micros += matcher.total_duration.micros() }
+  micros = @matchers.map((_, matcher) => i128(matcher.total_duration.micros())).sum()
+  prove micros == total
+  proof total_is_within_limit(@matchers.values(), @limit.micros())
+  prove 0 <= micros / @count <= @limit.micros()
   Int(micros / @count) * 1us
 }

@@ -11,7 +11,15 @@ pub spec fn Waitlist.has(self, kind: Str, id: PatternId) -> Bool {
 
 pub fn Waitlist.new() -> Waitlist { Waitlist { by_kind: Map() } }
 
-pub fn Waitlist.is_empty(self) -> Bool { @by_kind.is_empty() }
+pub fn Waitlist.is_empty(self) -> Bool {
+  claim if result {
+    every kind: Text {
+      every id: PatternId { not @has(kind, id) }
+    }
+  }
+
+  @by_kind.is_empty()
+}
 
 pub fn Waitlist.waiting_for(self, kind: Str) -> List<PatternId> {
   claim every id: PatternId { result.has(id) == @has(kind, id) }
@@ -117,7 +125,7 @@ pub fn wake(
   }
 }
 
-spec fn agree_on_others(one: Waitlist, another: Waitlist, id: PatternId) -> Bool {
+pub spec fn agree_on_others(one: Waitlist, another: Waitlist, id: PatternId) -> Bool {
   every other: PatternId {
     other == id or every kind: Text { one.has(kind, other) == another.has(kind, other) }
   }

@@ -317,6 +317,21 @@ pub proof fn counts_the_most(matcher: Matcher, stream: [Event]) {
   }
 }
 
+pub proof fn has_no_occurrence(pattern: Pattern, stream: [Event]) {
+  require is_in_time_order(stream), 0 <= pattern.from <= stream.size, pattern.steps.size > 0
+  require pattern.arrivals(stream, pattern.steps[0]) == 0
+  claim every rival: List<List<Sighting>> {
+    if pattern.are_separate(stream, rival) { rival.size == 0 }
+  }
+
+  nothing_starts_early(pattern, stream, 0)
+  prove every rival: List<List<Sighting>> {
+    if pattern.are_separate(stream, rival) { rival.size == 0 }
+  } by {
+    greedy_stays_ahead(pattern, stream, rival)
+  }
+}
+
 pub proof fn times_the_mean(matcher: Matcher, stream: [Event]) {
   require matcher.tracks(stream)
   claim is_mean_time(matcher.mean_duration(), matcher.counted)
