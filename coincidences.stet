@@ -389,6 +389,13 @@ pub fn Counter.record(edit self, kind: Str, time: Moment, source: Str? = none)
 
   claim every id: PatternId { @pattern(id) == (old self).pattern(id) }
 
+  // Whatever its source, it moves on each pattern that isn't by source in the same way.
+  claim if succeeds {
+    every id, matcher in @matchers {
+      (old @matchers)[id].leads_to(matcher, kind, Sighting { position: old @events_recorded, time })
+    }
+  }
+
   // The event is shown only to patterns that were waiting for its kind.
   claim before wake(id: woken) { (old self).is_waiting(woken, kind, source) }
   claim never uses Matcher.see except [wake]

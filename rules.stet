@@ -148,6 +148,48 @@ pub proof fn period_without_outages(pattern: Pattern, stream: [Event]) {
     == (stream[stream.size - 1].time - stream[max(pattern.from - 1, 0)].time).micros()
 }
 
+// A pattern that takes every event has the same occurrences, numbers of events and period, whatever
+// sources the events have.
+pub proof fn sources_are_ignored(
+  pattern: Pattern,
+  stream: [Event],
+  twin: [Event],
+  outages: [Outage],
+) {
+  require pattern.source is none, twin.size == stream.size
+  require every i, event in stream { twin[i].kind == event.kind and twin[i].time == event.time }
+  claim every events: List<Sighting> {
+    pattern.is_occurrence(stream, events) == pattern.is_occurrence(twin, events)
+  }
+
+  claim every kind: Text {
+    pattern.arrivals(stream, kind) == pattern.arrivals(twin, kind)
+  }
+
+  claim pattern.period(stream, outages) == pattern.period(twin, outages)
+}
+
+// One source's pattern has the same occurrences and numbers of events, whatever the others send.
+pub proof fn other_sources_are_ignored(
+  pattern: Pattern,
+  source: Str,
+  stream: [Event],
+  twin: [Event],
+) {
+  spec own = pattern.for_source(source)
+
+  require twin.size == stream.size
+  require every i, event in stream {
+    twin[i] == event or (event.source != source and twin[i].source != source)
+  }
+
+  claim every events: List<Sighting> {
+    own.is_occurrence(stream, events) == own.is_occurrence(twin, events)
+  }
+
+  claim every kind: Text { own.arrivals(stream, kind) == own.arrivals(twin, kind) }
+}
+
 // The microseconds that the log has been off since a time that the clock had.
 pub spec fn time_off(outages: [Outage], since: Moment) -> Int {
   outages.sum(outage => if outage.start >= since {
