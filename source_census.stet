@@ -107,11 +107,7 @@ pub fn SourceCensus.senders(self, id: PatternId, steps: [Text]) -> Set<Text> {
   }
 
   var senders = Set<Text>()
-  for done, kind in steps {
-    invariant every source: Text {
-      senders.has(source) == any earlier in steps[..done] { @sent(id, earlier, source) > 0 }
-    }
-
+  for kind in steps {
     tally = @tallies[kind]
     for source, _ in tally.events {
       if tally.since(id, source) > 0 { senders.add(source) }

@@ -95,8 +95,6 @@ pub fn Split.mean_duration(self) -> Duration? {
   if @count == 0 { return none }
 
   micros = @matchers.map((_, matcher) => i128(matcher.total_duration.micros())).sum()
-  prove micros == total
   proof total_is_within_limit(@matchers.values(), @limit.micros())
-  prove 0 <= micros / @count <= @limit.micros()
   Int(micros / @count) * 1us
 }

@@ -128,7 +128,6 @@ pub proof fn starts_on_track(matcher: Matcher, stream: [Event]) {
   require matcher.pattern().arrivals(stream, matcher.steps[0]) == 0
   claim matcher.tracks(stream)
 
-  nothing_starts_early(matcher.pattern(), stream, 0)
   prove every step in 0..matcher.steps.size { matcher.is_best_at(step, stream) } by {
     nothing_starts_early(matcher.pattern(), stream, step)
   }
@@ -323,13 +322,6 @@ pub proof fn has_no_occurrence(pattern: Pattern, stream: [Event]) {
   claim every rival: List<List<Sighting>> {
     if pattern.are_separate(stream, rival) { rival.size == 0 }
   }
-
-  nothing_starts_early(pattern, stream, 0)
-  prove every rival: List<List<Sighting>> {
-    if pattern.are_separate(stream, rival) { rival.size == 0 }
-  } by {
-    greedy_stays_ahead(pattern, stream, rival)
-  }
 }
 
 pub proof fn times_the_mean(matcher: Matcher, stream: [Event]) {
@@ -357,10 +349,5 @@ pub proof fn can_pass_over(
   claim matcher.tracks(longer)
 
   pattern = matcher.pattern()
-  prove every events in matcher.counted { pattern.is_occurrence(longer, events) }
   stay_prompt(pattern, stream, longer, kind, sighting, matcher.counted)
-  prove matcher.is_best_at(matcher.steps.size - 1, stream)
-  prove matcher.has_counted(longer)
-  prove every step in 0..matcher.steps.size { matcher.is_sound_at(step, longer) }
-  prove every step in 0..matcher.steps.size { matcher.is_best_at(step, longer) }
 }

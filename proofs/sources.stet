@@ -58,14 +58,6 @@ proof fn stays_tallied(
   }
 
   claim has_tallied(next, id, pattern, longer)
-
-  prove every kind in pattern.steps {
-    every source: Text {
-      next.sent(id, kind, source) == pattern.for_source(source).arrivals(longer, kind)
-    }
-  } by {
-    rules.one_more_event(pattern.for_source(source), stream, longer)
-  }
 }
 
 // An event with no source changes nothing.

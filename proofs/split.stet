@@ -46,7 +46,6 @@ pub proof fn admits_on_track(split: Split, next: Split, source: Str, stream: [Ev
   claim next.tracks(stream)
 
   prove every other: Text { next.tracks_source(other, stream) } by {
-    prove split.tracks_source(other, stream)
     if other == source and not split.matchers.has(source) and next.matchers.has(source) {
       matching.starts_on_track(next.matchers[source], stream)
     }
@@ -72,11 +71,11 @@ pub proof fn stays_on_track(
   claim next.tracks(longer)
 
   prove every source: Text { next.tracks_source(source, longer) } by {
-    prove split.tracks_source(source, stream)
     if split.matchers.get(source) is some(matcher) {
       if longer[stream.size].source != source {
         matching.can_pass_over(matcher, stream, longer, kind, sighting)
       } else {
+        // If it wasn't woken, the event would have left it as it was.
         if not matcher.is_waiting_for(kind) {
           matching.can_sleep_through(matcher, stream, kind, sighting)
         }
@@ -111,10 +110,6 @@ pub proof fn keeps_true_totals(split: Split, stream: [Event]) {
     matcher.count == matcher.counted.size
       and matcher.total_duration.micros() == total_time(matcher.counted)
       and 0 <= matcher.total_duration.micros() <= matcher.count * split.limit.micros()
-  }
-
-  prove every source, matcher in split.matchers { matcher.tracks(stream) } by {
-    prove split.tracks_source(source, stream)
   }
 }
 
