@@ -30,12 +30,14 @@ with `stet build demo/main.stet -o tmp/demo && tmp/demo`.
 | `Counter()` | Makes a counter with no longest gap. |
 | `Counter.with_longest_gap(gap)` | Makes one that refuses an event more than `gap` after its clock. It fails with `BadGap` if that's zero or less. |
 | `add(steps, limit)` | Starts counting a pattern in the events from now on, and returns its id. It fails with `BadPattern` if there are no steps or the limit is negative. |
+| `add_by_source(steps, limit)` | Does the same for a pattern that's counted for each source separately. |
 | `remove(id)` | Forgets a pattern. It returns false if it was already gone. |
-| `record(kind, time)` | Takes the next event. It fails with `OutOfOrder` if that's older than the clock, or with `TooFarAhead` if it's more than the longest gap after the clock. |
+| `record(kind, time)`, `record(kind, time, source)` | Takes the next event. It fails with `OutOfOrder` if that's older than the clock, or with `TooFarAhead` if it's more than the longest gap after the clock. |
 | `declare_outage(until)` | Says that the log was off from the clock until then, and moves the clock there. It fails with `LateOutage` if that's older than the clock. |
 | `clock` | The time of the latest event, or the end of the latest outage if that's later. A new counter has none. |
 | `count(id)` | Returns a pattern's count, or none if it was removed. |
 | `report(id)`, `reports()` | Return one pattern's `Report`, or all of them in the order that they were added. |
+| `line(id, source)` | Returns one source's `Line`, or none if the pattern's report would have none for it. |
 
 | A `Report` has | Which is |
 |-|-|
@@ -45,12 +47,73 @@ with `stet build demo/main.stet -o tmp/demo && tmp/demo`.
 | `recent` | The last one counted: each event's `time`, and its `position` in the stream, from 0 |
 | `by_chance` | Roughly the count to expect if the kinds of event had nothing to do with each other |
 | `ratio_to_chance()` | `count` divided by `by_chance` |
+| `is_by_source` | Whether it was added by source. If so, the figures above are the totals of its lines |
+| `lines` | If it was, a `Line` for each source that has sent one of its kinds since, with the highest count first |
+| `recent_source` | If it was, the source of `recent` |
+
+A `Line` has its `source`, and its own `count`, `typical_duration`, `recent`, `by_chance` and
+`ratio_to_chance()`.
 
 ## What's counted
 An occurrence is one event for each step, in order, with at most the limit between the first and the
 last. Any events may come between them, and steps may repeat a kind. Events with the same time are
 in the order that you record them. The next occurrence has to start strictly after the last one
 ended. Each is counted as soon as it ends, and is timed from the latest start that it could have had.
+
+## Finding the one bad machine
+A dip on one machine has nothing to do with a restart on another, and the coincidences between
+machines can drown one machine's real fault. So give each event its source, and add the pattern by
+source. A source is any text, even an empty one. It's compared exactly, and needn't be declared.
+
+```stet
+import local/coincidences { Counter }
+
+fn main() {
+  var counter = Counter()
+  hunch = counter.add_by_source(["dip", "alarm", "restart"], 10m)
+
+  log = [
+    ("dip", 0, "pump 1"),
+    ("dip", 10, "pump 2"),
+    ("alarm", 50, "pump 2"),
+    ("alarm", 90, "pump 3"),
+    ("restart", 300, "pump 1"),
+    ("restart", 411, "pump 2"),
+    ("door", 2000, "gate"),
+  ]
+  for (kind, seconds, source) in log { counter.record(kind, Moment.from_seconds(seconds), source) }
+
+  report = counter.report(hunch) else panic("it hasn't been removed")
+  for line in report.lines {
+    // This prints only "pump 2: count 1, ratio 30".
+    if line.count > 0 and line.ratio_to_chance() is some(ratio) {
+      Console.print("{line.source}: count {line.count}, ratio {ratio.to_fixed(0)}")
+    }
+  }
+
+  if counter.line(hunch, "pump 1") is some(line) { Console.print("pump 1: {line.count}") }  // 0
+}
+```
+
+Lines come by count, and then by their sources' code points. A busy machine can have the highest
+count by chance alone, so look for a line whose count and ratio are both high.
+
+Occurrences on different sources may overlap, and all count. The report's count and baseline are the
+sums of its lines', its typical duration is the mean of all their occurrences, and its example is
+the one that was counted last. A pattern that's added by `add` takes every event, whatever its
+source. Positions, the clock, the longest gap, outages and refusals belong to the whole counter.
+
+This has its limits:
+- An event with no source is in no line. So a pattern by source can't have a plant-wide event, such
+  as a power cut, as a step, unless you record that once for each source.
+- A line's baseline spreads its source's events over the pattern's whole period. A source that ran
+  for only part of that gets too low a baseline, and so too high a ratio.
+- A source that has sent a pattern's first kind takes about 2 KB for one pattern of three
+  steps with short names, and 0.6 KB for each further one. Until then it takes about 0.1 KB for each
+  named kind that it has sent, and so does the copy of that tally which a later pattern starts from.
+  A source that has sent no kind that a pattern by source names takes none.
+- A source isn't forgotten for being quiet, so don't use something like a request's id as one.
+  Removing the patterns by source that name its kinds frees it.
 
 ## Wrong dates and outages
 One event that's dated far ahead would make all the true ones after it late. To refuse it, give the
@@ -134,8 +197,14 @@ A pattern's memory, and the time that its report takes, grow with the square of 
 takes 0.4 seconds for 1,000 steps, and 40 seconds for 10,000, which can also need 2 GB. `count` is
 quick at any length.
 
+A pattern by source keeps those partial matches for each source, and an event wakes it only for the
+event's own. `record`, `count` and `line` take no more work with more sources. A report works out
+every line, and adding or removing a pattern by source visits the sources that have sent its kinds.
+In test/scale.stet, 100,000 sources take about a second to count and report on.
+
 ## What's proved
 These hold for any patterns and any stream, with "occurrence" as rules.stet defines it.
+For a pattern by source, the first four hold of each line, in just its source's events.
 - Each count is exactly the greatest number of occurrences that don't overlap in time, among the
   events recorded since its pattern was added.
 - No counted occurrence exceeds its time limit, uses one event twice or has its events out of order.
@@ -147,6 +216,14 @@ These hold for any patterns and any stream, with "occurrence" as rules.stet defi
   is zero, or several steps have a limit of zero. Otherwise it's zero if a step's kind hasn't come. A
   limit that's longer than the period counts as the period. Whether the formula is a good estimate
   is only tested.
+- A pattern by source has one line for each source that has sent one of its kinds since it was added,
+  and no other, in the order given above. `line` finds one for just those sources. What other sources
+  send makes no difference to a source's occurrences or its numbers of events.
+- Its count is the sum of its lines', its typical duration is the mean of all their occurrences, and
+  its example and that one's source come from the line whose example ended last. Its baseline is
+  missing just when any pattern's would be, and is otherwise the sum of its lines'.
+- Sources make no difference to the partial matches, occurrences, numbers of events or period of a
+  pattern that isn't by source, and it has no lines.
 - Declaring an outage leaves every report as it was, and the number of events and the latest event's
   time too. Later counts, examples and typical durations follow the rules above, in which outages
   play no part. No accepted event is dated strictly inside an outage.
@@ -158,8 +235,9 @@ These hold for any patterns and any stream, with "occurrence" as rules.stet defi
 - Adding or removing a pattern never changes another's count, typical duration or baseline, then or
   later.
 - An event is shown only to the patterns that start with its kind, or hold a partial match that
-  needs it next. A match that has run out of time is held until that kind next comes. That the other
-  patterns cost no time is only tested.
+  needs it next. For a pattern by source, that match has to be the event's own source's. A match that
+  has run out of time is held until that kind next comes. That the other patterns cost no time is
+  only tested.
 - `reports()` has each pattern once, in the order that they were added. A counter never gives out
   the same id twice, but two counters do, so use an id only with the one that returned it.
 - Exactly the gaps, patterns, events and outages that the table above names are refused. A refused
@@ -176,11 +254,16 @@ These hold for any patterns and any stream, with "occurrence" as rules.stet defi
   unrelated kinds, outages and other patterns come and go.
 - That patterns which aren't waiting cost no time: a million events and as many outages pass
   100,000 of them within a limit on CPU time.
+- That `record`, `count` and `line` don't slow down with 100,000 sources, or `record` with 20,000
+  patterns that are waiting on another source, by limits on CPU time.
+- That 100,000 sources take at most 2 KB each for a three-step pattern, that removing the pattern
+  frees that, and that a million sources of unrelated events fit in a megabyte.
 - The wording of a refusal.
 
 The counts, examples and typical durations are also compared with a slow search of the whole stream,
-and the refusals and periods with a slow model of the clock.
+the refusals and periods with a slow model of the clock, and the lines and totals with both.
 
 ## What's checked at run time
 The running counts of events, occurrences, patterns and steps panic if they would overflow 64 bits.
-The proofs don't cover that, or running out of memory.
+The proofs don't cover that, or running out of memory. Those about reports also assume that Stet's
+own library does what it claims.
