@@ -1,11 +1,17 @@
 # Notes
 
 ## Open questions
-None.
+- Should forgetting drop a line whose source could still finish an occurrence? The ticket "Forget
+  sources that came to nothing" would, if the quiet time is shorter than the pattern's limit. Take
+  dip, alarm, restart within 600 s: dip A 0, door 100, forget 60, alarm A 200, restart A 300.
+  Dropping A would give a count of 0, where SPEC.md and rule 1 give 1. The ticket doesn't name that
+  rule, so it stands: such a line stays until its match has run out of time. A quiet time that's at
+  least the limit never meets this.
 
 ## Rules that must always hold
 1. A pattern's count is exactly the greatest number of its occurrences that don't overlap in time.
-   For a pattern by source, that holds of each source's count and its own occurrences.
+   For a pattern by source, that holds of each source's count and its own occurrences, even if the
+   source was forgotten in between.
 2. No counted occurrence takes longer than its pattern's time limit.
 3. No counted occurrence uses one event twice, or has its events out of order.
 4. Adding or removing a pattern never changes another pattern's count.
@@ -14,6 +20,7 @@ None.
 6. An event, an outage or a pattern that's refused changes nothing.
 7. Memory doesn't grow with the number of events. It depends on the patterns, and on the sources
    that have sent a kind which some pattern by source names. Removing all such patterns frees that.
+   Right after forgetting, a source that has no line in any pattern takes none.
 8. Declaring an outage never changes the count, example or typical duration that the accepted events
    give, and no time in it counts toward any baseline.
 9. A longest gap and outages change no answer for a caller who uses neither.
@@ -22,6 +29,8 @@ None.
 11. A pattern's totals always agree with its lines.
 12. Giving events sources changes no report of a pattern that isn't by source.
 13. Recording an event, or asking for a count or one line, takes no more work with more sources.
+14. Right after forgetting, every pattern's totals, and every line that stays, are as they were.
+15. Forgetting never changes a report of a pattern that isn't by source.
 
 ## Other rules
 - Two kinds are the same only if their text is exactly the same. Any text will do, even an empty one.
@@ -57,10 +66,21 @@ None.
 - Positions, the clock, the longest gap, outages and refusals belong to the whole counter.
 - A pattern by source is counted in each source's events separately, and passes over those with no
   source. Occurrences on different sources may overlap, and all count.
-- It has a line for each source that has sent one of its kinds since it was added. The highest count
-  comes first, and ties go by the sources' code points. Any other pattern has no lines.
-- A line's baseline uses its source's own numbers of events, over the whole pattern's period.
+- It has a line for each source that has sent one of its kinds since it was added, or since it last
+  forgot that source. The highest count comes first, and ties go by the sources' code points. Any
+  other pattern has no lines.
+- A line's baseline uses its source's own numbers of events since then, over the whole pattern's
+  period.
 - The pattern's count is the sum of its lines', and its typical duration is the mean of all their
   occurrences. Its example is the one whose last event was recorded last.
 - Its baseline is missing just when any other pattern's would be. Otherwise it's the sum of its
   lines', or zero with no lines.
+- Nothing is forgotten until the caller asks, with a quiet time. Each pattern by source then drops a
+  line, and forgets its source, if all of these are so:
+  - The line has no event of one or more of the pattern's kinds. One event is enough for a kind that
+    several steps name.
+  - Its last event of those kinds is more than the quiet time before the clock.
+  - Its last event of the first step's kind, if any, is more than the limit before the clock.
+- Both of those times go by real time, outages included.
+- Forgetting returns how many lines it dropped in all. It isn't an event, and doesn't move the clock.
+- A negative quiet time is refused, even with no clock yet, and that changes nothing.
