@@ -3,21 +3,24 @@
 
 import ./coincidences { PatternId }
 
+// How many events of one kind a source has sent, and the time of the last.
+type Sent { count: Int, latest: Moment }
+
 // A kind's tally lasts only while some pattern names it, so unrelated kinds take no memory.
 type Tally {
-  events: Map<Text, Int> = Map(),
+  events: Map<Text, Sent> = Map(),
   // What `events` was when each pattern that names the kind was added.
-  starts: Map<PatternId, Map<Text, Int>> = Map(),
+  starts: Map<PatternId, Map<Text, Sent>> = Map(),
 }
-  claim every _, count in @events { count >= 0 }
+  claim every _, sent in @events { sent.count >= 0 }
   claim every _, start in @starts {
-    every _, count in start { count >= 0 }
+    every _, sent in start { sent.count >= 0 }
   }
 
 fn Tally.since(self, id: PatternId, source: Str) -> Int {
   proved require @starts.has(id)
 
-  (@events.get(source) else 0) - (@starts[id].get(source) else 0)
+  (@events.get(source)?.count else 0) - (@starts[id].get(source)?.count else 0)
 }
 
 pub type SourceCensus { tallies: Map<Text, Tally> }
@@ -31,7 +34,7 @@ pub spec fn SourceCensus.has(self, id: PatternId, kind: Str) -> Bool {
 pub spec fn SourceCensus.sent(self, id: PatternId, kind: Str, source: Str) -> Int {
   tally = @tallies.get(kind) else return 0
   start = tally.starts.get(id) else return 0
-  (tally.events.get(source) else 0) - (start.get(source) else 0)
+  (tally.events.get(source)?.count else 0) - (start.get(source)?.count else 0)
 }
 
 // Whether the two have the same figures for every pattern but this one.
@@ -76,7 +79,7 @@ pub fn SourceCensus.remove(edit self, id: PatternId, steps: [Text]) {
   }
 }
 
-pub fn SourceCensus.record(edit self, source: Str, kind: Str) {
+pub fn SourceCensus.record(edit self, source: Str, kind: Str, time: Moment) {
   claim every id: PatternId {
     every any_kind: Text {
       @has(id, any_kind) == (old self).has(id, any_kind) and every any_source: Text {
@@ -87,7 +90,18 @@ pub fn SourceCensus.record(edit self, source: Str, kind: Str) {
     }
   }
 
-  if edit @tallies.get(kind) is some(tally) { tally.events.get_or_insert(source, 0) += 1 }
+  edit tally = @tallies.get(kind) else return
+  edit sent = tally.events.get_or_insert(source, Sent { count: 0, latest: time })
+  sent.count += 1
+  sent.latest = time
+}
+
+// When a source last sent a kind, or none if it hasn't since the pattern was added.
+pub fn SourceCensus.last_sent(self, id: PatternId, kind: Str, source: Str) -> Moment? {
+  proved require @has(id, kind)
+
+  tally = @tallies[kind]
+  if tally.since(id, source) > 0 { tally.events[source].latest } else { none }
 }
 
 // How many events of each step's kind a source has sent since the pattern was added.

@@ -1,4 +1,5 @@
 import ./coincidences { Counter }
+import ./model { at }
 
 fn two_ids() -> (PatternId, PatternId) {
   var counter = Counter()
@@ -9,12 +10,12 @@ test "each pattern has each source's events from when it was added" {
   (early, late) = two_ids()
   var census = SourceCensus()
   census.add(early, ["a", "b", "a"])
-  census.record("X", "a")
-  census.record("Y", "a")
+  census.record("X", "a", at(0))
+  census.record("Y", "a", at(0))
   census.add(late, ["a", "c"])
-  census.record("Y", "a")
-  census.record("Z", "b")
-  census.record("W", "unrelated")
+  census.record("Y", "a", at(0))
+  census.record("Z", "b", at(0))
+  census.record("W", "unrelated", at(0))
   expect census.events(early, ["a", "b", "a"], "Y") == [2, 0, 2]
   expect census.senders(early, ["a", "b", "a"]) == Set.of(["X", "Y", "Z"])
 
@@ -25,4 +26,16 @@ test "each pattern has each source's events from when it was added" {
 
   census.remove(late, ["a", "c"])
   expect census == SourceCensus()
+}
+
+test "each pattern has the time of a source's last event of a kind, if that came after it" {
+  (early, late) = two_ids()
+  var census = SourceCensus()
+  census.add(early, ["a", "b"])
+  census.record("X", "a", at(1))
+  census.record("X", "a", at(2))
+  census.add(late, ["a"])
+  census.record("Y", "a", at(3))
+  expect census.last_sent(early, "a", "X") == at(2) and census.last_sent(early, "b", "X") is none
+  expect census.last_sent(late, "a", "Y") == at(3) and census.last_sent(late, "a", "X") is none
 }

@@ -107,7 +107,7 @@ pub fn Sources.record(
   claim every id: PatternId { @splits.has(id) == (old @splits).has(id) }
   claim every id, split in @splits { split.differs_only_at((old @splits)[id], source) }
 
-  @census.record(source, kind)
+  @census.record(source, kind, sighting.time)
   @admit(source, kind)
   spec admitted = @splits
   prove every id: PatternId {
