@@ -1,5 +1,6 @@
 // Counts each source's events of the kinds that the patterns by source name, from when each pattern
-// was added. Patterns share the tallies, so counting an event visits none of them.
+// was added, or last forgot the source. Patterns share the tallies, so counting an event visits
+// none of them.
 
 import ./coincidences { PatternId }
 
@@ -9,7 +10,7 @@ type Sent { count: Int, latest: Moment }
 // A kind's tally lasts only while some pattern names it, so unrelated kinds take no memory.
 type Tally {
   events: Map<Text, Sent> = Map(),
-  // What `events` was when each pattern that names the kind was added.
+  // What `events` was when each pattern that names the kind was added, or last forgot the source.
   starts: Map<PatternId, Map<Text, Sent>> = Map(),
 }
   claim every _, sent in @events { sent.count >= 0 }
@@ -30,7 +31,7 @@ pub spec fn SourceCensus.has(self, id: PatternId, kind: Str) -> Bool {
   @tallies.get(kind) is some(tally) and tally.starts.has(id)
 }
 
-// How many events of that kind a source has sent since the pattern was added.
+// How many events of that kind a source has sent since the pattern's start for it.
 pub spec fn SourceCensus.sent(self, id: PatternId, kind: Str, source: Str) -> Int {
   tally = @tallies.get(kind) else return 0
   start = tally.starts.get(id) else return 0
@@ -96,7 +97,7 @@ pub fn SourceCensus.record(edit self, source: Str, kind: Str, time: Moment) {
   sent.latest = time
 }
 
-// When a source last sent a kind, or none if it hasn't since the pattern was added.
+// When a source last sent a kind, or none if it hasn't since the pattern's start for it.
 pub fn SourceCensus.last_sent(self, id: PatternId, kind: Str, source: Str) -> Moment? {
   proved require @has(id, kind)
 
@@ -104,7 +105,7 @@ pub fn SourceCensus.last_sent(self, id: PatternId, kind: Str, source: Str) -> Mo
   if tally.since(id, source) > 0 { tally.events[source].latest } else { none }
 }
 
-// How many events of each step's kind a source has sent since the pattern was added.
+// How many events of each step's kind a source has sent since the pattern's start for it.
 pub fn SourceCensus.events(self, id: PatternId, steps: [Text], source: Str) -> List<Int> {
   proved require every kind in steps { @has(id, kind) }
   claim result.size == steps.size
@@ -113,7 +114,7 @@ pub fn SourceCensus.events(self, id: PatternId, steps: [Text], source: Str) -> L
   List.filled_by(steps.size, step => @tallies[steps[step]].since(id, source))
 }
 
-// The sources that have sent one of the pattern's kinds since it was added.
+// The sources that have sent one of the pattern's kinds since its start for them.
 pub fn SourceCensus.senders(self, id: PatternId, steps: [Text]) -> Set<Text> {
   proved require every kind in steps { @has(id, kind) }
   claim every source: Text {
@@ -129,4 +130,50 @@ pub fn SourceCensus.senders(self, id: PatternId, steps: [Text]) -> Set<Text> {
   }
 
   senders
+}
+
+// Every source that's in a tally, with the kinds whose tallies have it.
+pub fn SourceCensus.kinds_by_source(self) -> Map<Text, List<Text>> {
+  var kinds = Map<Text, List<Text>>()
+  for kind, tally in @tallies {
+    for source, _ in tally.events { kinds.get_or_insert(source, []).push(kind) }
+  }
+
+  kinds
+}
+
+// The patterns that name any of these kinds.
+pub fn SourceCensus.patterns_naming(self, kinds: [Text]) -> Set<PatternId> {
+  var ids = Set<PatternId>()
+  for kind in kinds {
+    for id, _ in @tallies[kind].starts { ids.add(id) }
+  }
+
+  ids
+}
+
+// Has a pattern count a source's events from zero again.
+pub fn SourceCensus.restart(edit self, id: PatternId, steps: [Text], source: Str) {
+  for kind in steps {
+    edit tally = @tallies[kind]
+    if tally.events.get(source) is some(sent) { tally.starts[id][source] = sent }
+  }
+}
+
+// Takes a source out of each of these kinds' tallies in which no pattern counts its events.
+pub fn SourceCensus.release(edit self, source: Str, kinds: [Text]) {
+  for kind in kinds {
+    edit tally = @tallies[kind]
+    if tally.starts.any((id, _) => tally.since(id, source) != 0) { continue }
+    tally.events.swap_remove(source)
+    for _, edit start in tally.starts { start.swap_remove(source) }
+  }
+}
+
+// Frees the room that released sources have left.
+pub fn SourceCensus.shrink_to_fit(edit self) {
+  for _, edit tally in @tallies {
+    tally.events.shrink_to_fit()
+    for _, edit start in tally.starts { start.shrink_to_fit() }
+  }
 }

@@ -39,3 +39,28 @@ test "each pattern has the time of a source's last event of a kind, if that came
   expect census.last_sent(early, "a", "X") == at(2) and census.last_sent(early, "b", "X") is none
   expect census.last_sent(late, "a", "Y") == at(3) and census.last_sent(late, "a", "X") is none
 }
+
+test "a source starts again for one pattern alone, and is released once no pattern counts it" {
+  (early, late) = two_ids()
+  var census = SourceCensus()
+  census.add(early, ["a", "b"])
+  census.add(late, ["a"])
+  empty = copy census
+  census.record("X", "a", at(0))
+  census.record("X", "b", at(0))
+  expect census.kinds_by_source() == Map.of_pairs([("X", ["a", "b"])])
+  expect census.patterns_naming(["a", "b"]) == Set.of([early, late])
+  expect census.patterns_naming(["b"]) == Set.of([early])
+
+  census.restart(early, ["a", "b"], "X")
+  census.release("X", ["a", "b"])
+  expect census.kinds_by_source() == Map.of_pairs([("X", ["a"])])
+  census.record("X", "a", at(1))
+  expect census.events(early, ["a", "b"], "X") == [1, 0] and census.events(late, ["a"], "X") == [2]
+
+  census.restart(early, ["a", "b"], "X")
+  census.restart(late, ["a"], "X")
+  census.release("X", ["a"])
+  census.shrink_to_fit()
+  expect census == empty
+}
