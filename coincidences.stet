@@ -40,8 +40,8 @@ pub data Report {
   is_by_source: Bool = false,
   // The source of `recent`, if the pattern is by source.
   recent_source: Text? = none,
-  // One for each source that has sent one of the pattern's kinds, if it's by source. The highest
-  // count comes first, and ties go by the sources' code points.
+  // One for each source that has sent one of the pattern's kinds and hasn't been forgotten since,
+  // if it's by source. The highest count comes first, and ties go by the sources' code points.
   lines: List<Line> = [],
 }
 
@@ -116,6 +116,13 @@ LateOutage is Shown {
   fn text(self) -> Text {
     "an outage until {@until} ends before the clock, at {@clock}"
   }
+}
+
+// A quiet time was negative.
+pub data BadQuietTime { quiet_time: Duration }
+
+BadQuietTime is Shown {
+  fn text(self) -> Text { "a quiet time can't be negative, and {@quiet_time} is" }
 }
 
 // Watches one stream of events for any number of patterns.
@@ -485,6 +492,17 @@ pub fn Counter.declare_outage(edit self, until: Moment) fails LateOutage {
   @clock = until
 }
 
+// Has each pattern by source drop the lines that came to nothing, and returns how many it dropped
+// in all. Such a line lacks one of the pattern's kinds, and its last event is more than
+// `quiet_time` before the clock. It stays while it has a match that's within the time limit, so no
+// occurrence is lost. A source that comes back gets a new line, whose numbers of events start from
+// zero.
+pub fn Counter.forget_quiet_sources(edit self, quiet_time: Duration) -> Int fails BadQuietTime {
+  if quiet_time < 0s { fail BadQuietTime { quiet_time } }
+  clock = @clock else return 0
+  @sources.forget_quiet(quiet_time, clock)
+}
+
 // The greatest number of a pattern's occurrences that don't overlap in time, or none if the pattern
 // has been removed. For a pattern by source, it's the sum of that for each source.
 pub fn Counter.count(self, id: PatternId) -> Int? {
@@ -510,7 +528,8 @@ pub fn Counter.report(self, id: PatternId) -> Report? {
 }
 
 // One source's line of a pattern by source. It's none if the source has sent none of the pattern's
-// kinds since that was added, or if the pattern isn't by source or has been removed.
+// kinds since that was added or last forgot it, or if the pattern isn't by source or has been
+// removed.
 pub fn Counter.line(self, id: PatternId, source: Str) -> Line? {
   claim (result is not none)
     == (@pattern(id) is some(pattern)

@@ -81,13 +81,18 @@ pub fn Sources.remove(edit self, id: PatternId) -> Bool {
     }
 
     prove is_listed(old @waitlists, source, split.steps[0], id)
-    @waitlists[source].forget(split.steps, id)
-    if @waitlists[source].is_empty() { @waitlists.swap_remove(source) }
+    unlist(edit @waitlists, source, split.steps, id)
   }
 
   // A map keeps the room of the entries that it has lost.
   if not split.matchers.is_empty() { @waitlists.shrink_to_fit() }
   true
+}
+
+// Takes a pattern off a source's waitlist, and frees that if it's left empty.
+fn unlist(edit waitlists: Map<Text, Waitlist>, source: Str, steps: [Text], id: PatternId) {
+  waitlists[source].forget(steps, id)
+  if waitlists[source].is_empty() { waitlists.swap_remove(source) }
 }
 
 // Takes the next event, if that has a source. `stream` is all the events before it.
@@ -178,6 +183,59 @@ fn Sources.show(edit self, source: Str, kind: Str, sighting: Sighting) {
 
     @splits[id].see(source, edit waitlist, id, kind, sighting)
   }
+}
+
+// Drops each line that came to nothing, and returns how many there were.
+pub fn Sources.forget_quiet(edit self, quiet_time: Duration, clock: Moment) -> Int {
+  // Each source is released before the next is judged. Going pattern by pattern would first give
+  // each pattern its own start for every source, which can take far more memory than the call
+  // frees.
+  var dropped = 0
+  for source, kinds in @census.kinds_by_source() {
+    for id in @census.patterns_naming(kinds) {
+      if @came_to_nothing(id, source, quiet_time, clock) {
+        @drop_line(id, source)
+        dropped += 1
+      }
+    }
+
+    @census.release(source, kinds)
+  }
+
+  @shrink_to_fit()
+  dropped
+}
+
+// Whether a source has a line that lacks one of the pattern's kinds, and has gone quiet.
+fn Sources.came_to_nothing(
+  self,
+  id: PatternId,
+  source: Str,
+  quiet_time: Duration,
+  clock: Moment,
+) -> Bool {
+  split = @splits[id]
+  times = split.steps.map(kind => @census.last_sent(id, kind, source))
+
+  // A match that's still in time could yet finish, and the count would fall short without it.
+  if times[0] is some(start) and clock - start <= split.limit { return false }
+
+  latest = times.filter_map(time => time).max() else return false
+  times.has(none) and clock - latest > quiet_time
+}
+
+fn Sources.drop_line(edit self, id: PatternId, source: Str) {
+  edit split = @splits[id]
+  if split.matchers.has(source) { unlist(edit @waitlists, source, split.steps, id) }
+  split.forget(source)
+  @census.restart(id, split.steps, source)
+}
+
+// A map keeps the room of the entries that it has lost.
+fn Sources.shrink_to_fit(edit self) {
+  for _, edit split in @splits { split.shrink_to_fit() }
+  @waitlists.shrink_to_fit()
+  @census.shrink_to_fit()
 }
 
 // `period` is how long the log has been on since the pattern was added.

@@ -1,4 +1,4 @@
-import ./coincidences { Counter, OutOfOrder, TooFarAhead }
+import ./coincidences { BadQuietTime, Counter, OutOfOrder, TooFarAhead }
 import ./model {
   Entry, Gap, Kind, Seconds, Steps, at, clock_of, counted_spans, events, events_of, greatest_count,
   names, period_of, seen_by,
@@ -196,6 +196,107 @@ test "the mean is exact when the sources' occurrences add up to more than all of
   total = counter.report_of(id).lines.sum(line => i128(line.typical_duration?.micros() else 0))
   expect total > Int.max_value()
   expect counter.report_of(id).typical_duration == Int(total / 101) * 1us
+}
+
+fn Counter.sources_of(self, id: PatternId) -> List<Text> {
+  @report_of(id).lines.map(line => line.source)
+}
+
+test "forgetting drops just the lines that lack a kind and have gone quiet" {
+  var (counter, id, plain) = both_ways()
+  counter.play("dip@0/A dip@10/B alarm@50/B restart@300/B restart@400/C alarm@500/C dip@600/C")
+  counter.play("alarm@3000/D door@5000")
+  before = counter.report_of(id)
+  plain_before = counter.report_of(plain)
+  expect before.figures() == "1 0.0128; B 1 0.0064; A 0 0.0000; C 0 0.0064; D 0 0.0000"
+  expect before.typical_duration == 290s
+
+  expect counter.forget_quiet_sources(3600s) == 1 and counter.line(id, "A") is none
+  expect counter.report_of(id)
+    == Report { ..before, lines: before.lines.filter(line => line.source != "A") }
+  expect counter.report_of(plain) == plain_before and counter.forget_quiet_sources(3600s) == 0
+}
+
+test "a line has to be quiet for more than the quiet time, and other kinds don't keep it" {
+  var (counter, id, _) = both_ways()
+  counter.play("dip@0/A door@3600/A")
+  expect counter.forget_quiet_sources(3600s) == 0
+  counter.play("door@3601/A")
+  expect counter.forget_quiet_sources(3600s) == 1 and counter.report_of(id).figures() == "0 0.0000"
+}
+
+test "a forgotten source starts afresh, over the pattern's whole period" {
+  var (counter, id, plain) = both_ways()
+  counter.play("dip@0/A dip@100/A door@4000")
+  expect counter.forget_quiet_sources(3600s) == 1
+  counter.play("dip@4100/A alarm@4190/A restart@4400/A door@5000")
+  expect counter.report_of(id).figures() == "1 0.0064; A 1 0.0064"
+  line = counter.line(id, "A") else panic("it came back")
+  expect line.typical_duration == 300s and positions(line.recent) == [3, 4, 5]
+  whole = counter.report_of(plain)
+  expect whole.figures() == "1 0.0177" and whole.recent == line.recent
+}
+
+test "a source may lose one line and keep another" {
+  var (counter, id, _) = both_ways()
+  short = counter.add_by_source(["dip", "alarm"], 60s)
+  counter.play("dip@0/A alarm@30/A dip@40/B door@5000")
+  expect counter.forget_quiet_sources(3600s) == 3 and counter.sources_of(id).is_empty()
+  expect counter.report_of(short).figures() == "1 0.0119; A 1 0.0119"
+  expect counter.line(short, "A")?.typical_duration == 30s
+}
+
+test "forgetting counts outages as quiet, refuses a negative time, and isn't an event" {
+  var (counter, id, _) = both_ways()
+  expect counter.forget_quiet_sources(0s) == 0 and counter.clock is none
+  expect counter.forget_quiet_sources(-1us) fails BadQuietTime { .. }
+  counter.play("alarm@0/A")
+  counter.declare_outage(at(100))
+  expect counter.forget_quiet_sources(-1s) fails BadQuietTime(refusal)
+    and "{refusal}" == "a quiet time can't be negative, and -1s is"
+  expect counter.sources_of(id) == ["A"] and counter.forget_quiet_sources(60s) == 1
+  expect counter.clock == at(100) and counter.latest == at(0) and counter.events_recorded == 1
+}
+
+test "a quiet line stays while its match could still finish, so the count is exact" {
+  var (counter, id, _) = both_ways()
+  counter.play("dip@0/A dip@0/B alarm@1/B door@100")
+  expect counter.forget_quiet_sources(60s) == 0
+  counter.declare_outage(at(600))
+  expect counter.forget_quiet_sources(60s) == 0
+  counter.play("alarm@600/A restart@600/A")
+  expect counter.count(id) == 1
+
+  // B's match ran out 600 seconds after its dip, and not after its alarm.
+  counter.declare_outage(at(600) + 1us)
+  expect counter.forget_quiet_sources(60s) == 1 and counter.sources_of(id) == ["A"]
+}
+
+test "one event of a kind that several steps name is enough to keep a line" {
+  var counter = Counter()
+  id = counter.add_by_source(["dip", "dip"], 1s)
+  counter.play("dip@0/A door@100")
+  expect counter.forget_quiet_sources(0s) == 0 and counter.sources_of(id) == ["A"]
+}
+
+test "a line is judged by its own events, and not those from before it began" {
+  var (counter, early, _) = both_ways()
+  counter.play("dip@0/A")
+  late = counter.add_by_source(hunch, 600s)
+  counter.play("alarm@10/A restart@20/A door@100")
+  expect counter.forget_quiet_sources(0s) == 1 and counter.sources_of(late).is_empty()
+  counter.play("dip@200/A door@1000")
+  expect counter.forget_quiet_sources(0s) == 1 and counter.sources_of(late).is_empty()
+  expect counter.sources_of(early) == ["A"] and counter.count(early) == 1
+}
+
+test "a source can be quiet for all of time" {
+  var (counter, _, _) = both_ways()
+  all_time = Duration.from_seconds(Int.max_value())
+  counter.record("dip", at(0) - all_time, "A")
+  counter.declare_outage(at(0) + all_time)
+  expect counter.forget_quiet_sources(all_time) == 0
+  expect counter.forget_quiet_sources(all_time - 1us) == 1
 }
 
 // These are in order of code points.

@@ -60,6 +60,11 @@ pub fn Split.admit(edit self, source: Str) {
   @matchers[source] = Matcher(@steps, @limit, @from, @added_at, source)
 }
 
+// Drops a source's matcher, if it has one. That mustn't have counted anything.
+pub fn Split.forget(edit self, source: Str) { @matchers.swap_remove(source) }
+
+pub fn Split.shrink_to_fit(edit self) { @matchers.shrink_to_fit() }
+
 // Shows an event to its source's matcher. The waitlist is that source's too.
 pub fn Split.see(
   edit self,
