@@ -97,3 +97,20 @@ pub fn seen_by(source: Str, stream: [Event]) -> List<Event> {
     time: event.time,
   })
 }
+
+// Whether forgetting drops the line that has these events, which are all of the pattern's kinds.
+pub fn is_dropped(
+  steps: [Text],
+  limit: Duration,
+  line: [Event],
+  quiet_time: Duration,
+  clock: Moment,
+) -> Bool {
+  last = line.last() else return false
+  lacks_a_kind = steps.any(kind => line.all(event => event.kind != kind))
+
+  // Dropping it would lose an occurrence if the later steps could still make one, by all coming
+  // now.
+  finished = line + steps[1..].map(kind => Event { kind, time: clock })
+  lacks_a_kind and clock - last.time > quiet_time and greatest_count(steps, limit, finished) == 0
+}

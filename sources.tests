@@ -1,7 +1,7 @@
 import ./coincidences { BadQuietTime, Counter, OutOfOrder, TooFarAhead }
 import ./model {
   Entry, Gap, Kind, Seconds, Steps, at, clock_of, counted_spans, events, events_of, greatest_count,
-  names, period_of, seen_by,
+  is_dropped, names, period_of, seen_by,
 }
 
 fn Counter.play(edit self, stream: Str) {
@@ -313,9 +313,40 @@ type Call =
   | remove(u8)
   | record(List<(Kind, Jump, Machine?)>)
   | outage(Gap)
+  | forget(Jump)
 
-// `from` is the number of entries that the log had when the pattern was added.
-type Watch { id: PatternId, steps: List<Text>, limit: Duration, is_by_source: Bool, from: Int }
+// `from` is the number of entries that the log had when the pattern was added, and `forgotten` has
+// the number that it had when the pattern last forgot a source.
+type Watch {
+  id: PatternId,
+  steps: List<Text>,
+  limit: Duration,
+  is_by_source: Bool,
+  from: Int,
+  forgotten: Map<Text, Int> = Map(),
+}
+
+fn Watch.line_events(self, source: Str, log: [Entry]) -> List<Event> {
+  events_of(log[(@forgotten.get(source) else @from)..])
+    .filter(event => event.source == source and @steps.has(event.kind))
+}
+
+// Returns how many lines were dropped.
+fn forget_in_model(edit watches: [Watch], log: [Entry], quiet_time: Duration) -> Int {
+  clock = clock_of(log) else return 0
+  var dropped = 0
+  for edit watch in watches {
+    if not watch.is_by_source { continue }
+    for source in machines {
+      if is_dropped(watch.steps, watch.limit, watch.line_events(source, log), quiet_time, clock) {
+        watch.forgotten[source] = log.size
+        dropped += 1
+      }
+    }
+  }
+
+  dropped
+}
 
 test "lines and totals follow the model, as patterns of both sorts come and go" (
   steps: Steps,
@@ -324,7 +355,7 @@ test "lines and totals follow the model, as patterns of both sorts come and go" 
 ) {
   var counter = Counter(), log = List<Entry>(), watches = List<Watch>()
 
-  // This one is given the same calls, and no event's source.
+  // This one is given the same calls, but no event's source, and never forgets.
   var untold = Counter()
   for call in [Call.add(steps, limit, true)] + calls {
     match call {
@@ -360,6 +391,23 @@ test "lines and totals follow the model, as patterns of both sorts come and go" 
         untold.declare_outage(until)
         log.push(Entry { kind: none, time: until })
       }
+      :forget(seconds) => if seconds < 0 {
+        expect counter.forget_quiet_sources(seconds * 1s) fails BadQuietTime { .. }
+      } else {
+        before = counter.reports()
+        dropped = forget_in_model(edit watches, log, seconds * 1s)
+        expect counter.forget_quiet_sources(seconds * 1s) == dropped
+        expect counter.reports() == before.map(report => Report {
+          ..report,
+          lines: report.lines.filter(line => counter.line(report.id, line.source) is not none),
+        })
+
+        // What's kept of a source is all in some line.
+        for source in machines {
+          has_line = watches.any(watch => counter.line(watch.id, source) is not none)
+          expect counter.holds(source) == has_line
+        }
+      }
     }
 
     expect counter.reports().map(report => report.id) == watches.map(watch => watch.id)
@@ -377,6 +425,12 @@ fn Counter.add_either(edit self, steps: [Text], limit: Duration, is_by_source: B
   if is_by_source { @add_by_source(copy steps, limit) } else { @add(copy steps, limit) }
 }
 
+fn Counter.holds(self, source: Str) -> Bool {
+  @sources.census.kinds_by_source().has(source)
+    or @sources.waitlists.has(source)
+    or @sources.splits.any((_, split) => split.matchers.has(source))
+}
+
 fn mean(durations: [Duration]) -> Duration? {
   if durations.is_empty() { none } else { durations.sum(d => d.micros()) / durations.size * 1us }
 }
@@ -387,12 +441,15 @@ fn expect_model(counter: Counter, watch: Watch, log: [Entry]) {
   period = period_of(log, watch.from)
   var lines = List<Line>(), all_durations = List<Duration>(), last_end = -1
   for source in machines {
+    // Forgetting restarts the numbers of events, and loses none of the occurrences.
     own = seen_by(source, stream)
-    arrivals = watch.steps.map(kind => own.count(event => event.kind == kind))
+    line_events = watch.line_events(source, log)
+    arrivals = watch.steps.map(kind => line_events.count(event => event.kind == kind))
     expect (counter.line(watch.id, source) is none) == (arrivals.sum() == 0)
+    spans = counted_spans(watch.steps, watch.limit, own)
+    expect arrivals.sum() > 0 or spans.is_empty()
     line = counter.line(watch.id, source) else continue
 
-    spans = counted_spans(watch.steps, watch.limit, own)
     durations = spans.map(span => own[span.1].time - own[span.0].time)
     expect line.source == source and line.count == greatest_count(watch.steps, watch.limit, own)
     expect line.typical_duration == mean(durations)
