@@ -342,6 +342,25 @@ test "removing the patterns that name a source's kinds frees its memory" {
   expect footprint_after_removal(1000, keeps_another) == footprint_after_removal(1, keeps_another)
 }
 
+// What a counter holds once some batches have been forgotten, and one machine hasn't. The batches'
+// c's were only in the lines of a pattern that was removed.
+fn footprint_after_forgetting(batch_count: Int) -> Int {
+  var counter = Counter()
+  removed = counter.add_by_source(["c", "a"], 10s)
+  for batch in 0..batch_count { counter.record("c", at(0), "early {batch}") }
+  _ = counter.add_by_source(["a", "b", "c"], 10s)
+  for batch in 0..batch_count { counter.record("a", at(1), "{batch}") }
+  _ = counter.add_by_source(["b", "c", "a"], 10s)
+  for batch in 0..batch_count { counter.record("b", at(2), "{batch}") }
+  counter.play("a@3/X b@3/X c@3/X x@100")
+  expect counter.remove(removed) and counter.forget_quiet_sources(60s) == 2 * batch_count
+  counter.footprint()
+}
+
+test "after forgetting, a source with no line takes no memory" {
+  expect footprint_after_forgetting(1000) == footprint_after_forgetting(0)
+}
+
 fn Counter.add_hunch(edit self) -> PatternId { @add(["dip", "alarm", "restart"], 600s) }
 
 fn Report.positions(self) -> List<Int>? { @recent?.map(event => event.position) }

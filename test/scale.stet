@@ -13,6 +13,9 @@ fn main() {
   many_sources(100_000, 1_000_000)
   sources_come_and_go(100_000)
   unrelated_sources(1_000_000)
+  passing_batches()
+  batches_come_and_go(100_000)
+  batches_in_many_patterns(100, 20_000)
   many_patterns(10_000, 1000, 1_000_000)
   long_pattern(1000)
   long_stream(4_000_000)
@@ -178,6 +181,59 @@ fn unrelated_sources(round_count: Int) {
 
   check("the machines' pattern", count, round_count)
   Console.print("{round_count} unrelated sources in a megabyte: {Clock.monotonic() - started}")
+}
+
+// A million batches each send one dip. Kept, they would take over 900 MB.
+fn passing_batches() {
+  started = Clock.monotonic()
+  tasks.isolated(limits: tasks.Limits { memory: 50_000_000 }, () => {
+    var counter = Counter(), dropped = 0
+    id = counter.add_by_source(["dip", "alarm", "restart"], 600s)
+    _ = counter.add(["dip", "alarm", "restart"], 600s)
+    for batch in 0..1_000_000 {
+      counter.record("dip", Moment.from_seconds(batch), "batch {batch}")
+      if (batch + 1) % 10_000 == 0 { dropped += counter.forget_quiet_sources(3600s) }
+    }
+
+    check("the lines that were dropped", dropped, 996_399)
+    check("the lines that are left", counter.report(id)?.lines.size else 0, 3601)
+  })
+
+  Console.print("a million batches in 50 MB: {Clock.monotonic() - started}")
+}
+
+// Each counter is kept, with its patterns, so the spare room in all its maps has to be freed along
+// with its batches. The cap has room for about one counter's.
+fn batches_come_and_go(batch_count: Int) {
+  started = Clock.monotonic()
+  tasks.isolated(limits: tasks.Limits { memory: batch_count * 1500 }, () => {
+    var counters = List.filled(10, Counter())
+    for edit counter in counters {
+      _ = counter.add_by_source(["dip", "alarm"], 600s)
+      for batch in 0..batch_count { counter.record("dip", Moment.epoch(), "{batch}") }
+      _ = counter.add_by_source(["alarm", "dip"], 600s)
+      counter.declare_outage(Moment.from_seconds(4000))
+      check("the batches' lines", counter.forget_quiet_sources(1h), batch_count)
+    }
+  })
+
+  Console.print("{batch_count} batches, ten times over: {Clock.monotonic() - started}")
+}
+
+// The patterns share one tally of the dips, and the cap leaves no room to give each its own while
+// they forget. Nor does the limit on time allow a glance at each sleeper for each batch.
+fn batches_in_many_patterns(pattern_count: Int, batch_count: Int) {
+  started = Clock.monotonic()
+  tasks.isolated(limits: tasks.Limits { memory: 50_000_000, cpu: :total(10s) }, () => {
+    var counter = Counter()
+    for _ in 0..20_000 { _ = counter.add_by_source(["never", "tick"], 600s) }
+    for _ in 0..pattern_count { _ = counter.add_by_source(["alarm", "dip"], 600s) }
+    for batch in 0..batch_count { counter.record("dip", Moment.epoch(), "{batch}") }
+    counter.declare_outage(Moment.from_seconds(4000))
+    check("their lines", counter.forget_quiet_sources(1h), pattern_count * batch_count)
+  })
+
+  Console.print("{batch_count} batches in {pattern_count} patterns: {Clock.monotonic() - started}")
 }
 
 // The cap leaves no room for even a byte for each round. Unlike the tests' measure, it also counts
