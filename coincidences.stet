@@ -9,7 +9,7 @@ import ./census { Census }
 import ./chance
 import ./matcher as matching { Matcher }
 import ./rules { Event, Outage, Pattern, clock_after, is_in_time_order, is_mean_time }
-import ./source_rules { has_sent, is_exact_total, is_true_line, is_true_report }
+import ./source_rules { has_sent, is_exact_total, is_stale, is_true_line, is_true_report }
 import ./sources { Sources }
 import ./split as splitting { Split }
 import ./waitlist { Waitlist, lists, wake }
@@ -163,7 +163,7 @@ pub type Counter {
   claim every kind: Text { @census.steps_naming(kind) == steps_naming(@matchers, kind) }
   claim @census.spans(@stream, @outages)
   claim every id, matcher in @matchers { @census.tracks(id, matcher.pattern(), @stream, @outages) }
-  claim @sources.tracks(@stream)
+  claim @sources.tracks(@stream) and @sources.forgot_only_expired(@stream, @clock)
   claim every _, split in @sources.splits {
     @census.gives_period(split.prior_uptime, split.pattern(), @stream, @outages)
   }
@@ -284,7 +284,7 @@ pub fn Counter.add(edit self, take steps: List<Text>, limit: Duration) -> Patter
   id = @next_id(steps, limit)
   @waitlist.add(steps[0], id)
   @census.add(id, steps)
-  @matchers[id] = Matcher(steps, limit, @events_recorded, @clock)
+  @matchers[id] = Matcher(steps, limit, proof_only(@events_recorded), @clock)
   proof matching.starts_on_track(@matchers[id], @stream)
   prove every other, kept in old @matchers {
     @census.tracks(other, kept.pattern(), @stream, @outages)
@@ -326,6 +326,7 @@ pub fn Counter.add_by_source(edit self, take steps: List<Text>, limit: Duration)
 
   id = @next_id(steps, limit)
   @sources.add(id, Split(steps, limit, @events_recorded, @clock, @census.uptime))
+  proof splitting.starts_with_no_forgetting(@sources.splits[id], @stream, @clock)
   id
 }
 
@@ -412,6 +413,7 @@ pub fn Counter.record(edit self, kind: Str, time: Moment, source: Str? = none)
     if @longest_gap is some(gap) and time - clock > gap { fail TooFarAhead { time, clock } }
   }
 
+  proof sources.stay_expired(@sources, @stream, @clock, time)
   sighting = Sighting { position: @events_recorded, time }
   @events_recorded += 1
   @census.record(kind, time - (@clock else time))
@@ -488,6 +490,7 @@ pub fn Counter.declare_outage(edit self, until: Moment) fails LateOutage {
   if @clock is some(clock) and until < clock { fail LateOutage { until, clock } }
   if @clock == until { return }
 
+  proof sources.stay_expired(@sources, @stream, @clock, until)
   @outages = proof_only(@outages + [Outage { start: @clock else until, end: until }])
   @clock = until
 }
@@ -498,9 +501,63 @@ pub fn Counter.declare_outage(edit self, until: Moment) fails LateOutage {
 // occurrence is lost. A source that comes back gets a new line, whose numbers of events start from
 // zero.
 pub fn Counter.forget_quiet_sources(edit self, quiet_time: Duration) -> Int fails BadQuietTime {
+  claim fails == (quiet_time < 0s)
+  claim if fails or @clock is none { identical(self, old self) }
+
+  // It isn't an event, and leaves the clock and the patterns that aren't by source alone.
+  claim identical(self, Counter { ..old self, sources: @sources })
+  claim every id, _ in @matchers { identical(@report(id), (old self).report(id)) }
+  claim every id: PatternId { @count(id) == (old self).count(id) }
+
+  // Just the stale lines are gone, and the rest are as they were.
+  claim if succeeds and @clock is some(clock) {
+    every id, before in (old @sources).splits {
+      every source: Text {
+        if is_stale(before.pattern(), source, @stream, quiet_time, clock) {
+          @line(id, source) is none
+        } else {
+          identical(@line(id, source), (old self).line(id, source))
+        }
+      }
+    }
+  }
+
+  // Each pattern forgets just the sources whose lines were stale, and none of their occurrences.
+  claim every id, split in @sources.splits {
+    (old @sources).splits.get(id) is some(before) and split.is_like(before) and every source: Text {
+      split.counted(source) == before.counted(source)
+        and if succeeds and @clock is some(clock) {
+          split.has_judged(before, source, @stream, quiet_time, clock)
+        } else {
+          true
+        }
+    }
+  }
+
   if quiet_time < 0s { fail BadQuietTime { quiet_time } }
   clock = @clock else return 0
-  @sources.forget_quiet(quiet_time, clock)
+  dropped = @sources.forget_quiet(quiet_time, clock, @stream)
+  prove every _, before in (old @sources).splits {
+    every source: Text {
+      if is_stale(before.pattern(), source, @stream, quiet_time, clock) {
+        before.counted(source).size == 0
+      }
+    }
+  } by {
+    splitting.stale_line_has_no_count(before, source, @stream, quiet_time, clock)
+  }
+
+  prove every id, before in (old @sources).splits {
+    every source: Text {
+      if not is_stale(before.pattern(), source, @stream, quiet_time, clock) {
+        identical(@line(id, source), (old self).line(id, source))
+      }
+    }
+  } by {
+    sources.kept_line_is_the_same(before, @sources.splits[id], source, @stream, @period_of(before))
+  }
+
+  dropped
 }
 
 // The greatest number of a pattern's occurrences that don't overlap in time, or none if the pattern

@@ -37,11 +37,12 @@ pub spec fn Matcher.pattern(self) -> Pattern {
   Pattern { steps: @steps, limit: @limit, from: @from, added_at: @added_at, source: @source }
 }
 
-// `from` is the position of the first event that was recorded after the pattern was added.
+// `from` is the position of the first event that was recorded after the pattern was added, or last
+// forgot the source.
 pub fn Matcher.new(
   take steps: List<Text>,
   limit: Duration,
-  from: Int = 0,
+  from: ProofOnly<Int>,
   added_at: Moment? = none,
   source: Str? = none,
 ) -> Matcher {
@@ -52,7 +53,7 @@ pub fn Matcher.new(
     steps,
     limit,
     partials,
-    from: proof_only(from),
+    from,
     added_at: proof_only(added_at),
     source: proof_only(source),
   }

@@ -8,6 +8,9 @@ pub data Event { kind: Text, time: Moment, source: Text? = none }
 // An outage that only says when the log starts has no length.
 pub data Outage { start: Moment, end: Moment }
 
+// A pattern by source forgot this source, when the next event's position was this.
+pub data Forgetting { source: Text, position: Int }
+
 // `from` is the position of the first event that was recorded after the pattern was added, and
 // `added_at` is what the clock was then.
 pub spec data Pattern {
@@ -18,10 +21,22 @@ pub spec data Pattern {
   // A pattern by source is counted as one pattern for each source, which takes only its events.
   is_by_source: Bool = false,
   source: Text? = none,
+  forgettings: List<Forgetting> = [],
 }
 
 pub spec fn Pattern.for_source(self, source: Str) -> Pattern {
-  Pattern { ..self, is_by_source: false, source }
+  Pattern { ..self, is_by_source: false, source, forgettings: [] }
+}
+
+// The same, in just the events that the source's line has: those since it was last forgotten.
+pub spec fn Pattern.for_line(self, source: Str) -> Pattern {
+  Pattern { ..@for_source(source), from: last_forgotten(@forgettings, source) else @from }
+}
+
+pub spec fn last_forgotten(forgettings: [Forgetting], source: Str) -> Int? {
+  last = forgettings.last() else return none
+  if last.source == source { return last.position }
+  last_forgotten(forgettings[..forgettings.size - 1], source)
 }
 
 pub spec fn Pattern.takes(self, event: Event) -> Bool { @source is none or event.source == @source }
@@ -114,6 +129,20 @@ pub proof fn one_more_event(pattern: Pattern, stream: [Event], longer: [Event]) 
   claim every kind: Text {
     is_taken = longer[stream.size].kind == kind and pattern.takes(longer[stream.size])
     pattern.arrivals(longer, kind) == pattern.arrivals(stream, kind) + if is_taken { 1 } else { 0 }
+  }
+}
+
+// Whether every event of a kind that the pattern has taken is more than `age` before the clock.
+pub spec fn Pattern.is_quiet(
+  self,
+  stream: [Event],
+  kind: Str,
+  age: Duration,
+  clock: Moment,
+) -> Bool {
+  every position in max(@from, 0)..stream.size {
+    event = stream[position]
+    if event.kind == kind and @takes(event) { clock.micros() - event.time.micros() > age.micros() }
   }
 }
 

@@ -15,13 +15,62 @@ type Tally {
 }
   claim every _, sent in @events { sent.count >= 0 }
   claim every _, start in @starts {
-    every _, sent in start { sent.count >= 0 }
+    every source, sent in start { sent.count >= 0 and @events.has(source) }
   }
 
 fn Tally.since(self, id: PatternId, source: Str) -> Int {
   proved require @starts.has(id)
 
   (@events.get(source)?.count else 0) - (@starts[id].get(source)?.count else 0)
+}
+
+// Whether the two have the same figures for every pattern.
+spec fn Tally.agrees(self, another: Tally) -> Bool {
+  (every id: PatternId { @starts.has(id) == another.starts.has(id) }) and every id, _ in @starts {
+    every source: Text {
+      @since(id, source) == another.since(id, source)
+        and (@since(id, source) == 0 or @events.get(source) == another.events.get(source))
+    }
+  }
+}
+
+// Takes a source out, unless some pattern counts its events.
+fn Tally.release(edit self, source: Str) {
+  claim @agrees(old self)
+
+  if @starts.any((id, _) => @since(id, source) != 0) { return }
+  for _, edit start in @starts {
+    invariant every id: PatternId { @starts.has(id) == (old @starts).has(id) }
+    invariant every id, any_start in @starts {
+      every any_source: Text {
+        any_start.get(any_source)
+          == if any_source == source and not _rest.has(id) {
+            none
+          } else {
+            (old @starts)[id].get(any_source)
+          }
+      }
+    }
+
+    start.swap_remove(source)
+  }
+
+  @events.swap_remove(source)
+}
+
+fn Tally.shrink_to_fit(edit self) {
+  claim @agrees(old self)
+
+  for _, edit start in @starts {
+    invariant every id: PatternId { @starts.has(id) == (old @starts).has(id) }
+    invariant every id, any_start in @starts {
+      every source: Text { any_start.get(source) == (old @starts)[id].get(source) }
+    }
+
+    start.shrink_to_fit()
+  }
+
+  @events.shrink_to_fit()
 }
 
 pub type SourceCensus { tallies: Map<Text, Tally> }
@@ -38,13 +87,69 @@ pub spec fn SourceCensus.sent(self, id: PatternId, kind: Str, source: Str) -> In
   (tally.events.get(source)?.count else 0) - (start.get(source)?.count else 0)
 }
 
+// The time of the last of those events.
+pub spec fn SourceCensus.last(self, id: PatternId, kind: Str, source: Str) -> Moment? {
+  if @sent(id, kind, source) > 0 { @tallies.get(kind)?.events.get(source)?.latest } else { none }
+}
+
+// Whether a kind is being counted for any pattern.
+pub spec fn SourceCensus.counts(self, kind: Str) -> Bool { @tallies.has(kind) }
+
+pub spec fn SourceCensus.agrees_at(
+  self,
+  another: SourceCensus,
+  id: PatternId,
+  kind: Str,
+  source: Str,
+) -> Bool {
+  @sent(id, kind, source) == another.sent(id, kind, source)
+    and @last(id, kind, source) == another.last(id, kind, source)
+}
+
+// Whether the two count the same kinds for the same patterns.
+pub spec fn SourceCensus.is_like(self, another: SourceCensus) -> Bool {
+  every kind: Text {
+    @counts(kind) == another.counts(kind)
+      and every id: PatternId { @has(id, kind) == another.has(id, kind) }
+  }
+}
+
+// Whether the two have the same figures for every pattern.
+pub spec fn SourceCensus.agrees(self, another: SourceCensus) -> Bool {
+  @is_like(another) and every id: PatternId {
+    every kind: Text {
+      every source: Text { @agrees_at(another, id, kind, source) }
+    }
+  }
+}
+
+// Whether a pattern's figures for a source are back at zero for these kinds, and no others differ.
+pub spec fn SourceCensus.has_restarted(
+  self,
+  before: SourceCensus,
+  id: PatternId,
+  kinds: [Text],
+  source: Str,
+) -> Bool {
+  @is_like(before) and every any_id: PatternId {
+    every kind: Text {
+      every any_source: Text {
+        if any_id == id and any_source == source and kinds.has(kind) {
+          @sent(any_id, kind, any_source) == 0
+        } else {
+          @agrees_at(before, any_id, kind, any_source)
+        }
+      }
+    }
+  }
+}
+
 // Whether the two have the same figures for every pattern but this one.
 pub spec fn SourceCensus.agrees_on_others(self, another: SourceCensus, id: PatternId) -> Bool {
   every other: PatternId {
     other == id or every kind: Text {
-      @has(other, kind) == another.has(other, kind) and every source: Text {
-        @sent(other, kind, source) == another.sent(other, kind, source)
-      }
+      @has(other, kind) == another.has(other, kind)
+        and every source: Text { @agrees_at(another, other, kind, source) }
     }
   }
 }
@@ -53,12 +158,20 @@ pub fn SourceCensus.new() -> SourceCensus { SourceCensus { tallies: Map() } }
 
 pub fn SourceCensus.add(edit self, id: PatternId, steps: [Text]) {
   claim @agrees_on_others(old self, id)
+  claim every kind: Text {
+    steps.has(kind) or @has(id, kind) == (old self).has(id, kind)
+  }
+
   claim every kind in steps {
     @has(id, kind) and every source: Text { @sent(id, kind, source) == 0 }
   }
 
   for done, kind in steps {
     invariant @agrees_on_others(old self, id)
+    invariant every other: Text {
+      steps.has(other) or @has(id, other) == (old self).has(id, other)
+    }
+
     invariant every added in steps[..done] {
       @has(id, added) and every source: Text { @sent(id, added, source) == 0 }
     }
@@ -70,9 +183,15 @@ pub fn SourceCensus.add(edit self, id: PatternId, steps: [Text]) {
 
 pub fn SourceCensus.remove(edit self, id: PatternId, steps: [Text]) {
   claim @agrees_on_others(old self, id)
+  claim every kind: Text {
+    @has(id, kind) == ((old self).has(id, kind) and not steps.has(kind))
+  }
 
-  for kind in steps {
+  for done, kind in steps {
     invariant @agrees_on_others(old self, id)
+    invariant every any_kind: Text {
+      @has(id, any_kind) == ((old self).has(id, any_kind) and not steps[..done].has(any_kind))
+    }
 
     edit tally = @tallies.get(kind) else continue  // An earlier step had the same kind.
     tally.starts.swap_remove(id)
@@ -86,7 +205,13 @@ pub fn SourceCensus.record(edit self, source: Str, kind: Str, time: Moment) {
       @has(id, any_kind) == (old self).has(id, any_kind) and every any_source: Text {
         is_counted = @has(id, any_kind) and any_kind == kind and any_source == source
         @sent(id, any_kind, any_source)
-          == (old self).sent(id, any_kind, any_source) + if is_counted { 1 } else { 0 }
+            == (old self).sent(id, any_kind, any_source) + (if is_counted { 1 } else { 0 })
+          and @last(id, any_kind, any_source)
+            == if is_counted and @sent(id, kind, source) > 0 {
+              some(time)
+            } else {
+              (old self).last(id, any_kind, any_source)
+            }
       }
     }
   }
@@ -100,6 +225,7 @@ pub fn SourceCensus.record(edit self, source: Str, kind: Str, time: Moment) {
 // When a source last sent a kind, or none if it hasn't since the pattern's start for it.
 pub fn SourceCensus.last_sent(self, id: PatternId, kind: Str, source: Str) -> Moment? {
   proved require @has(id, kind)
+  claim result == @last(id, kind, source)
 
   tally = @tallies[kind]
   if tally.since(id, source) > 0 { tally.events[source].latest } else { none }
@@ -134,16 +260,60 @@ pub fn SourceCensus.senders(self, id: PatternId, steps: [Text]) -> Set<Text> {
 
 // Every source that's in a tally, with the kinds whose tallies have it.
 pub fn SourceCensus.kinds_by_source(self) -> Map<Text, List<Text>> {
+  claim every _, kinds in result {
+    every kind in kinds { @counts(kind) }
+  }
+
+  claim every id: PatternId {
+    every kind: Text {
+      every source: Text {
+        if @sent(id, kind, source) > 0 { lists(result, source, kind) }
+      }
+    }
+  }
+
   var kinds = Map<Text, List<Text>>()
   for kind, tally in @tallies {
-    for source, _ in tally.events { kinds.get_or_insert(source, []).push(kind) }
+    invariant every _, listed in kinds {
+      every any_kind in listed { @counts(any_kind) }
+    }
+
+    invariant every done, other in @tallies {
+      _rest.has(done) or every source, _ in other.events { lists(kinds, source, done) }
+    }
+
+    spec before = kinds
+    for source, _ in tally.events {
+      invariant every _, listed in kinds {
+        every any_kind in listed { @counts(any_kind) }
+      }
+
+      invariant every any_source: Text {
+        every any_kind: Text {
+          lists(kinds, any_source, any_kind)
+            == (lists(before, any_source, any_kind)
+              or (any_kind == kind and tally.events.has(any_source) and not _rest.has(any_source)))
+        }
+      }
+
+      kinds.get_or_insert(source, []).push(kind)
+    }
   }
 
   kinds
 }
 
+pub spec fn lists(kinds_by_source: Map<Text, List<Text>>, source: Str, kind: Str) -> Bool {
+  kinds_by_source.get(source) is some(kinds) and kinds.has(kind)
+}
+
 // The patterns that name any of these kinds.
 pub fn SourceCensus.patterns_naming(self, kinds: [Text]) -> Set<PatternId> {
+  proved require every kind in kinds { @counts(kind) }
+  claim every id: PatternId {
+    result.has(id) == any kind in kinds { @has(id, kind) }
+  }
+
   var ids = Set<PatternId>()
   for kind in kinds {
     for id, _ in @tallies[kind].starts { ids.add(id) }
@@ -154,7 +324,12 @@ pub fn SourceCensus.patterns_naming(self, kinds: [Text]) -> Set<PatternId> {
 
 // Has a pattern count a source's events from zero again.
 pub fn SourceCensus.restart(edit self, id: PatternId, steps: [Text], source: Str) {
-  for kind in steps {
+  proved require every kind in steps { @has(id, kind) }
+  claim @has_restarted(old self, id, steps, source)
+
+  for done, kind in steps {
+    invariant @has_restarted(old self, id, steps[..done], source)
+
     edit tally = @tallies[kind]
     if tally.events.get(source) is some(sent) { tally.starts[id][source] = sent }
   }
@@ -162,18 +337,24 @@ pub fn SourceCensus.restart(edit self, id: PatternId, steps: [Text], source: Str
 
 // Takes a source out of each of these kinds' tallies in which no pattern counts its events.
 pub fn SourceCensus.release(edit self, source: Str, kinds: [Text]) {
+  proved require every kind in kinds { @counts(kind) }
+  claim @agrees(old self)
+
   for kind in kinds {
-    edit tally = @tallies[kind]
-    if tally.starts.any((id, _) => tally.since(id, source) != 0) { continue }
-    tally.events.swap_remove(source)
-    for _, edit start in tally.starts { start.swap_remove(source) }
+    invariant @agrees(old self)
+
+    @tallies[kind].release(source)
   }
 }
 
 // Frees the room that released sources have left.
 pub fn SourceCensus.shrink_to_fit(edit self) {
+  claim @agrees(old self)
+
   for _, edit tally in @tallies {
-    tally.events.shrink_to_fit()
-    for _, edit start in tally.starts { start.shrink_to_fit() }
+    invariant every kind: Text { @tallies.has(kind) == (old @tallies).has(kind) }
+    invariant every kind, any_tally in @tallies { any_tally.agrees((old @tallies)[kind]) }
+
+    tally.shrink_to_fit()
   }
 }

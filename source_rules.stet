@@ -6,9 +6,26 @@ import ./coincidences { Line, Report }
 import ./rules { Event, Pattern, is_mean_time, last_position, total_time }
 import ./split { Split }
 
-// Whether a source has sent one of the pattern's kinds since that was added.
+// Whether a source has sent one of the pattern's kinds since that was added, or last forgot it.
 pub spec fn has_sent(pattern: Pattern, source: Str, stream: [Event]) -> Bool {
-  any kind in pattern.steps { pattern.for_source(source).arrivals(stream, kind) > 0 }
+  any kind in pattern.steps { pattern.for_line(source).arrivals(stream, kind) > 0 }
+}
+
+// Whether a source has a line that lacks a kind, has gone quiet, and has no start that's in time.
+pub spec fn is_stale(
+  pattern: Pattern,
+  source: Str,
+  stream: [Event],
+  quiet_time: Duration,
+  clock: Moment,
+) -> Bool {
+  opaque
+  line = pattern.for_line(source)
+  pattern.steps.size > 0
+    and (any kind in pattern.steps { line.arrivals(stream, kind) > 0 })
+    and (any kind in pattern.steps { line.arrivals(stream, kind) == 0 })
+    and (every kind in pattern.steps { line.is_quiet(stream, kind, quiet_time, clock) })
+    and line.is_quiet(stream, pattern.steps[0], pattern.limit, clock)
 }
 
 // Whether this is the sum, over the sources, of the greatest number of separate occurrences.
@@ -19,6 +36,7 @@ pub spec fn is_exact_total(count: Int, split: Split, stream: [Event]) -> Bool {
 }
 
 // Whether a line says of its source's events what a report would of a pattern that took only those.
+// Only its baseline leaves out those from before the source was last forgotten.
 pub spec fn is_true_line(line: Line, split: Split, stream: [Event], period: Duration) -> Bool {
   opaque
   pattern = split.pattern().for_source(line.source)
@@ -33,7 +51,7 @@ pub spec fn is_true_line(line: Line, split: Split, stream: [Event], period: Dura
     } else {
       true
     })
-    and is_estimate(line.by_chance, pattern, stream, period)
+    and is_estimate(line.by_chance, split.pattern().for_line(line.source), stream, period)
 }
 
 // Whether this is what chance.stet estimates from the events that a pattern has taken.

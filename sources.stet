@@ -5,9 +5,10 @@ part proofs/sources
 import ./chance
 import ./coincidences { Line, PatternId, Report }
 import ./matcher as matching { Sighting }
+import ./proofs/forgetting { last_arrival }
 import ./rules { Event, Pattern, is_in_time_order, last_position, total_time }
 import ./source_census { SourceCensus }
-import ./source_rules { are_true_lines, has_sent, is_true_line, is_true_report }
+import ./source_rules { are_true_lines, has_sent, is_stale, is_true_line, is_true_report }
 import ./split as splitting { Split }
 import ./waitlist { Waitlist, wake }
 
@@ -29,6 +30,11 @@ pub type Sources {
   claim every id, split in @splits {
     every kind in split.steps { @census.has(id, kind) }
   }
+  claim every id: PatternId {
+    every kind: Text {
+      if @census.has(id, kind) { @splits.get(id) is some(split) and split.steps.has(kind) }
+    }
+  }
 
 // Whether a pattern starts with this kind, or the source has a partial match that's waiting for it.
 pub spec fn Sources.may_wake(self, id: PatternId, source: Str, kind: Str) -> Bool {
@@ -40,6 +46,11 @@ pub spec fn Sources.tracks(self, stream: [Event]) -> Bool {
   every id, split in @splits {
     split.tracks(stream) and has_tallied(@census, id, split.pattern(), stream)
   }
+}
+
+// Whether each match that a pattern has forgotten had run out of time by this clock.
+pub spec fn Sources.forgot_only_expired(self, stream: [Event], clock: Moment?) -> Bool {
+  every _, split in @splits { split.forgot_only_expired(stream, clock) }
 }
 
 pub fn Sources.new() -> Sources {
@@ -91,6 +102,17 @@ pub fn Sources.remove(edit self, id: PatternId) -> Bool {
 
 // Takes a pattern off a source's waitlist, and frees that if it's left empty.
 fn unlist(edit waitlists: Map<Text, Waitlist>, source: Str, steps: [Text], id: PatternId) {
+  proved require waitlists.has(source)
+  claim every any_id: PatternId {
+    every any_source: Text {
+      every kind: Text {
+        is_listed(waitlists, any_source, kind, any_id)
+          == (is_listed(old waitlists, any_source, kind, any_id)
+            and not (any_id == id and any_source == source and steps.has(kind)))
+      }
+    }
+  }
+
   waitlists[source].forget(steps, id)
   if waitlists[source].is_empty() { waitlists.swap_remove(source) }
 }
@@ -106,9 +128,10 @@ pub fn Sources.record(
   spec longer = stream + [Event { kind, time: sighting.time, source }]
 
   proved require @tracks(stream) and matching.extends(stream, longer, kind, sighting)
+  proved require @forgot_only_expired(stream, sighting.time)
 
   claim before wake(id: woken) { (old self).may_wake(woken, source, kind) }
-  claim @tracks(longer)
+  claim @tracks(longer) and @forgot_only_expired(longer, sighting.time)
   claim every id: PatternId { @splits.has(id) == (old @splits).has(id) }
   claim every id, split in @splits { split.differs_only_at((old @splits)[id], source) }
 
@@ -121,7 +144,9 @@ pub fn Sources.record(
 
   @show(source, kind, sighting)
 
-  prove every id, split in @splits { split.tracks(longer) } by {
+  prove every id, split in @splits {
+    split.tracks(longer) and split.forgot_only_expired(longer, sighting.time)
+  } by {
     splitting.admits_on_track((old @splits)[id], admitted[id], source, stream)
     splitting.stays_on_track(admitted[id], split, stream, longer, kind, sighting)
   }
@@ -186,24 +211,94 @@ fn Sources.show(edit self, source: Str, kind: Str, sighting: Sighting) {
 }
 
 // Drops each line that came to nothing, and returns how many there were.
-pub fn Sources.forget_quiet(edit self, quiet_time: Duration, clock: Moment) -> Int {
+pub fn Sources.forget_quiet(
+  edit self,
+  quiet_time: Duration,
+  clock: Moment,
+  stream: ProofOnly<List<Event>>,
+) -> Int {
+  proved require @is_sound(stream, clock)
+  claim @is_sound(stream, clock) and @is_like(old self)
+  claim every id, split in @splits {
+    every source: Text {
+      split.has_judged((old @splits)[id], source, stream, quiet_time, clock)
+    }
+  }
+
   // Each source is released before the next is judged. Going pattern by pattern would first give
   // each pattern its own start for every source, which can take far more memory than the call
   // frees.
   var dropped = 0
-  for source, kinds in @census.kinds_by_source() {
-    for id in @census.patterns_naming(kinds) {
-      if @came_to_nothing(id, source, quiet_time, clock) {
-        @drop_line(id, source)
-        dropped += 1
+  kinds_by_source = @census.kinds_by_source()
+  for source, kinds in kinds_by_source {
+    invariant @is_sound(stream, clock) and @is_like(old self)
+    invariant every id, split in @splits {
+      every any_source: Text {
+        if _rest.has(any_source) {
+          split.has_kept((old @splits)[id], any_source)
+        } else {
+          split.has_judged((old @splits)[id], any_source, stream, quiet_time, clock)
+        }
       }
     }
 
-    @census.release(source, kinds)
+    @judge(source, kinds, quiet_time, clock, edit dropped, stream)
   }
 
+  spec judged = self
   @shrink_to_fit()
+  proof agrees_soundly(judged, self, stream, clock)
   dropped
+}
+
+// Does that for one source. `kinds` are those whose tallies have it.
+fn Sources.judge(
+  edit self,
+  source: Str,
+  kinds: [Text],
+  quiet_time: Duration,
+  clock: Moment,
+  edit dropped: Int,
+  stream: ProofOnly<List<Event>>,
+) {
+  proved require @is_sound(stream, clock)
+  proved require every kind in kinds { @census.counts(kind) }
+  proved require every _, split in @splits {
+    every kind in split.steps {
+      if split.pattern().for_line(source).arrivals(stream, kind) > 0 { kinds.has(kind) }
+    }
+  }
+
+  claim @is_sound(stream, clock) and @is_like(old self)
+  claim every id, split in @splits {
+    split.has_judged((old @splits)[id], source, stream, quiet_time, clock)
+      and every other: Text { other == source or split.has_kept((old @splits)[id], other) }
+  }
+
+  ids = @census.patterns_naming(kinds)
+  for id in ids {
+    invariant @is_sound(stream, clock) and @is_like(old self)
+    invariant every any_id, split in @splits {
+      before = (old @splits)[any_id]
+      if not _rest.has(any_id) and is_stale(before.pattern(), source, stream, quiet_time, clock) {
+        split.has_dropped(before, source, stream.size)
+      } else {
+        identical(split, before)
+      }
+    }
+
+    if @came_to_nothing(id, source, quiet_time, clock, stream) {
+      spec before = self
+      proof splitting.stale_line_has_no_count(@splits[id], source, stream, quiet_time, clock)
+      @drop_line(id, source, stream)
+      proof drops_soundly(before, self, id, source, stream, quiet_time, clock)
+      dropped += 1
+    }
+  }
+
+  spec judged = self
+  @census.release(source, kinds)
+  proof agrees_soundly(judged, self, stream, clock)
 }
 
 // Whether a source has a line that lacks one of the pattern's kinds, and has gone quiet.
@@ -213,27 +308,57 @@ fn Sources.came_to_nothing(
   source: Str,
   quiet_time: Duration,
   clock: Moment,
+  stream: ProofOnly<List<Event>>,
 ) -> Bool {
+  proved require @splits.has(id) and @tracks(stream) and is_in_time_order(stream)
+  claim result == is_stale(@splits[id].pattern(), source, stream, quiet_time, clock)
+
   split = @splits[id]
   times = split.steps.map(kind => @census.last_sent(id, kind, source))
+  spec line = split.pattern().for_line(source)
+  prove every step, kind in split.steps {
+    times[step] == last_arrival(line, stream, kind)
+      and (times[step] is none) == (line.arrivals(stream, kind) == 0)
+      and line.is_quiet(stream, kind, quiet_time, clock)
+        == if times[step] is some(time) { clock - time > quiet_time } else { true }
+  } by {
+    forgetting.last_arrival_decides(line, stream, kind, quiet_time, clock)
+  }
 
   // A match that's still in time could yet finish, and the count would fall short without it.
+  proof forgetting.last_arrival_decides(line, stream, split.steps[0], split.limit, clock)
   if times[0] is some(start) and clock - start <= split.limit { return false }
 
   latest = times.filter_map(time => time).max() else return false
   times.has(none) and clock - latest > quiet_time
 }
 
-fn Sources.drop_line(edit self, id: PatternId, source: Str) {
+fn Sources.drop_line(edit self, id: PatternId, source: Str, stream: ProofOnly<List<Event>>) {
+  proved require @splits.has(id) and stream.size <= Int.max_value()
+  proved require if @splits[id].matchers.get(source) is some(matcher) { matcher.count == 0 }
+  claim @has_dropped(old self, id, source, stream.size)
+
   edit split = @splits[id]
-  if split.matchers.has(source) { unlist(edit @waitlists, source, split.steps, id) }
-  split.forget(source)
+  if split.matchers.has(source) {
+    prove is_listed(@waitlists, source, split.steps[0], id)
+    unlist(edit @waitlists, source, split.steps, id)
+  }
+
+  split.forget(source, proof_only(stream.size))
   @census.restart(id, split.steps, source)
 }
 
 // A map keeps the room of the entries that it has lost.
 fn Sources.shrink_to_fit(edit self) {
-  for _, edit split in @splits { split.shrink_to_fit() }
+  claim @agrees(old self)
+
+  for _, edit split in @splits {
+    invariant every id: PatternId { @splits.has(id) == (old @splits).has(id) }
+    invariant every id, any_split in @splits { any_split.agrees((old @splits)[id]) }
+
+    split.shrink_to_fit()
+  }
+
   @waitlists.shrink_to_fit()
   @census.shrink_to_fit()
 }

@@ -4,8 +4,9 @@ part proofs/split
 
 import ./coincidences { PatternId }
 import ./matcher as matching { Matcher, Sighting }
-import ./rules { Event, Pattern, is_in_time_order, one_more_event, total_time }
-import ./source_rules { is_exact_total }
+import ./proofs/forgetting { expired_before, none_starts_before }
+import ./rules { Event, Forgetting, Pattern, is_in_time_order, one_more_event, total_time }
+import ./source_rules { is_exact_total, is_stale }
 import ./waitlist { Waitlist, agree_on_others, lists, wake }
 
 pub type Split {
@@ -20,13 +21,22 @@ pub type Split {
   pub readonly matchers: Map<Text, Matcher>,
   // The sum of their counts, which is kept so that asking for it visits none of them.
   pub readonly count: Int = 0,
+  // Only the claims read this, so a source that's forgotten takes no memory.
+  forgettings: ProofOnly<List<Forgetting>> = proof_only([]),
 }
   claim @steps.size >= 1 and @limit >= 0s
-  claim every source, matcher in @matchers { matcher.pattern() == @pattern().for_source(source) }
+  claim every source, matcher in @matchers { matcher.pattern() == @pattern().for_line(source) }
   claim @count == @matchers.values().sum(matcher => matcher.count)
 
 pub spec fn Split.pattern(self) -> Pattern {
-  Pattern { steps: @steps, limit: @limit, from: @from, added_at: @added_at, is_by_source: true }
+  Pattern {
+    steps: @steps,
+    limit: @limit,
+    from: @from,
+    added_at: @added_at,
+    is_by_source: true,
+    forgettings: @forgettings,
+  }
 }
 
 // The occurrences that have been counted for a source.
@@ -57,13 +67,24 @@ pub fn Split.admit(edit self, source: Str) {
   claim @differs_only_at(old self, source)
   claim @matchers.get(source) is some(matcher) and matcher.is_new()
 
-  @matchers[source] = Matcher(@steps, @limit, @from, @added_at, source)
+  spec from = @pattern().for_line(source).from
+  @matchers[source] = Matcher(@steps, @limit, proof_only(from), @added_at, source)
 }
 
-// Drops a source's matcher, if it has one. That mustn't have counted anything.
-pub fn Split.forget(edit self, source: Str) { @matchers.swap_remove(source) }
+// Drops a source's matcher, if it has one. `position` is the next event's.
+pub fn Split.forget(edit self, source: Str, position: ProofOnly<Int>) {
+  proved require if @matchers.get(source) is some(matcher) { matcher.count == 0 }
+  claim @has_dropped(old self, source, position)
 
-pub fn Split.shrink_to_fit(edit self) { @matchers.shrink_to_fit() }
+  @matchers.swap_remove(source)
+  @forgettings = proof_only(@forgettings + [Forgetting { source, position }])
+}
+
+pub fn Split.shrink_to_fit(edit self) {
+  claim @agrees(old self)
+
+  @matchers.shrink_to_fit()
+}
 
 // Shows an event to its source's matcher. The waitlist is that source's too.
 pub fn Split.see(

@@ -28,7 +28,8 @@ spec fn has_tallied(
 ) -> Bool {
   every kind in pattern.steps {
     every source: Text {
-      census.sent(id, kind, source) == pattern.for_source(source).arrivals(stream, kind)
+      census.sent(id, kind, source) == pattern.for_line(source).arrivals(stream, kind)
+        and census.last(id, kind, source) == last_arrival(pattern.for_line(source), stream, kind)
     }
   }
 }
@@ -49,11 +50,19 @@ proof fn stays_tallied(
   longer: [Event],
 ) {
   require longer.size == stream.size + 1, longer[..stream.size] == stream
-  require 0 <= pattern.from <= stream.size, has_tallied(census, id, pattern, stream)
+  require every source: Text { 0 <= pattern.for_line(source).from <= stream.size }
+  require has_tallied(census, id, pattern, stream)
   require every kind in pattern.steps {
     every source: Text {
       is_counted = longer[stream.size].kind == kind and longer[stream.size].source == source
-      next.sent(id, kind, source) == census.sent(id, kind, source) + if is_counted { 1 } else { 0 }
+      next.sent(id, kind, source)
+          == census.sent(id, kind, source) + (if is_counted { 1 } else { 0 })
+        and next.last(id, kind, source)
+          == if is_counted and next.sent(id, kind, source) > 0 {
+            some(longer[stream.size].time)
+          } else {
+            census.last(id, kind, source)
+          }
     }
   }
 
@@ -69,14 +78,141 @@ pub proof fn can_pass_over(
   sighting: Sighting,
 ) {
   require sources.tracks(stream), matching.extends(stream, longer, kind, sighting)
-  require longer[stream.size].source is none
-  claim sources.tracks(longer)
+  require longer[stream.size].source is none, sources.forgot_only_expired(stream, sighting.time)
+  claim sources.tracks(longer) and sources.forgot_only_expired(longer, sighting.time)
 
   prove every id, split in sources.splits {
-    split.tracks(longer) and has_tallied(sources.census, id, split.pattern(), longer)
+    split.tracks(longer)
+      and split.forgot_only_expired(longer, sighting.time)
+      and has_tallied(sources.census, id, split.pattern(), longer)
   } by {
     splitting.stays_on_track(split, split, stream, longer, kind, sighting)
     stays_tallied(sources.census, sources.census, id, split.pattern(), stream, longer)
+  }
+}
+
+pub proof fn stay_expired(sources: Sources, stream: [Event], clock: Moment?, later: Moment) {
+  require sources.forgot_only_expired(stream, clock), if clock is some(now) { now <= later }
+  claim sources.forgot_only_expired(stream, later)
+
+  prove every _, split in sources.splits { split.forgot_only_expired(stream, later) } by {
+    splitting.stays_expired(split, stream, clock, later)
+  }
+}
+
+// All that forgetting relies on, and keeps true.
+pub spec fn Sources.is_sound(self, stream: [Event], clock: Moment) -> Bool {
+  opaque
+  @tracks(stream)
+    and @forgot_only_expired(stream, clock)
+    and is_in_time_order(stream)
+    and stream.size <= Int.max_value()
+}
+
+// Whether the two have the same patterns, apart from the sources that they have forgotten.
+pub spec fn Sources.is_like(self, before: Sources) -> Bool {
+  @census.is_like(before.census)
+    and (every id: PatternId { @splits.has(id) == before.splits.has(id) })
+    and every id, split in @splits { split.is_like(before.splits[id]) }
+}
+
+spec fn Sources.agrees(self, before: Sources) -> Bool {
+  @census.agrees(before.census)
+    and (every id: PatternId { @splits.has(id) == before.splits.has(id) })
+    and every id, split in @splits { split.agrees(before.splits[id]) }
+}
+
+proof fn agrees_soundly(sources: Sources, next: Sources, stream: [Event], clock: Moment) {
+  require sources.is_sound(stream, clock), next.agrees(sources)
+  claim next.is_sound(stream, clock)
+
+  prove every id, split in next.splits {
+    split.tracks(stream) and split.forgot_only_expired(stream, clock)
+  } by {
+    splitting.agrees_on_track(sources.splits[id], split, stream, clock)
+  }
+
+  prove every id, split in next.splits { has_tallied(next.census, id, split.pattern(), stream) }
+}
+
+// Whether one pattern has just forgotten one source.
+spec fn Sources.has_dropped(
+  self,
+  before: Sources,
+  id: PatternId,
+  source: Str,
+  position: Int,
+) -> Bool {
+  @splits.has(id)
+    and before.splits.has(id)
+    and @splits[id].has_dropped(before.splits[id], source, position)
+    and @census.has_restarted(before.census, id, @splits[id].steps, source)
+    and every other: PatternId {
+      other == id or identical(@splits.get(other), before.splits.get(other))
+    }
+}
+
+proof fn drops_soundly(
+  sources: Sources,
+  next: Sources,
+  id: PatternId,
+  source: Str,
+  stream: [Event],
+  quiet_time: Duration,
+  clock: Moment,
+) {
+  require sources.is_sound(stream, clock), next.has_dropped(sources, id, source, stream.size)
+  require is_stale(sources.splits[id].pattern(), source, stream, quiet_time, clock)
+  claim next.is_sound(stream, clock)
+
+  splitting.forgets_on_track(sources.splits[id], next.splits[id], source, stream, quiet_time, clock)
+  prove has_tallied(sources.census, id, sources.splits[id].pattern(), stream)
+  prove has_tallied(next.census, id, next.splits[id].pattern(), stream)
+  prove every other, split in next.splits {
+    has_tallied(next.census, other, split.pattern(), stream)
+  }
+}
+
+// A line depends only on its own source's occurrences and events.
+pub proof fn kept_line_is_the_same(
+  split: Split,
+  next: Split,
+  source: Str,
+  stream: [Event],
+  period: Duration,
+) {
+  require next.is_like(split), next.has_kept(split, source)
+  claim every line: Line {
+    every twin: Line {
+      if line.source == source
+          and twin.source == source
+          and is_true_line(line, split, stream, period)
+          and is_true_line(twin, next, stream, period) {
+        identical(twin, line)
+      }
+    }
+  } by {
+    one_estimate(split.pattern().for_line(source), stream, period, line.by_chance, twin.by_chance)
+  }
+}
+
+proof fn one_estimate(
+  pattern: Pattern,
+  stream: [Event],
+  period: Duration,
+  one: F64?,
+  another: F64?,
+) {
+  require source_rules.is_estimate(one, pattern, stream, period),
+    source_rules.is_estimate(another, pattern, stream, period)
+  claim identical(one, another)
+
+  spec fits = pattern.steps.map(kind => pattern.arrivals(stream, kind))
+  prove every events: List<Int> {
+    if events.size == pattern.steps.size
+        and (every step, kind in pattern.steps { events[step] == pattern.arrivals(stream, kind) }) {
+      events == fits
+    }
   }
 }
 

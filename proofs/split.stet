@@ -8,11 +8,123 @@ pub spec fn Split.tracks(self, stream: [Event]) -> Bool {
 }
 
 spec fn Split.tracks_source(self, source: Str, stream: [Event]) -> Bool {
-  if @matchers.get(source) is some(matcher) {
-    matcher.tracks(stream)
-  } else {
-    @pattern().for_source(source).arrivals(stream, @steps[0]) == 0
+  line = @pattern().for_line(source)
+  @from <= line.from <= stream.size
+    and none_starts_before(@pattern().for_source(source), line.from, stream)
+    and if @matchers.get(source) is some(matcher) {
+      matcher.tracks(stream)
+    } else {
+      line.arrivals(stream, @steps[0]) == 0
+    }
+}
+
+// Whether each match that has been forgotten had run out of time by this clock.
+pub spec fn Split.forgot_only_expired(self, stream: [Event], clock: Moment?) -> Bool {
+  opaque
+  now = clock else return @forgettings.size == 0
+  every source: Text {
+    expired_before(@pattern().for_source(source), @pattern().for_line(source).from, stream, now)
   }
+}
+
+// Whether the two are the same, apart from the sources that they have forgotten.
+pub spec fn Split.is_like(self, before: Split) -> Bool {
+  @pattern() == Pattern { ..before.pattern(), forgettings: @forgettings }
+    and @prior_uptime == before.prior_uptime
+    and @count == before.count
+}
+
+pub spec fn Split.has_kept(self, before: Split, source: Str) -> Bool {
+  @pattern().for_line(source).from == before.pattern().for_line(source).from
+    and identical(@matchers.get(source), before.matchers.get(source))
+}
+
+// Whether the two differ at most in their spare room.
+pub spec fn Split.agrees(self, before: Split) -> Bool {
+  @is_like(before) and @pattern() == before.pattern() and every source: Text {
+    identical(@matchers.get(source), before.matchers.get(source))
+  }
+}
+
+pub proof fn agrees_on_track(split: Split, next: Split, stream: [Event], clock: Moment) {
+  require split.tracks(stream), split.forgot_only_expired(stream, clock), next.agrees(split)
+  claim next.tracks(stream) and next.forgot_only_expired(stream, clock)
+}
+
+pub spec fn Split.has_restarted(self, source: Str, position: Int) -> Bool {
+  @pattern().for_line(source).from == position and not @matchers.has(source)
+}
+
+// Whether this has just forgotten one source, and no other.
+pub spec fn Split.has_dropped(self, before: Split, source: Str, position: Int) -> Bool {
+  @is_like(before)
+    and @has_restarted(source, position)
+    and every other: Text { other == source or @has_kept(before, other) }
+}
+
+// Whether a source has been forgotten if its line was stale, and otherwise left as it was.
+pub spec fn Split.has_judged(
+  self,
+  before: Split,
+  source: Str,
+  stream: [Event],
+  quiet_time: Duration,
+  clock: Moment,
+) -> Bool {
+  if is_stale(before.pattern(), source, stream, quiet_time, clock) {
+    @has_restarted(source, stream.size)
+  } else {
+    @has_kept(before, source)
+  }
+}
+
+pub proof fn stale_line_has_no_count(
+  split: Split,
+  source: Str,
+  stream: [Event],
+  quiet_time: Duration,
+  clock: Moment,
+) {
+  require split.tracks(stream), split.forgot_only_expired(stream, clock), is_in_time_order(stream)
+  require is_stale(split.pattern(), source, stream, quiet_time, clock)
+  claim split.counted(source).size == 0
+  claim if split.matchers.get(source) is some(matcher) { matcher.count == 0 }
+
+  counts_the_most(split, source, stream)
+  forgetting.stale_line_is_spent(split.pattern(), source, stream, quiet_time, clock)
+}
+
+pub proof fn forgets_on_track(
+  split: Split,
+  next: Split,
+  source: Str,
+  stream: [Event],
+  quiet_time: Duration,
+  clock: Moment,
+) {
+  require split.tracks(stream), split.forgot_only_expired(stream, clock)
+  require is_stale(split.pattern(), source, stream, quiet_time, clock)
+  require next.has_dropped(split, source, stream.size)
+  claim next.tracks(stream) and next.forgot_only_expired(stream, clock)
+
+  prove split.tracks_source(source, stream)
+
+  forgetting.stale_line_is_spent(split.pattern(), source, stream, quiet_time, clock)
+  prove every other: Text { next.tracks_source(other, stream) } by {
+    prove split.tracks_source(other, stream)
+  }
+}
+
+// What has run out of time stays so as the clock moves on.
+pub proof fn stays_expired(split: Split, stream: [Event], clock: Moment?, later: Moment) {
+  require split.forgot_only_expired(stream, clock), if clock is some(now) { now <= later }
+  claim split.forgot_only_expired(stream, later)
+}
+
+pub proof fn starts_with_no_forgetting(split: Split, stream: [Event], clock: Moment?) {
+  require split.matchers.is_empty(), split.pattern().forgettings.size == 0
+  require split.pattern().from == stream.size
+  claim split.tracks(stream) and split.forgot_only_expired(stream, clock)
 }
 
 pub spec fn Split.differs_only_at(self, before: Split, source: Str) -> Bool {
@@ -61,6 +173,7 @@ pub proof fn stays_on_track(
   sighting: Sighting,
 ) {
   require split.tracks(stream), matching.extends(stream, longer, kind, sighting)
+  require split.forgot_only_expired(stream, sighting.time)
   require if longer[stream.size].source is some(source) {
     split.leads_to(next, source, kind, sighting)
       and (split.steps[0] != kind or split.matchers.has(source))
@@ -68,9 +181,20 @@ pub proof fn stays_on_track(
     identical(next, split)
   }
 
-  claim next.tracks(longer)
+  claim next.tracks(longer) and next.forgot_only_expired(longer, sighting.time)
+
+  prove every source: Text {
+    own = split.pattern().for_source(source)
+    from = split.pattern().for_line(source).from
+    none_starts_before(own, from, longer) and expired_before(own, from, longer, sighting.time)
+  } by {
+    prove split.tracks_source(source, stream)
+    from = split.pattern().for_line(source).from
+    forgetting.still_none_starts(split.pattern().for_source(source), from, stream, longer)
+  }
 
   prove every source: Text { next.tracks_source(source, longer) } by {
+    prove split.tracks_source(source, stream)
     if split.matchers.get(source) is some(matcher) {
       if longer[stream.size].source != source {
         matching.can_pass_over(matcher, stream, longer, kind, sighting)
@@ -83,7 +207,7 @@ pub proof fn stays_on_track(
         matching.stays_on_track(matcher, next.matchers[source], stream, longer, kind, sighting)
       }
     } else {
-      one_more_event(split.pattern().for_source(source), stream, longer)
+      one_more_event(split.pattern().for_line(source), stream, longer)
     }
   }
 }
@@ -91,17 +215,19 @@ pub proof fn stays_on_track(
 // A source's count is exact, whether or not it has a matcher.
 pub proof fn counts_the_most(split: Split, source: Str, stream: [Event]) {
   spec pattern = split.pattern().for_source(source)
+  spec line = split.pattern().for_line(source)
 
   require split.tracks(stream), is_in_time_order(stream)
 
   claim pattern.are_the_most(stream, split.counted(source))
   claim pattern.are_prompt(stream, split.counted(source))
   claim if split.matchers.get(source) is some(matcher) { matcher.tracks(stream) }
-  claim split.counted(source).size == 0 or pattern.arrivals(stream, split.steps[0]) > 0
+  claim split.counted(source).size == 0 or line.arrivals(stream, split.steps[0]) > 0
 
   prove split.tracks_source(source, stream)
   if split.matchers.get(source) is some(matcher) { matching.counts_the_most(matcher, stream) }
-  if pattern.arrivals(stream, split.steps[0]) == 0 { matching.has_no_occurrence(pattern, stream) }
+  if line.arrivals(stream, split.steps[0]) == 0 { matching.has_no_occurrence(line, stream) }
+  forgetting.later_start_loses_nothing(pattern, line, stream, split.counted(source))
 }
 
 pub proof fn keeps_true_totals(split: Split, stream: [Event]) {
