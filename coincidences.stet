@@ -326,7 +326,7 @@ pub fn Counter.add_by_source(edit self, take steps: List<Text>, limit: Duration)
 
   id = @next_id(steps, limit)
   @sources.add(id, Split(steps, limit, @events_recorded, @clock, @census.uptime))
-  proof splitting.starts_with_no_forgetting(@sources.splits[id], @stream, @clock)
+  proof sources.adds_on_track(old @sources, @sources, id, @stream, @clock)
   id
 }
 

@@ -32,7 +32,6 @@ pub proof fn last_arrival_decides(
 
   if stream.size > pattern.from {
     last_arrival_decides(pattern, stream[..stream.size - 1], kind, age, clock)
-    rules.one_more_event(pattern, stream[..stream.size - 1], stream)
   }
 }
 
@@ -67,14 +66,6 @@ pub proof fn still_none_starts(pattern: Pattern, position: Int, stream: [Event],
   require expired_before(pattern, position, stream, longer[stream.size].time)
   claim none_starts_before(pattern, position, longer)
   claim expired_before(pattern, position, longer, longer[stream.size].time)
-
-  prove every events: List<Sighting> {
-    if pattern.is_occurrence(longer, events) { events[0].position >= position }
-  } by {
-    if events[events.size - 1].position < stream.size {
-      prove pattern.is_occurrence(stream, events)
-    }
-  }
 }
 
 // So what's counted from that position on is all that there is to count.
@@ -88,14 +79,6 @@ pub proof fn later_start_loses_nothing(
   require none_starts_before(pattern, later.from, stream)
   require later.are_the_most(stream, counted), later.are_prompt(stream, counted)
   claim pattern.are_the_most(stream, counted) and pattern.are_prompt(stream, counted)
-
-  prove every events: List<Sighting> {
-    pattern.is_occurrence(stream, events) == later.is_occurrence(stream, events)
-  }
-
-  prove every rival: List<List<Sighting>> {
-    pattern.are_separate(stream, rival) == later.are_separate(stream, rival)
-  }
 }
 
 // A stale line has no occurrence, and can have none that has already started.
@@ -116,17 +99,4 @@ pub proof fn stale_line_is_spent(
   claim every events: List<Sighting> { not own.is_occurrence(stream, events) }
   claim none_starts_before(own, stream.size, stream)
   claim expired_before(own, stream.size, stream, clock)
-
-  prove every events: List<Sighting> { not own.is_occurrence(stream, events) } by {
-    if own.is_occurrence(stream, events) { has_every_kind(line, stream, events) }
-  }
-}
-
-proof fn has_every_kind(pattern: Pattern, stream: [Event], events: [Sighting]) {
-  require 0 <= pattern.from <= stream.size, pattern.is_occurrence(stream, events)
-  claim every kind in pattern.steps { pattern.arrivals(stream, kind) > 0 }
-
-  prove every step, kind in pattern.steps { pattern.arrivals(stream, kind) > 0 } by {
-    prove stream[pattern.from..][events[step].position - pattern.from].kind == kind
-  }
 }

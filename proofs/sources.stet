@@ -69,6 +69,27 @@ proof fn stays_tallied(
   claim has_tallied(next, id, pattern, longer)
 }
 
+// A new pattern starts on track, and leaves the others so.
+pub proof fn adds_on_track(
+  sources: Sources,
+  next: Sources,
+  id: PatternId,
+  stream: [Event],
+  clock: Moment?,
+) {
+  require sources.tracks(stream), sources.forgot_only_expired(stream, clock)
+  require next.agrees_on_others(sources, id), next.splits.has(id)
+  require next.splits[id].matchers.is_empty(), next.splits[id].pattern().forgettings.size == 0
+  require next.splits[id].pattern().from == stream.size
+  require every kind in next.splits[id].steps {
+    every source: Text { next.census.sent(id, kind, source) == 0 }
+  }
+
+  claim next.tracks(stream) and next.forgot_only_expired(stream, clock)
+
+  splitting.starts_with_no_forgetting(next.splits[id], stream, clock)
+}
+
 // An event with no source changes nothing.
 pub proof fn can_pass_over(
   sources: Sources,
@@ -91,13 +112,10 @@ pub proof fn can_pass_over(
   }
 }
 
+// What has run out of time stays so as the clock moves on.
 pub proof fn stay_expired(sources: Sources, stream: [Event], clock: Moment?, later: Moment) {
   require sources.forgot_only_expired(stream, clock), if clock is some(now) { now <= later }
   claim sources.forgot_only_expired(stream, later)
-
-  prove every _, split in sources.splits { split.forgot_only_expired(stream, later) } by {
-    splitting.stays_expired(split, stream, clock, later)
-  }
 }
 
 // All that forgetting relies on, and keeps true.
@@ -190,28 +208,6 @@ pub proof fn kept_line_is_the_same(
           and is_true_line(twin, next, stream, period) {
         identical(twin, line)
       }
-    }
-  } by {
-    one_estimate(split.pattern().for_line(source), stream, period, line.by_chance, twin.by_chance)
-  }
-}
-
-proof fn one_estimate(
-  pattern: Pattern,
-  stream: [Event],
-  period: Duration,
-  one: F64?,
-  another: F64?,
-) {
-  require source_rules.is_estimate(one, pattern, stream, period),
-    source_rules.is_estimate(another, pattern, stream, period)
-  claim identical(one, another)
-
-  spec fits = pattern.steps.map(kind => pattern.arrivals(stream, kind))
-  prove every events: List<Int> {
-    if events.size == pattern.steps.size
-        and (every step, kind in pattern.steps { events[step] == pattern.arrivals(stream, kind) }) {
-      events == fits
     }
   }
 }

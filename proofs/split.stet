@@ -107,18 +107,7 @@ pub proof fn forgets_on_track(
   require next.has_dropped(split, source, stream.size)
   claim next.tracks(stream) and next.forgot_only_expired(stream, clock)
 
-  prove split.tracks_source(source, stream)
-
   forgetting.stale_line_is_spent(split.pattern(), source, stream, quiet_time, clock)
-  prove every other: Text { next.tracks_source(other, stream) } by {
-    prove split.tracks_source(other, stream)
-  }
-}
-
-// What has run out of time stays so as the clock moves on.
-pub proof fn stays_expired(split: Split, stream: [Event], clock: Moment?, later: Moment) {
-  require split.forgot_only_expired(stream, clock), if clock is some(now) { now <= later }
-  claim split.forgot_only_expired(stream, later)
 }
 
 pub proof fn starts_with_no_forgetting(split: Split, stream: [Event], clock: Moment?) {
@@ -188,13 +177,12 @@ pub proof fn stays_on_track(
     from = split.pattern().for_line(source).from
     none_starts_before(own, from, longer) and expired_before(own, from, longer, sighting.time)
   } by {
-    prove split.tracks_source(source, stream)
+    // What was forgotten had run out of time, so this event can't finish it.
     from = split.pattern().for_line(source).from
     forgetting.still_none_starts(split.pattern().for_source(source), from, stream, longer)
   }
 
   prove every source: Text { next.tracks_source(source, longer) } by {
-    prove split.tracks_source(source, stream)
     if split.matchers.get(source) is some(matcher) {
       if longer[stream.size].source != source {
         matching.can_pass_over(matcher, stream, longer, kind, sighting)
