@@ -34,6 +34,7 @@ with `stet build demo/main.stet -o tmp/demo && tmp/demo`.
 | `remove(id)` | Forgets a pattern. It returns false if it was already gone. |
 | `record(kind, time)`, `record(kind, time, source)` | Takes the next event. It fails with `OutOfOrder` if that's older than the clock, or with `TooFarAhead` if it's more than the longest gap after the clock. |
 | `declare_outage(until)` | Says that the log was off from the clock until then, and moves the clock there. It fails with `LateOutage` if that's older than the clock. |
+| `forget_quiet_sources(quiet_time)` | Drops the lines that came to nothing, and returns how many. It fails with `BadQuietTime` if the time is negative. |
 | `clock` | The time of the latest event, or the end of the latest outage if that's later. A new counter has none. |
 | `count(id)` | Returns a pattern's count, or none if it was removed. |
 | `report(id)`, `reports()` | Return one pattern's `Report`, or all of them in the order that they were added. |
@@ -48,7 +49,7 @@ with `stet build demo/main.stet -o tmp/demo && tmp/demo`.
 | `by_chance` | Roughly the count to expect if the kinds of event had nothing to do with each other |
 | `ratio_to_chance()` | `count` divided by `by_chance` |
 | `is_by_source` | Whether it was added by source. If so, the figures above are the totals of its lines |
-| `lines` | If it was, a `Line` for each source that has sent one of its kinds since, with the highest count first |
+| `lines` | If it was, a `Line` for each source that has sent one of its kinds since and hasn't been forgotten, with the highest count first |
 | `recent_source` | If it was, the source of `recent` |
 
 A `Line` has its `source`, and its own `count`, `typical_duration`, `recent`, `by_chance` and
@@ -112,8 +113,50 @@ This has its limits:
   steps with short names, and 0.6 KB for each further one. Until then it takes about 0.1 KB for each
   named kind that it has sent, and so does the copy of that tally which a later pattern starts from.
   A source that has sent no kind that a pattern by source names takes none.
-- A source isn't forgotten for being quiet, so don't use something like a request's id as one.
-  Removing the patterns by source that name its kinds frees it.
+- A source is kept until you forget it, as below, or remove the patterns by source that name its
+  kinds.
+
+## Forgetting sources that came to nothing
+If the sources are batches, most may send a dip or two and never be heard from again. To clear out
+their empty lines, call `forget_quiet_sources` now and then. Nothing is forgotten unless you do.
+
+```stet
+import local/coincidences { Counter }
+
+fn main() {
+  var counter = Counter(), dropped = 0
+  hunch = counter.add_by_source(["dip", "alarm", "restart"], 10m)
+
+  for batch in 0..1_000_000 {
+    counter.record("dip", Moment.from_seconds(batch), "batch {batch}")
+    if (batch + 1) % 10_000 == 0 { dropped += counter.forget_quiet_sources(1h) }
+  }
+
+  report = counter.report(hunch) else panic("it hasn't been removed")
+  Console.print("dropped {dropped}, kept {report.lines.size}")  // dropped 996399, kept 3601
+}
+```
+
+Each pattern by source is judged alone, and drops a line if all of these are so:
+- The source has yet to send one or more of the pattern's kinds, so the line adds nothing to the
+  totals.
+- The last event that it sent of the pattern's kinds is more than the quiet time before the clock.
+- It has no match that could still finish: its last event of the first step's kind, if any, is more
+  than the pattern's limit before the clock. So forgetting never costs an occurrence. This only
+  matters if the quiet time is shorter than the limit.
+
+Those times go by real time, outages included. The call isn't an event, and doesn't move the clock.
+It leaves the totals and the other lines as they were. Afterward, a source that has no line in any
+pattern takes no memory. If a forgotten source sends one of the pattern's kinds again, it gets a new
+line, with its numbers of events from zero. The period is still the pattern's.
+
+This has its limits:
+- A source that comes back has its earlier events left out of its baseline, so its ratio can read
+  high, and so can the pattern's. Choose a quiet time that's longer than a live source's silences.
+- A line that has every one of its pattern's kinds is never dropped, even if its count is zero. So
+  nor is any line of a pattern that names only one kind.
+- A source that keeps one line and loses others takes about 0.1 KB in each pattern that forgot it,
+  for each kind that it has sent of both that one's and a kept line's.
 
 ## Wrong dates and outages
 One event that's dated far ahead would make all the true ones after it late. To refuse it, give the
@@ -202,9 +245,14 @@ event's own. `record`, `count` and `line` take no more work with more sources. A
 every line, and adding or removing a pattern by source visits the sources that have sent its kinds.
 In test/scale.stet, 100,000 sources take about a second to count and report on.
 
+`forget_quiet_sources` visits every source and every line, and needs some memory for each source
+while it runs. It takes about a second for a million lines, so don't call it after each event.
+
 ## What's proved
 These hold for any patterns and any stream, with "occurrence" as rules.stet defines it.
-For a pattern by source, the first four hold of each line, in just its source's events.
+For a pattern by source, the first four hold of each line, in just its source's events. If the
+source has been forgotten, the baseline takes only its events since then, and the other three still
+take them all.
 - Each count is exactly the greatest number of occurrences that don't overlap in time, among the
   events recorded since its pattern was added.
 - No counted occurrence exceeds its time limit, uses one event twice or has its events out of order.
@@ -216,12 +264,17 @@ For a pattern by source, the first four hold of each line, in just its source's 
   is zero, or several steps have a limit of zero. Otherwise it's zero if a step's kind hasn't come. A
   limit that's longer than the period counts as the period. Whether the formula is a good estimate
   is only tested.
-- A pattern by source has one line for each source that has sent one of its kinds since it was added,
-  and no other, in the order given above. `line` finds one for just those sources. What other sources
-  send makes no difference to a source's occurrences or its numbers of events.
+- A pattern by source has one line for each source that has sent one of its kinds since it was added
+  or last forgot that source, and no other, in the order given above. `line` finds one for just those
+  sources. What other sources send makes no difference to a source's occurrences. Nor does it to its
+  numbers of events, except by moving the clock that forgetting goes by.
 - Its count is the sum of its lines', its typical duration is the mean of all their occurrences, and
   its example and that one's source come from the line whose example ended last. Its baseline is
   missing just when any pattern's would be, and is otherwise the sum of its lines'.
+- `forget_quiet_sources` drops exactly the lines described above, and no other call forgets a source.
+  It changes no line that stays, no count, no counted occurrence, and no report of a pattern that
+  isn't by source. It leaves the clock and the number of events alone. The number that it returns,
+  and that the sum of the baselines stays the same, are only tested.
 - Sources make no difference to the partial matches, occurrences, numbers of events or period of a
   pattern that isn't by source, and it has no lines.
 - Declaring an outage leaves every report as it was, and the number of events and the latest event's
@@ -236,13 +289,13 @@ For a pattern by source, the first four hold of each line, in just its source's 
   later.
 - An event is shown only to the patterns that start with its kind, or hold a partial match that
   needs it next. For a pattern by source, that match has to be the event's own source's. A match that
-  has run out of time is held until that kind next comes. That the other patterns cost no time is
-  only tested.
+  has run out of time is held until that kind next comes, or its source is forgotten. That the other
+  patterns cost no time is only tested.
 - `reports()` has each pattern once, in the order that they were added. A counter never gives out
   the same id twice, but two counters do, so use an id only with the one that returned it.
-- Exactly the gaps, patterns, events and outages that the table above names are refused. A refused
-  event or outage gives its own time and the clock's. A refusal changes nothing, and nor does an
-  outage that ends at the clock, or removing a pattern that's already gone.
+- Exactly the gaps, patterns, events, outages and quiet times that the table above names are refused.
+  A refused event or outage gives its own time and the clock's. A refusal changes nothing, and nor
+  does an outage that ends at the clock, or removing a pattern that's already gone.
 - No index or lookup in the package can panic.
 
 ## What's only tested
@@ -258,10 +311,14 @@ For a pattern by source, the first four hold of each line, in just its source's 
   patterns that are waiting on another source, by limits on CPU time.
 - That 100,000 sources take at most 2 KB each for a three-step pattern, that removing the pattern
   frees that, and that a million sources of unrelated events fit in a megabyte.
+- The number that `forget_quiet_sources` returns, and that it leaves a pattern's baseline as it was.
+- That a source with no line takes no memory after that call, and that the example's million batches
+  never take more than 50 MB.
 - The wording of a refusal.
 
 The counts, examples and typical durations are also compared with a slow search of the whole stream,
-the refusals and periods with a slow model of the clock, and the lines and totals with both.
+the refusals and periods with a slow model of the clock, and the lines, totals and forgetting with
+both.
 
 ## What's checked at run time
 The running counts of events, occurrences, patterns and steps panic if they would overflow 64 bits.
