@@ -222,13 +222,16 @@ pub fn SourceCensus.record(edit self, source: Str, kind: Str, time: Moment) {
   sent.latest = time
 }
 
-// When a source last sent a kind, or none if it hasn't since the pattern's start for it.
+// When a source last sent a kind, or none if the pattern has counted no such event.
 pub fn SourceCensus.last_sent(self, id: PatternId, kind: Str, source: Str) -> Moment? {
-  proved require @has(id, kind)
   claim result == @last(id, kind, source)
 
-  tally = @tallies[kind]
-  if tally.since(id, source) > 0 { tally.events[source].latest } else { none }
+  tally = try @tallies.get(kind)
+  if tally.starts.has(id) and tally.since(id, source) > 0 {
+    tally.events[source].latest
+  } else {
+    none
+  }
 }
 
 // How many events of each step's kind a source has sent since the pattern's start for it.

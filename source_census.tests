@@ -38,6 +38,7 @@ test "each pattern has the time of a source's last event of a kind, if that came
   census.record("Y", "a", at(3))
   expect census.last_sent(early, "a", "X") == at(2) and census.last_sent(early, "b", "X") is none
   expect census.last_sent(late, "a", "Y") == at(3) and census.last_sent(late, "a", "X") is none
+  expect census.last_sent(late, each("b", ""), "X") is none
 }
 
 test "a source starts again for one pattern alone, and is released once no pattern counts it" {
