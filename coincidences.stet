@@ -359,7 +359,14 @@ pub fn Counter.remove(edit self, id: PatternId) -> Bool {
       or (@pattern(other) == (old self).pattern(other) and @count(other) == (old self).count(other))
   }
 
-  matcher = @matchers.swap_remove(id) else return @sources.remove(id)
+  matcher = @matchers.swap_remove(id) else {
+    was_there = @sources.remove(id)
+
+    // Without this step, the proof needs the longer search.
+    proof sources.removes_on_track(old @sources, @sources, id, @stream)
+    return was_there
+  }
+
   @waitlist.forget(matcher.steps, id)
   @census.remove(id, matcher.steps)
   prove every other, kept in @matchers {

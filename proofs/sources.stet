@@ -90,6 +90,12 @@ pub proof fn adds_on_track(
   splitting.starts_with_no_forgetting(next.splits[id], stream, clock)
 }
 
+// Removing a pattern leaves the others on track.
+pub proof fn removes_on_track(sources: Sources, next: Sources, id: PatternId, stream: [Event]) {
+  require sources.tracks(stream), next.agrees_on_others(sources, id), not next.splits.has(id)
+  claim next.tracks(stream)
+}
+
 // An event with no source changes nothing.
 pub proof fn can_pass_over(
   sources: Sources,
