@@ -249,53 +249,58 @@ In test/scale.stet, 100,000 sources take about a second to count and report on.
 while it runs. It takes about a second for a million lines, so don't call it after each event.
 
 ## What's proved
-These hold for any patterns and any stream, with "occurrence" as rules.stet defines it.
-For a pattern by source, the first four hold of each line, in just its source's events. If the
-source has been forgotten, the baseline takes only its events since then, and the other three still
-take them all.
-- Each count is exactly the greatest number of occurrences that don't overlap in time, among the
-  events recorded since its pattern was added.
+These hold for any patterns and any stream, with "occurrence" as rules.stet defines it. They cover
+only the events that the counter accepted. All sources share one clock, so one whose times run ahead
+can get another's events refused as late, and those aren't counted. Nothing is proved about
+speed, memory, how good the baseline is, or the ratio's value. The next section says what's tested.
+
+For a pattern that isn't by source, and for each line of one that is:
+- The count is exactly the greatest number of occurrences that don't overlap in time, among the
+  events recorded since the pattern was added. A line takes just its own source's events, including
+  any from before it was forgotten.
 - No counted occurrence exceeds its time limit, uses one event twice or has its events out of order.
   Each is counted as soon as it ends, and is timed from the latest start that it could have had.
-- A report's example is the last of them. Its typical duration is their mean, rounded down to a
-  microsecond, and is never more than the limit.
-- The baseline is worked out from the true number of events of each step's kind since the pattern
-  was added, and the true period, less the declared outages. It's missing exactly when that period
-  is zero, or several steps have a limit of zero. Otherwise it's zero if a step's kind hasn't come. A
-  limit that's longer than the period counts as the period. Whether the formula is a good estimate
-  is only tested.
-- A pattern by source has one line for each source that has sent one of its kinds since it was added
-  or last forgot that source, and no other, in the order given above. `line` finds one for just those
-  sources. What other sources send makes no difference to a source's occurrences. Nor does it to its
-  numbers of events, except by moving the clock that forgetting goes by.
-- Its count is the sum of its lines', its typical duration is the mean of all their occurrences, and
-  its example and that one's source come from the line whose example ended last. Its baseline is
-  missing just when any pattern's would be, and is otherwise the sum of its lines'.
+- The example is the last occurrence counted. The typical duration is the mean of them all, rounded
+  down to a microsecond, and is never more than the limit.
+- The baseline's formula is given the right period, with outages left out, and the right number of
+  events of each kind. A line has the whole pattern's period, but only the events that its source has
+  sent since it was last forgotten.
+- The baseline is missing exactly when the period is zero, or several steps have a limit of zero.
+  Otherwise it's zero if a step's kind hasn't come. A limit that's longer than the period counts as
+  the period.
+- The ratio is missing exactly when the baseline is, or when it and the count are both zero.
+
+For sources:
+- A pattern by source has one line for each source that has sent one of its kinds since the pattern
+  was added or last forgot that source. Lines come by count, and then by source. `line` finds just
+  those sources.
+- Its count and baseline are the sums of its lines', and its typical duration is the mean of all
+  their occurrences. Its example, and `recent_source`, come from the line whose example ended last.
+  Its baseline and ratio are missing by the same rules as any other pattern's.
+- One source's events are never part of another's occurrences, or of its numbers of events.
+- A pattern that isn't by source has no lines, and the events' sources make no difference to it.
 - `forget_quiet_sources` drops exactly the lines described above, and no other call forgets a source.
   It changes no line that stays, no count, no counted occurrence, and no report of a pattern that
-  isn't by source. It leaves the clock and the number of events alone. The number that it returns,
-  and that the sum of the baselines stays the same, are only tested.
-- Sources make no difference to the partial matches, occurrences, numbers of events or period of a
-  pattern that isn't by source, and it has no lines.
-- Declaring an outage leaves every report as it was, and the number of events and the latest event's
-  time too. Later counts, examples and typical durations follow the rules above, in which outages
-  play no part. No accepted event is dated strictly inside an outage.
-- With no longest gap and no outage, only an event that's older than an earlier one is refused, and
-  the period runs from the last event before the pattern was added, or else from the first, to the
-  latest.
-- The ratio is missing exactly when the baseline is, or when the count and the baseline are both
-  zero. Its value is only tested.
+  isn't by source. It leaves the clock and the number of events alone.
+
+For the whole counter:
 - Adding or removing a pattern never changes another's count, typical duration or baseline, then or
   later.
 - An event is shown only to the patterns that start with its kind, or hold a partial match that
-  needs it next. For a pattern by source, that match has to be the event's own source's. A match that
-  has run out of time is held until that kind next comes, or its source is forgotten. That the other
-  patterns cost no time is only tested.
-- `reports()` has each pattern once, in the order that they were added. A counter never gives out
-  the same id twice, but two counters do, so use an id only with the one that returned it.
-- Exactly the gaps, patterns, events, outages and quiet times that the table above names are refused.
-  A refused event or outage gives its own time and the clock's. A refusal changes nothing, and nor
-  does an outage that ends at the clock, or removing a pattern that's already gone.
+  needs it next. For a pattern by source, the match has to be from the event's own source. A match
+  that has run out of time may still be held until that kind next comes.
+- `reports()` has each pattern once, in the order that they were added. A counter never reuses an
+  id, but two counters give out the same ids, so use one only with the counter that returned it.
+- Declaring an outage changes no report, and leaves the number of events and the latest event's time
+  alone. Outages play no part in later counts, examples or typical durations. No accepted event is
+  dated strictly inside one.
+- With no longest gap and no outage, an event is refused only if it's older than an earlier one. The
+  period then runs up to the latest event, from the last one before the pattern was added, or else
+  from the first.
+- A call fails exactly when the table of calls says so, and then changes nothing. A refused event or
+  outage gives its own time and the clock's.
+- An outage that ends at the clock changes nothing, and nor does removing a pattern that's already
+  gone.
 - No index or lookup in the package can panic.
 
 ## What's only tested
