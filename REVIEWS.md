@@ -64,3 +64,69 @@ Each of these follows the written rules, and could still hurt a user.
    0. The caller is told, but has to sort all its sources' events into one order.
 7. **Should a counter refuse another's id?** Given another counter's first id, `remove` returned true
    and removed its own first pattern, with its counts.
+
+## 2027-01-09, a second look, at 9ba4d43
+One more bug, also of speed. No wrong count, lost occurrence or panic was found. The code hasn't
+changed since the review above, so its bug and its questions stand.
+
+### What was tried
+All of it ran from a separate program that imports the package, where the first review didn't look.
+- 6,000 random runs beside a brute-force model in Python, with its own exact sum for the baseline's
+  formula. They mixed both sorts of pattern, removals, longest gaps, refusals, outages, forgetting,
+  and names that differ only by case, a space, an accent's form or a NUL. All 79,737 reports and
+  lines agreed, with baselines within 0.01%, and so did each number of lines dropped. Nothing says
+  which middle events an example has, so the model was changed to take the earliest, as this does.
+- Baselines for 100 different steps, for 15 patterns that repeat a kind, and for logs with regular
+  outages. README.md's figures held for the first two, but see question 8.
+- Long patterns together with many sources, and source names of 1 KB.
+- Memory over ten million events, with forgetting and with patterns replaced. It stayed at 26 MB.
+- README.md's four programs, which print what they say. Ids as a caller's keys, comparing reports,
+  copying a counter, and a large stream inside the caller's own test.
+
+### Bug: a report by source takes minutes if the pattern repeats a kind many times
+**Input.** Look for twenty failed logins within a minute, among a million addresses that each failed
+once.
+
+```stet
+var counter = Counter()
+id = counter.add_by_source(List.filled_by(20, _ => "failed login"), 1m)
+for s in 0..1_000_000 { counter.record("failed login", Moment.from_seconds(s), "address {s}") }
+_ = counter.report(id)  // Time this line.
+```
+
+**The right answer.** A few seconds. Recording it all takes 1.7 s, and every line has the same
+figures: one event, no occurrence and the same baseline. A report is the only way to find which
+source is the bad one, and forgetting drops none of these lines. README.md says that a report works
+out every line, and takes longer for a long pattern. But its figures are 0.4 s for 1,000 steps and
+about a second for 100,000 sources, and a user wouldn't expect minutes from those.
+
+**What it did.** The report was right, and took 156 s.
+
+| Steps | Sources | Recording | One report |
+|-|-|-|-|
+| 3 | 1,000,000 | 0.9 s | 5.7 s |
+| 20 | 1,000,000 | 1.7 s | 156 s |
+| 20 | 100,000 | 0.15 s | 15 s |
+| 50 | 100,000 | 0.2 s | 113 s |
+| 100 | 10,000 | 0.06 s | 127 s |
+
+### For the owner to decide
+8. **Should the baseline allow for outages that cut occurrences short?** Run a plant for 8 hours a
+   day for ten years. Record an unrelated event at each day's close, and declare each night as an
+   outage. Dips, alarms and restarts come at random, each once a shift on average. That pattern
+   within 8 hours counts 292, against a baseline of 638. The same shifts with no nights between them
+   count 645. Plant a real fault once a week, and the count rises to 798, but the ratio is 0.95, which
+   reads as pure chance. With a log that's on for 5 minutes each hour, each kind every 50 minutes and
+   a limit of 10 minutes, the baseline is 14 times too high (656 against 46).
+
+   This follows the owner's rules, since the period leaves outages out and the limit doesn't. But
+   README.md says that the baseline is "within about 5%" on long random streams of different steps,
+   which isn't so here, and none of its limits warns of this. With 8-hour shifts the baseline was
+   within 5% for a limit of 30 minutes, 10% too high for an hour, and 55% too high for four.
+9. **Should README.md give the cost of recording for a long pattern?** NOTES.md allows any number of
+   steps "at the cost that README.md gives", which covers only memory and reports. A million events
+   that each move a match on take 0.09 s for 3 steps, 3 s for 1,000 and 38 s for 10,000.
+10. **May the first `record` after forgetting be slower?** Beside 100,000 or a million lines, it took
+    about 3 ms for a new source, even though nothing was dropped. With no forgetting it took 0.001 ms,
+    and beside 1,000 lines 0.01 ms. NOTES.md's rule 13 has no exception for that, but it's small
+    beside the time that forgetting takes, so it isn't listed as a bug.
