@@ -1,3 +1,4 @@
+import random
 import ./coincidences { BadQuietTime, Counter, OutOfOrder, TooFarAhead }
 import ./model {
   Entry, Gap, Kind, Seconds, Steps, at, clock_of, counted_spans, events, events_of, greatest_count,
@@ -200,6 +201,51 @@ test "the mean is exact when the sources' occurrences add up to more than all of
 
 fn Counter.sources_of(self, id: PatternId) -> List<Text> {
   @report_of(id).lines.map(line => line.source)
+}
+
+// Whether a baseline is within 0.1% of this one.
+fn is_about(by_chance: F64?, expected: F64) -> Bool {
+  by_chance is some(count) and count.is_near(expected, expected * 0.001)
+}
+
+test "a repeated kind's second step has one event fewer, so one event gives no baseline" {
+  var counter = Counter()
+  id = counter.add_by_source(["dip", "dip"], 600s)
+  plain = counter.add(["dip", "dip"], 600s)
+  counter.play("dip@0/A dip@10/B dip@100/B dip@2000/C door@6000")
+  report = counter.report_of(id)
+  expect report.figures() == "1 0.1724; B 1 0.1724; A 0 0.0000; C 0 0.0000"
+  expect report.lines[0].typical_duration == 90s and report.lines[0].by_chance == report.by_chance
+  expect is_about(report.by_chance, 0.17236)
+  expect report.lines[1..].all(line => line.by_chance == 0.0 and line.ratio_to_chance() is none)
+
+  whole = counter.report_of(plain)
+  expect whole.count == 1 and whole.typical_duration == 10s and is_about(whole.by_chance, 0.85446)
+}
+
+test "a kind's steps needn't be side by side to share its events" {
+  var counter = Counter()
+  steps: List<Text> = ["dip", "alarm", "dip"]
+  id = counter.add_either(steps, 600s, each(false, true))
+  counter.play("dip@0/A alarm@50/A door@1000")
+  expect counter.report_of(id).by_chance == 0.0 and counter.report_of(id).ratio_to_chance() is none
+
+  counter.play("dip@1100/A alarm@1150/A dip@1300/A door@5000")
+  report = counter.report_of(id)
+  expect report.count == 1 and report.typical_duration == 200s
+  expect is_about(report.by_chance, 0.06518)
+}
+
+test "dips that come at random from a million sources pair up about as often as the baseline says" {
+  var rng = random.new(1), counter = Counter()
+  id = counter.add_by_source(["dip", "dip"], 3600s)
+  for time in List.filled_by(200_000, _ => at(0) + rng.below(200_000_000) * 1ms).sorted() {
+    counter.record(if rng.below(2) == 0 { "dip" } else { "alarm" }, time, "{rng.below(1_000_000)}")
+  }
+
+  report = counter.report_of(id)
+  expect report.by_chance is some(by_chance) and 155.0 <= by_chance <= 195.0
+  expect report.ratio_to_chance() is some(ratio) and 0.8 <= ratio <= 1.2
 }
 
 test "forgetting drops just the lines that lack a kind and have gone quiet" {
