@@ -209,6 +209,7 @@ spec fn Counter.is_true(self, report: Report) -> Bool {
     and matcher.pattern().are_prompt(@stream, matcher.counted)
     and report.recent == matcher.counted.last()
     and is_baseline(report.by_chance, matcher.pattern(), @stream, @outages)
+    and matcher.pattern().allows_baseline(@stream, report.by_chance)
     and is_mean_time(report.typical_duration, matcher.counted)
     and if report.typical_duration is some(duration) {
       0s <= duration <= report.limit

@@ -68,6 +68,21 @@ fn has_in_order(stream: [Event], steps: [Text]) -> Bool {
 expect greatest_count(["a", "b"], 2s, events("a@0 a@2 b@3 a@3 b@4 a@5 b@7")) == 2
 expect counted_spans(["a", "b"], 5s, events("a@0 a@2 b@3 a@3 b@4 a@5 b@7")) == [(1, 2), (5, 6)]
 
+// The number of ways to give each step an event of its kind, in any order, with none used twice.
+pub fn ways_to_fill(steps: [Text], kinds: [Text]) -> Int {
+  step = steps.first() else return 1
+  var ways = 0
+  for used, kind in kinds {
+    if kind == step {
+      ways += ways_to_fill(steps[1..], kinds[..used] + kinds[used + 1..])
+    }
+  }
+
+  ways
+}
+
+expect ways_to_fill(["a", "b", "a"], ["a", "a", "a", "b", "b", "c"]) == 12
+
 // Something that a counter accepted: an event of some kind, or with none, the end of an outage.
 pub data Entry { kind: Text?, time: Moment, source: Text? = none }
 

@@ -123,6 +123,16 @@ pub spec fn Pattern.arrivals(self, stream: [Event], kind: Str) -> Int {
   }
 }
 
+// Whether it has taken fewer events of some kind than one occurrence needs.
+pub spec fn Pattern.has_too_few(self, stream: [Event]) -> Bool {
+  any kind in @steps { @arrivals(stream, kind) < @steps.count_of(kind) }
+}
+
+// Chance can't suggest an occurrence that there aren't the events for.
+pub spec fn Pattern.allows_baseline(self, stream: [Event], by_chance: F64?) -> Bool {
+  not @has_too_few(stream) or by_chance is none or by_chance == 0.0
+}
+
 pub proof fn one_more_event(pattern: Pattern, stream: [Event], longer: [Event]) {
   require longer.size == stream.size + 1, longer[..stream.size] == stream
   require 0 <= pattern.from <= stream.size

@@ -52,6 +52,7 @@ pub spec fn is_true_line(line: Line, split: Split, stream: [Event], period: Dura
       true
     })
     and is_estimate(line.by_chance, split.pattern().for_line(line.source), stream, period)
+    and split.pattern().for_line(line.source).allows_baseline(stream, line.by_chance)
 }
 
 // Whether this is what chance.stet estimates from the events that a pattern has taken.

@@ -2,7 +2,7 @@ import random
 import ./coincidences { BadQuietTime, Counter, OutOfOrder, TooFarAhead }
 import ./model {
   Entry, Gap, Kind, Seconds, Steps, at, clock_of, counted_spans, events, events_of, greatest_count,
-  is_dropped, names, period_of, seen_by,
+  is_dropped, names, period_of, seen_by, ways_to_fill,
 }
 
 fn Counter.play(edit self, stream: Str) {
@@ -246,6 +246,26 @@ test "dips that come at random from a million sources pair up about as often as 
   report = counter.report_of(id)
   expect report.by_chance is some(by_chance) and 155.0 <= by_chance <= 195.0
   expect report.ratio_to_chance() is some(ratio) and 0.8 <= ratio <= 1.2
+}
+
+type FewKinds = List<Kind> where it.size <= 12
+
+test "with a short limit, a baseline is the number of occurrences that its events could expect" (
+  steps: Steps,
+  kinds: FewKinds,
+  is_by_source: Bool,
+) {
+  var counter = Counter()
+  id = counter.add_either(names(steps), 1s, is_by_source)
+  counter.play("door@0")
+  for kind in kinds { counter.record(kind.name, at(1), "A") }
+  counter.play("door@1000000")
+
+  // Suppose that the events came at random times. For each way to fill the steps, every later event
+  // has a millionth of the period to come in, and only one order of them will do.
+  var truth = F64(ways_to_fill(names(steps), names(kinds)))
+  for step in 1..steps.size { truth *= 1e-6 / F64(step) }
+  expect is_about(counter.report_of(id).by_chance, truth)
 }
 
 test "forgetting drops just the lines that lack a kind and have gone quiet" {
