@@ -31,6 +31,7 @@
 13. Recording an event, or asking for a count or one line, takes no more work with more sources.
 14. Right after forgetting, every pattern's totals, and every line that stays, are as they were.
 15. Forgetting never changes a report of a pattern that isn't by source.
+16. A line or a plain pattern with too few events for one occurrence never has a baseline above zero.
 
 ## Other rules
 - Two kinds are the same only if their text is exactly the same. Any text will do, even an empty one.
@@ -55,7 +56,8 @@
 - The baseline's period runs from the clock when the pattern was added, or else from the first time
   that the clock had, to the clock now, less the outages in between.
 - There's no baseline until that period has some length, or for several steps with a limit of zero.
-  Otherwise it's zero if some step's kind hasn't come.
+- For the baseline, each step takes its kind's number of events, less one for each earlier step of
+  that kind, and never below zero. A step with none makes the baseline zero, unless it's missing.
 - For the baseline, a limit that's longer than the period counts as the period.
 - The baseline takes each kind's rate as known and times as exact, so it's rough for few events or a
   coarse clock.

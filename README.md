@@ -216,8 +216,9 @@ This has its limits:
 ## Reading the baseline
 `by_chance` supposes that each kind comes at random, at the steady rate that it has had over the
 pattern's period. That runs from the clock when the pattern was added, or else from the first time
-that the clock had, to the clock now, less the outages in between. It's a hint, and not a test of
-significance.
+that the clock had, to the clock now, less the outages in between. No two steps can use the same
+event, so each takes its kind's number of events, less one for each earlier step of that kind. Too
+few events for one occurrence give a baseline of zero. It's a hint, and not a test of significance.
 - Kinds that are busy at the same hours beat it without causing each other. So does a count of 1
   against a baseline of 0.004, which may well be luck.
 - On long random streams it's within about 5% if the steps are all different. It leans high if they
@@ -263,11 +264,12 @@ For a pattern that isn't by source, and for each line of one that is:
 - The example is the last occurrence counted. The typical duration is the mean of them all, rounded
   down to a microsecond, and is never more than the limit.
 - The baseline's formula is given the right period, with outages left out, and the right number of
-  events of each kind. A line has the whole pattern's period, but only the events that its source has
-  sent since it was last forgotten.
+  events for each step: its kind's, less one for each earlier step of that kind, and never below
+  zero. A line has the whole pattern's period, but only the events that its source has sent since it
+  was last forgotten.
 - The baseline is missing exactly when the period is zero, or several steps have a limit of zero.
-  Otherwise it's zero if a step's kind hasn't come. A limit that's longer than the period counts as
-  the period.
+  Otherwise it's zero if some kind has fewer events than steps. A limit that's longer than the period
+  counts as the period.
 - The ratio is missing exactly when the baseline is, or when it and the count are both zero.
 
 For sources:

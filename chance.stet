@@ -20,7 +20,7 @@ pub fn has_estimate(step_count: Int, period: Duration, limit: Duration) -> Bool 
   period != 0s and (limit != 0s or step_count <= 1)
 }
 
-// `events` has the number of events of each step's kind that came in the period.
+// `events` has the number of the period's events that are left for each step, as Repeats gives it.
 pub fn expected_count(events: [Int], period: Duration, limit: Duration) -> F64? {
   require not events.is_empty(), period >= 0s, limit >= 0s
   claim (result is none) == (period == 0s or (limit == 0s and events.size > 1))
@@ -29,7 +29,7 @@ pub fn expected_count(events: [Int], period: Duration, limit: Duration) -> F64? 
   if not has_estimate(events.size, period, limit) { return none }
   if events.has(0) { return 0.0 }
 
-  // With the period as the unit of time, a kind's rate is its number of events.
+  // With the period as the unit of time, a step's rate is its number of events.
   window = min(limit, period).float_seconds() / period.float_seconds()
   rates = events.map(count => F64(count))
 

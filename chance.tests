@@ -1,5 +1,6 @@
 import random
 import ./matcher { Matcher, Sighting }
+import ./repeats { Repeats }
 
 fn is_within(percent: F64, estimate: F64?, truth: F64) -> Bool {
   estimate is some(value) and (value - truth).abs() <= truth * percent / 100.0
@@ -106,7 +107,8 @@ fn estimate_over_count(word: Str, limit: Duration) -> F64 {
     matcher.see(kind, Sighting { position, time: now })
   }
 
-  estimate = expected_count(steps.map(kind => seen[kind]), now - Moment.epoch(), limit)
+  events = Repeats(steps).events_left(steps.map(kind => seen[kind]))
+  estimate = expected_count(events, now - Moment.epoch(), limit)
   (estimate else panic("time has passed")) / F64(matcher.count)
 }
 

@@ -8,6 +8,8 @@ must only panic explicitly
 import ./census { Census }
 import ./chance
 import ./matcher as matching { Matcher }
+import ./proofs/too_few
+import ./repeats { Repeats }
 import ./rules { Event, Outage, Pattern, clock_after, is_in_time_order, is_mean_time }
 import ./source_rules { has_sent, is_exact_total, is_stale, is_true_line, is_true_report }
 import ./sources { Sources }
@@ -235,8 +237,7 @@ proof fn names_its_steps(matchers: Map<PatternId, Matcher>, id: PatternId) {
 spec fn is_baseline(by_chance: F64?, pattern: Pattern, stream: [Event], outages: [Outage]) -> Bool {
   pattern.steps.size > 0 and pattern.limit >= 0s and any period: Duration {
     period >= 0s and period.micros() == pattern.period(stream, outages) and any events: List<Int> {
-      events.size == pattern.steps.size
-        and (every step, kind in pattern.steps { events[step] == pattern.arrivals(stream, kind) })
+      pattern.has_left(stream, events)
         and identical(by_chance, chance.expected_count(events, period, pattern.limit))
     }
   }
@@ -640,7 +641,8 @@ fn Counter.describe(self, id: PatternId) -> Report {
   matcher = @matchers[id]
   proof matching.counts_the_most(matcher, @stream)
   proof matching.times_the_mean(matcher, @stream)
-  events = @census.events(id, matcher.steps)
+  events = Repeats(matcher.steps).events_left(@census.events(id, matcher.steps))
+  proof too_few.too_few_leaves_none(matcher.pattern(), @stream, events)
   Report {
     id,
     steps: matcher.steps,

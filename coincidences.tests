@@ -1,7 +1,7 @@
 import sim
 import ./model {
-  Entry, Gap, Kind, Seconds, Steps, at, clock_of, counted_spans, events, events_of, greatest_count,
-  names, period_of,
+  Entry, Gap, Kind, Seconds, Steps, at, clock_of, counted_spans, events, events_left, events_of,
+  greatest_count, names, period_of,
 }
 import ./rules { Event }
 
@@ -204,6 +204,19 @@ test "the baseline uses only the rates since the pattern was added" {
   counter.play("a@111 b@112 b@120 x@130")
   expect counter.report_of(early).by_chance == chance.expected_count([4, 2], 30s, 2s)
   expect counter.report_of(late).by_chance == chance.expected_count([1, 2], 20s, 2s)
+}
+
+test "a repeated kind has the baseline of different kinds, each with one event fewer" {
+  var counter = Counter()
+  repeated = counter.add(["dip", "alarm", "dip"], 600s)
+  different = counter.add(["dip", "alarm", "restart"], 600s)
+  counter.play("dip@0")
+  for round in 1..=4 {
+    counter.play("dip@{round}000 alarm@{round}100 restart@{round}200")
+  }
+
+  expect counter.report_of(each(repeated, different)).by_chance
+    == chance.expected_count([5, 4, 4], 4200s, 600s)
 }
 
 test "the baseline for fifty different steps is within 5% of what chance gives" {
@@ -601,8 +614,8 @@ test "refusals and reports follow the model, with any longest gap and outages" (
   for index, plain in untold.reports() {
     watch = watches[index]
     seen = events_of(log[watch.from..])
-    arrivals = watch.steps.map(kind => seen.count(event => event.kind == kind))
-    by_chance = chance.expected_count(arrivals, period_of(log, watch.from), watch.limit)
+    left = events_left(watch.steps, seen)
+    by_chance = chance.expected_count(left, period_of(log, watch.from), watch.limit)
     expect counter.report_of(watch.id) == Report { ..plain, id: watch.id, by_chance }
     expect counter.count(watch.id) == greatest_count(watch.steps, watch.limit, seen)
   }

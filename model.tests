@@ -68,6 +68,20 @@ fn has_in_order(stream: [Event], steps: [Text]) -> Bool {
 expect greatest_count(["a", "b"], 2s, events("a@0 a@2 b@3 a@3 b@4 a@5 b@7")) == 2
 expect counted_spans(["a", "b"], 5s, events("a@0 a@2 b@3 a@3 b@4 a@5 b@7")) == [(1, 2), (5, 6)]
 
+// The number of events that each step takes for the baseline: those of its kind that are left once
+// each earlier step has taken one away.
+pub fn events_left(steps: [Text], stream: [Event]) -> List<Int> {
+  var left = stream.map(event => event.kind), numbers = List<Int>()
+  for step in steps {
+    numbers.push(left.count(kind => kind == step))
+    if left.find(step) is some(taken) { _ = left.remove(taken) }
+  }
+
+  numbers
+}
+
+expect events_left(["a", "b", "a", "b", "b"], events("a@0 b@0 a@0 a@0")) == [3, 1, 2, 0, 0]
+
 // The number of ways to give each step an event of its kind, in any order, with none used twice.
 pub fn ways_to_fill(steps: [Text], kinds: [Text]) -> Int {
   step = steps.first() else return 1

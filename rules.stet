@@ -123,6 +123,14 @@ pub spec fn Pattern.arrivals(self, stream: [Event], kind: Str) -> Int {
   }
 }
 
+// Whether each step has its kind's number of events, less one for each earlier step of that kind,
+// and never below zero.
+pub spec fn Pattern.has_left(self, stream: [Event], events: [Int]) -> Bool {
+  events.size == @steps.size and every step, kind in @steps {
+    events[step] == max(@arrivals(stream, kind) - @steps[..step].count_of(kind), 0)
+  }
+}
+
 // Whether it has taken fewer events of some kind than one occurrence needs.
 pub spec fn Pattern.has_too_few(self, stream: [Event]) -> Bool {
   any kind in @steps { @arrivals(stream, kind) < @steps.count_of(kind) }

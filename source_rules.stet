@@ -63,8 +63,7 @@ pub spec fn is_estimate(
   period: Duration,
 ) -> Bool {
   pattern.steps.size > 0 and pattern.limit >= 0s and period >= 0s and any events: List<Int> {
-    events.size == pattern.steps.size
-      and (every step, kind in pattern.steps { events[step] == pattern.arrivals(stream, kind) })
+    pattern.has_left(stream, events)
       and identical(by_chance, chance.expected_count(events, period, pattern.limit))
   }
 }

@@ -6,6 +6,7 @@ import ./chance
 import ./coincidences { Line, PatternId, Report }
 import ./matcher as matching { Sighting }
 import ./proofs/forgetting { last_arrival }
+import ./proofs/too_few
 import ./rules { Event, Pattern, is_in_time_order, last_position, total_time }
 import ./source_census { SourceCensus }
 import ./source_rules { are_true_lines, has_sent, is_stale, is_true_line, is_true_report }
@@ -426,6 +427,10 @@ fn Sources.lines(
 
   senders = @census.senders(id, @splits[id].steps).into_list()
   var lines = senders.map(source => @line_of(id, source, period, stream))
+  prove every source: Text {
+    has_sent(@splits[id].pattern(), source, stream) == senders.has(source)
+  }
+
   lines.sort_by(line => (-line.count, line.source[..]))
   lines
 }
@@ -460,7 +465,9 @@ fn Sources.line_of(
     and is_true_line(result, @splits[id], stream, period)
 
   split = @splits[id]
-  by_chance = chance.expected_count(@census.events(id, split.steps, source), period, split.limit)
+  events = split.repeats.events_left(@census.events(id, split.steps, source))
+  proof too_few.too_few_leaves_none(split.pattern().for_line(source), stream, events)
+  by_chance = chance.expected_count(events, period, split.limit)
   proof splitting.counts_the_most(split, source, stream)
   if split.matchers.get(source) is some(matcher) {
     proof matching.counts_the_most(matcher, stream)

@@ -1,8 +1,8 @@
 import random
 import ./coincidences { BadQuietTime, Counter, OutOfOrder, TooFarAhead }
 import ./model {
-  Entry, Gap, Kind, Seconds, Steps, at, clock_of, counted_spans, events, events_of, greatest_count,
-  is_dropped, names, period_of, seen_by, ways_to_fill,
+  Entry, Gap, Kind, Seconds, Steps, at, clock_of, counted_spans, events, events_left, events_of,
+  greatest_count, is_dropped, names, period_of, seen_by, ways_to_fill,
 }
 
 fn Counter.play(edit self, stream: Str) {
@@ -510,16 +510,16 @@ fn expect_model(counter: Counter, watch: Watch, log: [Entry]) {
     // Forgetting restarts the numbers of events, and loses none of the occurrences.
     own = seen_by(source, stream)
     line_events = watch.line_events(source, log)
-    arrivals = watch.steps.map(kind => line_events.count(event => event.kind == kind))
-    expect (counter.line(watch.id, source) is none) == (arrivals.sum() == 0)
+    expect (counter.line(watch.id, source) is none) == line_events.is_empty()
     spans = counted_spans(watch.steps, watch.limit, own)
-    expect arrivals.sum() > 0 or spans.is_empty()
+    expect not line_events.is_empty() or spans.is_empty()
     line = counter.line(watch.id, source) else continue
 
     durations = spans.map(span => own[span.1].time - own[span.0].time)
     expect line.source == source and line.count == greatest_count(watch.steps, watch.limit, own)
     expect line.typical_duration == mean(durations)
-    expect line.by_chance == chance.expected_count(arrivals, period, watch.limit)
+    left = events_left(watch.steps, line_events)
+    expect line.by_chance == chance.expected_count(left, period, watch.limit)
 
     example = (line.recent else []).map(event => event.position - first_position)
     expect (line.recent is none) == spans.is_empty()

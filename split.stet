@@ -5,12 +5,14 @@ part proofs/split
 import ./coincidences { PatternId }
 import ./matcher as matching { Matcher, Sighting }
 import ./proofs/forgetting { expired_before, none_starts_before }
+import ./repeats { Repeats }
 import ./rules { Event, Forgetting, Pattern, is_in_time_order, one_more_event, total_time }
 import ./source_rules { is_exact_total, is_stale }
 import ./waitlist { Waitlist, agree_on_others, lists, wake }
 
 pub type Split {
   pub readonly steps: List<Text>,
+  pub readonly repeats: Repeats,
   pub readonly limit: Duration,
   // How things stood when the pattern was added: the next position, the clock, and how long the log
   // had been on.
@@ -24,7 +26,7 @@ pub type Split {
   // Only the claims read this, so a source that's forgotten takes no memory.
   forgettings: ProofOnly<List<Forgetting>> = proof_only([]),
 }
-  claim @steps.size >= 1 and @limit >= 0s
+  claim @steps.size >= 1 and @limit >= 0s and @repeats.steps == @steps
   claim every source, matcher in @matchers { matcher.pattern() == @pattern().for_line(source) }
   claim @count == @matchers.values().sum(matcher => matcher.count)
 
@@ -58,7 +60,8 @@ pub fn Split.new(
 ) -> Split {
   require not steps.is_empty(), limit >= 0s
 
-  Split { steps, limit, from, added_at, prior_uptime, matchers: Map() }
+  repeats = Repeats(steps)
+  Split { steps, repeats, limit, from, added_at, prior_uptime, matchers: Map() }
 }
 
 // Gives a source its matcher.
