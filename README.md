@@ -224,7 +224,17 @@ few events for one occurrence give a baseline of zero. It's a hint, and not a te
 - On long random streams it's within about 5% if the steps are all different. It leans high if they
   repeat a kind: by up to 20% for three in a row, 55% for eight and about double for twenty.
 - It's rougher until each kind has come about a hundred times, and the stream is much longer than
-  the limit. With only a few events it can be several times too high.
+  the limit. With only a few events of different kinds it can be several times too high: about seven
+  times for twenty steps with one event each, if the limit is the whole period.
+- With only a few events of a repeated kind it can be too low, which makes the ratio too high. That's
+  common in a line. With just one event for each step, all of one kind, it's too low by about this:
+
+  | The limit is | Two steps | Three | Eight | Twenty |
+  |-|-|-|-|-|
+  | A hundredth of the period | 1% | 1% | 4% | 9% |
+  | A tenth of it | 1.1 times | 1.15 times | 1.4 times | 2.6 times |
+  | All of it | 1.6 times | 2.2 times | 9 times | 830 times |
+
 - It supposes a clock that ticks much faster than the limit, and than the events come. With times
   rounded to the minute and a limit of a minute, unrelated kinds can show a ratio of 1.4.
 - A gap in the log that isn't declared as an outage counts as quiet time, which makes every
@@ -307,7 +317,7 @@ For the whole counter:
 
 ## What's only tested
 - The baseline's formula, against known answers for up to 1,000 steps, and against long random
-  streams of up to three kinds.
+  streams of up to three kinds. The figures above for a few events are compared with the exact odds.
 - The ratio's value, including a ratio of zero and an infinite one.
 - That memory doesn't grow with the stream. A counter holds the same number of bytes after a hundred
   rounds of events as after two, and counts four million occurrences within a megabyte, while

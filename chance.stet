@@ -6,7 +6,7 @@
 // just one step's after another. From then on, occurrences are taken to keep coming at the rate
 // that they had reached. Over a long period, that's exact for very short and very long limits, and
 // close in between. It leans high for a pattern that repeats a kind, whose occurrences come in
-// clumps that count once.
+// clumps that count once. With few events of that kind and a long limit, it leans low.
 
 // More slices make the estimate finer and slower.
 const slices_per_step = 50

@@ -124,6 +124,47 @@ test "the estimate leans higher for eight in a row, by up to about half" {
   expect 0.95 <= estimate_over_count("aaaaaaaa", each(5s, 8s, 15s)) <= 1.55
 }
 
+test "the estimate is about double for twenty in a row, at worst" {
+  expect 1.7 <= estimate_over_count("a".repeat(20), 20s) <= 2.3
+}
+
+// The estimate divided by the true mean count, when a pattern of one kind has just one event for
+// each step. The limit is this share of the period.
+fn estimate_over_truth(step_count: Int, share: F64) -> F64 {
+  steps = List.filled_by(step_count, _ => copy "a")
+  events = Repeats(steps).events_left(List.filled(step_count, step_count))
+  limit = Duration.from_float_seconds(1000.0 * share) else panic("it's finite")
+
+  // This is the chance that so many random times lie within the limit of each other.
+  n = F64(step_count)
+  truth = n * share.pow(n - 1.0) - (n - 1.0) * share.pow(n)
+  (expected_count(events, 1000s, limit) else panic("time has passed")) / truth
+}
+
+test "with just enough events of a repeated kind, a short limit's estimate is a little low" {
+  (step_count, shortfall) = each((2, 0.01), (3, 0.01), (8, 0.04), (20, 0.09))
+  expect estimate_over_truth(step_count, 0.01).is_near(1.0 - shortfall, 0.005)
+}
+
+test "with just enough events of a repeated kind, a long limit's estimate is too low" {
+  (step_count, share, factor) = each(
+    (2, 0.1, 1.1),
+    (3, 0.1, 1.15),
+    (8, 0.1, 1.4),
+    (20, 0.1, 2.6),
+    (2, 1.0, 1.6),
+    (3, 1.0, 2.2),
+    (8, 1.0, 9.0),
+    (20, 1.0, 830.0),
+  )
+  expect is_within(3.0, 1.0 / estimate_over_truth(step_count, share), factor)
+}
+
+test "with one event of each of twenty kinds, a long limit's estimate is seven times too high" {
+  // Just one of the 20! orders is an occurrence.
+  expect is_within(10.0, expected_count(List.filled(20, 1), 1h, 1h), 7.0 / 2.4329e18)
+}
+
 test "an estimate is never negative, or more than the rarest step allows" (
   first: Size,
   rest: List<Size>,
