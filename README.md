@@ -212,6 +212,8 @@ This has its limits:
 - So is a first event, whatever its date, unless you gave the log's start by `declare_outage`.
 - An outage's end is believed, however far ahead it is. So don't take it from a date that you doubt.
 - An outage that nobody declares counts as quiet time.
+- The baseline reads high when a pattern's limit isn't much shorter than the spells between outages,
+  and that can hide a real fault. The next section has figures.
 
 ## Reading the baseline
 `by_chance` supposes that each kind comes at random, at the steady rate that it has had over the
@@ -221,8 +223,15 @@ event, so each takes its kind's number of events, less one for each earlier step
 few events for one occurrence give a baseline of zero. It's a hint, and not a test of significance.
 - Kinds that are busy at the same hours beat it without causing each other. So does a count of 1
   against a baseline of 0.004, which may well be luck.
-- On long random streams it's within about 5% if the steps are all different. It leans high if they
-  repeat a kind: by up to 20% for three in a row, 55% for eight and about double for twenty.
+- On long random streams with no outages, it's within about 5% if the steps are all different. It
+  leans high if they repeat a kind: by up to 20% for three in a row, 55% for eight and about double
+  for twenty.
+- **Outages can hide a fault.** The baseline reads high when the limit isn't much shorter than the
+  spells between outages. It treats those spells as one unbroken log, but an outage uses up a match's
+  time. Take a plant that runs eight hours a day, with its nights declared as outages, and three
+  kinds that each come once a shift at random. The baseline is about 5% too high for a limit of half
+  an hour, 10% for an hour and 45% for four. For eight hours it's more than double, so a fault that
+  doubles the count still shows a ratio below 1. Shorter spells make it worse.
 - It's rougher until each kind has come about a hundred times, and the stream is much longer than
   the limit. With only a few events of different kinds it can be several times too high: about seven
   times for twenty steps with one event each, if the limit is the whole period.
@@ -317,7 +326,8 @@ For the whole counter:
 
 ## What's only tested
 - The baseline's formula, against known answers for up to 1,000 steps, and against long random
-  streams of up to three kinds. The figures above for a few events are compared with the exact odds.
+  streams of up to three kinds. The figures above for a few events are compared with the exact odds,
+  and those for outages with a million random shifts.
 - The ratio's value, including a ratio of zero and an infinite one.
 - That memory doesn't grow with the stream. A counter holds the same number of bytes after a hundred
   rounds of events as after two, and counts four million occurrences within a megabyte, while

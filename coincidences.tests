@@ -1,3 +1,4 @@
+import random
 import sim
 import ./model {
   Entry, Gap, Kind, Seconds, Steps, at, clock_of, counted_spans, events, events_left, events_of,
@@ -432,6 +433,40 @@ test "the baseline leaves out an outage, as if its time had never passed" {
   _ = unbroken.add_hunch()
   unbroken.play("dip@0 alarm@90 restart@300 door@1000 dip@1100 door@2000")
   expect counter.reports() == unbroken.reports()
+}
+
+// The baseline divided by the count for each limit, in a plant that runs for eight hours a day.
+// Dips, alarms and restarts each come at random, once a shift on average.
+fn baseline_over_count(shift_count: Int, limits: [Duration], are_nights_off: Bool) -> List<F64> {
+  var rng = random.new(1), counter = Counter()
+  kinds: List<Text> = ["dip", "alarm", "restart"]
+  for limit in limits { _ = counter.add(kinds, limit) }
+  for shift in 0..shift_count {
+    start = at(0) + shift * if are_nights_off { 24h } else { 8h }
+    counter.declare_outage(start)
+    var now = start
+    loop {
+      hours = -(1.0 - rng.float()).ln() * 8.0 / 3.0
+      now += Duration.from_float_seconds(hours * 3600.0) else panic("it's finite")
+      if now > start + 8h { break }
+      counter.record(kinds[rng.below(3)], now)
+    }
+
+    counter.record("door", start + 8h)
+  }
+
+  counter.reports().map(report => 1.0 / (report.ratio_to_chance() else panic("time has passed")))
+}
+
+test "the baseline reads high unless the limit is much shorter than the spells between outages" {
+  limits = [30m, 1h, 4h, 8h]
+  for index, factor in baseline_over_count(1_000_000, limits, true) {
+    expect factor.is_near([1.05, 1.1, 1.45, 2.25][index], 0.06)
+  }
+}
+
+test "the same shifts with no nights between them have a baseline that's within 5%" {
+  expect baseline_over_count(200_000, [4h, 8h], false).all(factor => factor.is_near(1.0, 0.05))
 }
 
 test "an outage before any event says when the log starts" {
