@@ -1,6 +1,7 @@
 // Runs long patterns by source beside many sources, and prints how long each case takes.
 
 import coincidences { Counter, PatternId, Report }
+import random
 import tasks
 
 data WrongAnswer { what: Text }
@@ -8,6 +9,7 @@ data WrongAnswer { what: Text }
 fn main() {
   addresses_that_failed_once()
   addresses_that_failed_fifty_times()
+  for seed in 0..4 { drawn_pattern(seed) }
 }
 
 fn failed_logins(count: Int) -> List<Text> { List.filled_by(count, _ => "failed login") }
@@ -34,6 +36,40 @@ fn addresses_that_failed_fifty_times() {
   report = report_within(10s, counter, id)
   check("the totals", report.count == 100_000 and report.typical_duration == 49s)
   check("the lines", report.lines.size == 100_000 and report.lines.all(line => line.count == 1))
+}
+
+// Draws a pattern that repeats one or two kinds many times, and sources that each send about enough
+// events for it. Those come beside many more that send just one. Reporting on it, and adding it
+// again, each take a fraction of their limits, unless they redo for each step or each source what
+// could be done once.
+fn drawn_pattern(seed: Int) {
+  var rng = random.new(seed), counter = Counter()
+  kinds = List.filled_by(1 + seed % 2, number => "kind {number}")
+  repeated = List.filled_by(100 + rng.below(100), _ => copy kinds[rng.below(kinds.size)])
+  steps: List<Text> = [copy "start"] + repeated
+  id = counter.add_by_source(steps, 1h)
+  for source in 0..300_000 {
+    counter.record(kinds[rng.below(kinds.size)], Moment.from_seconds(source), "idle {source}")
+  }
+
+  for source in 0..2000 {
+    time = Moment.from_seconds(300_000 + source)
+    for kind in steps { counter.record(kind, time, "busy {source}") }
+    for _ in 0..rng.below(8) {
+      counter.record(kinds[rng.below(kinds.size)], time, "busy {source}")
+    }
+  }
+
+  report = report_within(3s, counter, id)
+  check("the drawn pattern's totals", report.count == 2000 and report.lines.size == 302_000)
+  for line in report.lines[..2000].chunks(100).map(chunk => copy chunk[0]) {
+    check("{line.source}'s own line", counter.line(id, line.source) == line)
+  }
+
+  tasks.isolated(limits: tasks.Limits { cpu: :total(1s) }, () => {
+    var twin = copy counter
+    _ = twin.add_by_source(steps, 1h)
+  })
 }
 
 fn report_within(cpu: Duration, counter: Counter, id: PatternId) -> Report {
