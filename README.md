@@ -265,6 +265,12 @@ event's own. `record`, `count` and `line` take no more work with more sources. A
 every line, and adding or removing a pattern by source visits the sources that have sent its kinds.
 In test/scale.stet, 100,000 sources take about a second to count and report on.
 
+A long pattern's report pays for its length once for all the lines that have the same numbers of
+events, and not at all for a line that has too few for an occurrence. In test/long_patterns.stet, a
+report takes about a second for twenty steps and a million sources, or for fifty steps and 100,000.
+Each different set of numbers costs about a millisecond for fifty steps. So a report is still slow if
+a long pattern names many kinds, and a great many sources each send enough, in different numbers.
+
 `forget_quiet_sources` visits every source and every line, and needs some memory for each source
 while it runs. It takes about a second for a million lines, so don't call it after each event.
 
@@ -336,6 +342,8 @@ For the whole counter:
   100,000 of them within a limit on CPU time.
 - That `record`, `count` and `line` don't slow down with 100,000 sources, or `record` with 20,000
   patterns that are waiting on another source, by limits on CPU time.
+- That a report on a long pattern of a few repeated kinds takes only seconds with many sources, and
+  that adding one is quick, by limits on CPU time.
 - That 100,000 sources take at most 2 KB each for a three-step pattern, that removing the pattern
   frees that, and that a million sources of unrelated events fit in a megabyte.
 - The number that `forget_quiet_sources` returns, and that it leaves a pattern's baseline as it was.

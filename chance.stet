@@ -41,6 +41,31 @@ pub fn expected_count(events: [Int], period: Duration, limit: Duration) -> F64? 
   if coarse == 0.0 { 0.0 } else { fine * (fine / coarse) }
 }
 
+// Gives `expected_count` for one period and limit. That takes time with the square of the number of
+// steps, so it's worked out just once for the same numbers of events.
+pub type Estimates {
+  pub readonly period: Duration,
+  pub readonly limit: Duration,
+  known: Map<List<Int>, F64?>,
+}
+  claim @period >= 0s and @limit >= 0s
+  claim every events, count in @known {
+    not events.is_empty() and identical(count, expected_count(events, @period, @limit))
+  }
+
+pub fn Estimates.new(period: Duration, limit: Duration) -> Estimates {
+  require period >= 0s, limit >= 0s
+
+  Estimates { period, limit, known: Map() }
+}
+
+pub fn Estimates.get(edit self, events: [Int]) -> F64? {
+  require not events.is_empty()
+  claim identical(result, expected_count(events, @period, @limit))
+
+  @known.get_or_insert_by(events, () => expected_count(events, @period, @limit))
+}
+
 // No occurrence can outlast the period, so more time than that doesn't make one any likelier.
 pub proof fn limit_counts_up_to_the_period(events: [Int], period: Duration, limit: Duration) {
   require not events.is_empty(), 0s <= period <= limit

@@ -4,26 +4,39 @@ pub type Repeats {
   pub readonly steps: ProofOnly<List<Text>>,
   // For each step, how many earlier ones have its kind.
   earlier: List<Int>,
+  // Each of the kinds once, with the number of steps that name it.
+  pub readonly needed: Map<Text, Int>,
 }
+  claim are_needed(@needed, @steps)
   claim @earlier.size == @steps.size
   claim every step, kind in @steps { @earlier[step] == @steps[..step].count_of(kind) }
+
+spec fn are_needed(needed: Map<Text, Int>, steps: [Text]) -> Bool {
+  every kind: Text {
+    needed.has(kind) == steps.has(kind) and (needed.get(kind) else 0) == steps.count_of(kind)
+  }
+}
 
 pub fn Repeats.new(steps: [Text]) -> Repeats {
   claim result.steps == steps
 
-  var earlier = List<Int>(), seen = Map<Text, Int>()
+  var earlier = List<Int>(), needed = Map<Text, Int>()
   for done, kind in steps {
     invariant earlier.size == done
     invariant every step in 0..done { earlier[step] == steps[..step].count_of(steps[step]) }
-    invariant every any_kind: Text {
-      (seen.get(any_kind) else 0) == steps[..done].count_of(any_kind)
-    }
+    invariant are_needed(needed, steps[..done])
 
-    earlier.push(seen.get(kind) else 0)
-    seen.increment(kind)
+    earlier.push(needed.get(kind) else 0)
+    needed.increment(kind)
   }
 
-  Repeats { steps: proof_only(steps), earlier }
+  Repeats { steps: proof_only(steps), earlier, needed }
+}
+
+pub fn Repeats.kinds(self) -> List<Text> {
+  claim every kind: Text { result.has(kind) == @steps.has(kind) }
+
+  @needed.keys()
 }
 
 // How many events each step has to choose from, once the earlier steps have each taken one.

@@ -156,23 +156,24 @@ pub spec fn SourceCensus.agrees_on_others(self, another: SourceCensus, id: Patte
 
 pub fn SourceCensus.new() -> SourceCensus { SourceCensus { tallies: Map() } }
 
-pub fn SourceCensus.add(edit self, id: PatternId, steps: [Text]) {
+// This copies a tally for each of `kinds`, so list each just once.
+pub fn SourceCensus.add(edit self, id: PatternId, kinds: [Text]) {
   claim @agrees_on_others(old self, id)
   claim every kind: Text {
-    steps.has(kind) or @has(id, kind) == (old self).has(id, kind)
+    kinds.has(kind) or @has(id, kind) == (old self).has(id, kind)
   }
 
-  claim every kind in steps {
+  claim every kind in kinds {
     @has(id, kind) and every source: Text { @sent(id, kind, source) == 0 }
   }
 
-  for done, kind in steps {
+  for done, kind in kinds {
     invariant @agrees_on_others(old self, id)
     invariant every other: Text {
-      steps.has(other) or @has(id, other) == (old self).has(id, other)
+      kinds.has(other) or @has(id, other) == (old self).has(id, other)
     }
 
-    invariant every added in steps[..done] {
+    invariant every added in kinds[..done] {
       @has(id, added) and every source: Text { @sent(id, added, source) == 0 }
     }
 
@@ -234,24 +235,32 @@ pub fn SourceCensus.last_sent(self, id: PatternId, kind: Str, source: Str) -> Mo
   }
 }
 
+// How many events of a kind a source has sent since the pattern's start for it.
+pub fn SourceCensus.count(self, id: PatternId, kind: Str, source: Str) -> Int {
+  proved require @has(id, kind)
+  claim result == @sent(id, kind, source)
+
+  @tallies[kind].since(id, source)
+}
+
 // How many events of each step's kind a source has sent since the pattern's start for it.
 pub fn SourceCensus.events(self, id: PatternId, steps: [Text], source: Str) -> List<Int> {
   proved require every kind in steps { @has(id, kind) }
   claim result.size == steps.size
   claim every step, kind in steps { result[step] == @sent(id, kind, source) }
 
-  List.filled_by(steps.size, step => @tallies[steps[step]].since(id, source))
+  List.filled_by(steps.size, step => @count(id, steps[step], source))
 }
 
 // The sources that have sent one of the pattern's kinds since its start for them.
-pub fn SourceCensus.senders(self, id: PatternId, steps: [Text]) -> Set<Text> {
-  proved require every kind in steps { @has(id, kind) }
+pub fn SourceCensus.senders(self, id: PatternId, kinds: [Text]) -> Set<Text> {
+  proved require every kind in kinds { @has(id, kind) }
   claim every source: Text {
-    result.has(source) == any kind in steps { @sent(id, kind, source) > 0 }
+    result.has(source) == any kind in kinds { @sent(id, kind, source) > 0 }
   }
 
   var senders = Set<Text>()
-  for kind in steps {
+  for kind in kinds {
     tally = @tallies[kind]
     for source, _ in tally.events {
       if tally.since(id, source) > 0 { senders.add(source) }

@@ -2,14 +2,16 @@
 
 part proofs/sources
 
-import ./chance
+import ./chance { Estimates }
 import ./coincidences { Line, PatternId, Report }
 import ./matcher as matching { Sighting }
 import ./proofs/forgetting { last_arrival }
 import ./proofs/too_few
 import ./rules { Event, Pattern, is_in_time_order, last_position, total_time }
 import ./source_census { SourceCensus }
-import ./source_rules { are_true_lines, has_sent, is_stale, is_true_line, is_true_report }
+import ./source_rules {
+  are_true_lines, has_sent, is_estimate, is_stale, is_true_line, is_true_report,
+}
 import ./split as splitting { Split }
 import ./waitlist { Waitlist, wake }
 
@@ -68,7 +70,7 @@ pub fn Sources.add(edit self, id: PatternId, take split: Split) {
   }
 
   @starters.add(split.steps[0], id)
-  @census.add(id, split.steps)
+  @census.add(id, split.repeats.kinds())
   @splits[id] = split
 }
 
@@ -425,8 +427,19 @@ fn Sources.lines(
   proved require @splits.has(id) and period >= 0s and @tracks(stream) and is_in_time_order(stream)
   claim are_true_lines(result, @splits[id], stream, period)
 
-  senders = @census.senders(id, @splits[id].steps).into_list()
-  var lines = senders.map(source => @line_of(id, source, period, stream))
+  senders = @census.senders(id, @splits[id].repeats.kinds()).into_list()
+  var lines = List<Line>(), estimates = Estimates(period, @splits[id].limit)
+  for done, source in senders {
+    invariant estimates.period == period and estimates.limit == @splits[id].limit
+    invariant lines.size == done and every index, line in lines {
+      line.source == senders[index]
+        and line.count >= 0
+        and is_true_line(line, @splits[id], stream, period)
+    }
+
+    lines.push(@line_of(id, source, edit estimates, stream))
+  }
+
   prove every source: Text {
     has_sent(@splits[id].pattern(), source, stream) == senders.has(source)
   }
@@ -449,25 +462,25 @@ pub fn Sources.line(
   }
 
   if not @census.events(id, @splits[id].steps, source).any(count => count > 0) { return none }
-  @line_of(id, source, period, stream)
+  var estimates = Estimates(period, @splits[id].limit)
+  @line_of(id, source, edit estimates, stream)
 }
 
 fn Sources.line_of(
   self,
   id: PatternId,
   source: Str,
-  period: Duration,
+  edit estimates: Estimates,
   stream: ProofOnly<List<Event>>,
 ) -> Line {
-  proved require @splits.has(id) and period >= 0s and @tracks(stream) and is_in_time_order(stream)
+  proved require @splits.has(id) and @tracks(stream) and is_in_time_order(stream)
+  proved require estimates.limit == @splits[id].limit
   claim result.source == source
     and result.count >= 0
-    and is_true_line(result, @splits[id], stream, period)
+    and is_true_line(result, @splits[id], stream, estimates.period)
 
   split = @splits[id]
-  events = split.repeats.events_left(@census.events(id, split.steps, source))
-  proof too_few.too_few_leaves_none(split.pattern().for_line(source), stream, events)
-  by_chance = chance.expected_count(events, period, split.limit)
+  by_chance = @baseline_of(id, source, edit estimates, stream)
   proof splitting.counts_the_most(split, source, stream)
   if split.matchers.get(source) is some(matcher) {
     proof matching.counts_the_most(matcher, stream)
@@ -477,4 +490,45 @@ fn Sources.line_of(
   } else {
     Line { source, count: 0, typical_duration: none, recent: none, by_chance }
   }
+}
+
+fn Sources.baseline_of(
+  self,
+  id: PatternId,
+  source: Str,
+  edit estimates: Estimates,
+  stream: ProofOnly<List<Event>>,
+) -> F64? {
+  spec line = @splits[id].pattern().for_line(source)
+
+  proved require @splits.has(id) and @tracks(stream) and estimates.limit == @splits[id].limit
+  claim is_estimate(result, line, stream, estimates.period) and line.allows_baseline(stream, result)
+
+  // Only a source that has sent an event for each step costs any time or memory for each step.
+  split = @splits[id]
+  spec events = split.repeats.events_left(@census.events(id, split.steps, source))
+  proof too_few.too_few_leaves_none(line, stream, events)
+  if @has_too_few(id, source, stream) {
+    prove is_estimate(
+      chance.expected_count(events, estimates.period, split.limit),
+      line,
+      stream,
+      estimates.period,
+    )
+    return if chance.has_estimate(split.steps.size, estimates.period, split.limit) {
+      0.0
+    } else {
+      none
+    }
+  }
+
+  estimates.get(split.repeats.events_left(@census.events(id, split.steps, source)))
+}
+
+// Whether a source's line has fewer events of some kind than the pattern has steps of that kind.
+fn Sources.has_too_few(self, id: PatternId, source: Str, stream: ProofOnly<List<Event>>) -> Bool {
+  proved require @splits.has(id) and @tracks(stream)
+  claim result == @splits[id].pattern().for_line(source).has_too_few(stream)
+
+  @splits[id].repeats.needed.any((kind, needed) => @census.count(id, kind, source) < needed)
 }

@@ -88,6 +88,10 @@ pub proof fn adds_on_track(
   claim next.tracks(stream) and next.forgot_only_expired(stream, clock)
 
   splitting.starts_with_no_forgetting(next.splits[id], stream, clock)
+  prove has_tallied(next.census, id, next.splits[id].pattern(), stream)
+  prove every other, split in next.splits {
+    other == id or has_tallied(next.census, other, split.pattern(), stream)
+  }
 }
 
 // Removing a pattern leaves the others on track.
