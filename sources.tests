@@ -1,4 +1,5 @@
 import random
+import sim
 import ./coincidences { BadQuietTime, Counter, OutOfOrder, TooFarAhead }
 import ./model {
   Entry, Gap, Kind, Seconds, Steps, at, clock_of, counted_spans, events, events_left, events_of,
@@ -485,6 +486,28 @@ test "lines and totals follow the model, as patterns of both sorts come and go" 
       }
     }
   }
+}
+
+// The bytes that each call asks for, beside batches that send none of the calls' kinds. Rebuilding
+// or copying a table of the sources shows up here, and exactly, as it wouldn't on a clock.
+fn bytes_beside(batch_count: Int, calls: [Call]) -> List<Int> {
+  var (counter, _, _) = both_ways()
+  for batch in 0..batch_count { counter.record("dip", at(0), "batch {batch}") }
+  var ids = List<PatternId>()
+  calls.map(call => sim.bytes_allocated(() => match call {
+    :add(kinds, seconds, _) => ids.push(counter.add_by_source(names(kinds), seconds * 1s))
+    :remove(pick) => if not ids.is_empty() { _ = counter.remove(ids.remove(Int(pick) % ids.size)) }
+    :record(moves) => for (kind, _, machine) in moves {
+      counter.record(kind.name, counter.clock else at(0), machines[machine else 0])
+    }
+    :outage(gap) => counter.declare_outage((counter.clock else at(0)) + gap * 1s)
+    // Forgetting has to visit every source, so these ask for the reports in its place.
+    :forget(_) => for id in ids { _ = counter.report(id) }
+  }))
+}
+
+test "no call on a pattern asks for more memory beside more unrelated sources" (calls: List<Call>) {
+  expect bytes_beside(300, calls) == bytes_beside(600, calls)
 }
 
 fn Counter.add_either(edit self, steps: [Text], limit: Duration, is_by_source: Bool) -> PatternId {

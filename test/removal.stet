@@ -1,10 +1,16 @@
 // Removes patterns by source beside many other sources, and prints how long each case takes.
 
 import coincidences { Counter }
+import tasks
 
 data WrongAnswer { what: Text }
 
 fn main() {
+  beside_a_million_batches()
+  small_patterns_come_and_go(1000, 100)
+}
+
+fn beside_a_million_batches() {
   var counter = Counter()
   hunch = counter.add_by_source(["dip", "alarm", "restart"], 600s)
   gates = List.filled_by(10_000, n => counter.add_by_source(["open {n}", "shut {n}"], 600s))
@@ -42,6 +48,27 @@ fn record_after_removals(edit counter: Counter) {
   median = times.sorted()[times.size / 2]
   Console.print("an event from a new source after a removal: {median}")
   check("the event takes under 0.1 ms", median < 100us)
+}
+
+// Each counter is kept, with a few batches, and no one removal frees much. The cap has room for
+// about one counter's gates, so their spare room has to be freed all the same.
+fn small_patterns_come_and_go(pattern_count: Int, gate_count: Int) {
+  started = Clock.monotonic()
+  tasks.isolated(limits: tasks.Limits { memory: pattern_count * gate_count * 1400 }, () => {
+    var counters = List.filled(10, Counter())
+    for edit counter in counters {
+      _ = counter.add_by_source(["dip", "alarm"], 600s)
+      for batch in 0..100 { counter.record("dip", Moment.epoch(), "batch {batch}") }
+      ids = List.filled_by(pattern_count, n => counter.add_by_source(["open {n}", "shut"], 600s))
+      for n in 0..pattern_count {
+        for gate in 0..gate_count { counter.record("open {n}", Moment.epoch(), "{n} {gate}") }
+      }
+
+      for id in ids { check("the pattern was there", counter.remove(id)) }
+    }
+  })
+
+  Console.print("{pattern_count} small patterns, ten times over: {Clock.monotonic() - started}")
 }
 
 fn check(what: Str, is_right: Bool) {
