@@ -1,6 +1,9 @@
 # Notes
 
 ## Open questions
+- May a removal leave a few slots of one shared table for later? Removal should free its sources'
+  memory, and unrelated sources shouldn't slow it, but shrinking that table visits them all. So the
+  slots, of about 0.1 KB, wait until they're about 3% of the table. The rest is freed at once.
 - Should forgetting drop a line whose source could still finish an occurrence? The ticket "Forget
   sources that came to nothing" would, if the quiet time is shorter than the pattern's limit. Take
   dip, alarm, restart within 600 s: dip A 0, door 100, forget 60, alarm A 200, restart A 300.

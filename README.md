@@ -265,6 +265,12 @@ event's own. `record`, `count` and `line` take no more work with more sources. A
 every line, and adding or removing a pattern by source visits the sources that have sent its kinds.
 In test/scale.stet, 100,000 sources take about a second to count and report on.
 
+A removal frees its sources at once, apart from their slots in one shared table, of about 0.1 KB
+each. Those are reused, or freed together once they're about 3% of the table. Freeing them takes about
+20 ms for each million sources that are left, and the next event from a new source takes about 1 ms,
+as it does when the table is full. So on average, unrelated sources slow neither. In
+test/removal.stet, 10,000 patterns are removed in about 10 ms beside a million batches.
+
 A long pattern's report pays for its length once for all the lines that have the same numbers of
 events, and not at all for a line that has too few for an occurrence. In test/long_patterns.stet, a
 report takes about a second for twenty steps and a million sources, or for fifty steps and 100,000.
@@ -342,6 +348,8 @@ For the whole counter:
   100,000 of them within a limit on CPU time.
 - That `record`, `count` and `line` don't slow down with 100,000 sources, or `record` with 20,000
   patterns that are waiting on another source, by limits on CPU time.
+- That unrelated sources don't slow a removal or the event after it, by limits on time beside a
+  million of them, and by the bytes that drawn calls ask for.
 - That a report on a long pattern of a few repeated kinds takes only seconds with many sources, and
   that adding one is quick, by limits on CPU time.
 - That 100,000 sources take at most 2 KB each for a three-step pattern, that removing the pattern

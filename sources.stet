@@ -15,12 +15,18 @@ import ./source_rules {
 import ./split as splitting { Split }
 import ./waitlist { Waitlist, wake }
 
+// Shrinking the waitlists visits every source. So a removal does it only if there are fewer than
+// this many left for each that has gone, and then it takes no longer than freeing those did.
+const most_left_to_shrink = 32
+
 pub type Sources {
   pub readonly splits: Map<PatternId, Split>,
   // Each pattern is under its first step's kind, which it waits for from any source.
   starters: Waitlist,
   // A source has one while some pattern has a matcher for it.
   waitlists: Map<Text, Waitlist>,
+  // The most of those that a removal has found since they were last shrunk.
+  most_waitlists: Size = 0,
   census: SourceCensus,
 }
   claim every id: PatternId {
@@ -83,6 +89,7 @@ pub fn Sources.remove(edit self, id: PatternId) -> Bool {
   split = @splits.swap_remove(id) else return false
   @starters.forget(split.steps, id)
   @census.remove(id, split.steps)
+  @most_waitlists = max(@most_waitlists, @waitlists.size)
   for source, _ in split.matchers {
     invariant every other: PatternId {
       every any_source: Text {
@@ -99,7 +106,11 @@ pub fn Sources.remove(edit self, id: PatternId) -> Bool {
   }
 
   // A map keeps the room of the entries that it has lost.
-  if not split.matchers.is_empty() { @waitlists.shrink_to_fit() }
+  if @waitlists.size < (@most_waitlists - @waitlists.size) * most_left_to_shrink {
+    @waitlists.shrink_to_fit()
+    @most_waitlists = 0
+  }
+
   true
 }
 
@@ -363,6 +374,7 @@ fn Sources.shrink_to_fit(edit self) {
   }
 
   @waitlists.shrink_to_fit()
+  @most_waitlists = 0
   @census.shrink_to_fit()
 }
 
