@@ -339,11 +339,29 @@ test "a quiet line stays while its match could still finish, so the count is exa
   expect counter.forget_quiet_sources(60s) == 1 and counter.sources_of(id) == ["A"]
 }
 
-test "one event of a kind that several steps name is enough to keep a line" {
+test "a line needs an event for each step of a repeated kind to be kept" {
   var counter = Counter()
   id = counter.add_by_source(["dip", "dip"], 1s)
-  counter.play("dip@0/A door@100")
-  expect counter.forget_quiet_sources(0s) == 0 and counter.sources_of(id) == ["A"]
+  counter.play("dip@0/A dip@0/B dip@50/B door@100")
+  expect counter.forget_quiet_sources(0s) == 1 and counter.sources_of(id) == ["B"]
+}
+
+test "forgetting drops a line with too few of a repeated kind, unless its match could finish" {
+  var counter = Counter()
+  id = counter.add_by_source(["dip", "dip", "dip"], 600s)
+  counter.play("dip@0/A dip@10/B dip@20/B dip@30/C dip@1000/C dip@2000/C")
+  counter.play("dip@5700/D dip@5800/D door@6000")
+  before = counter.report_of(id)
+  expect before.count == 0 and is_about(before.by_chance, 0.024564)
+  expect counter.line(id, "C")?.by_chance == before.by_chance
+  expect counter.forget_quiet_sources(60s) == 2 and counter.sources_of(id) == ["C", "D"]
+  expect counter.report_of(id) == Report { ..before, lines: copy before.lines[2..] }
+
+  counter.play("dip@6100/D dip@6200/B door@7000")
+  [d, b, c] = counter.report_of(id).lines else panic("there are three lines")
+  expect [d.source, b.source, c.source] == ["D", "B", "C"]
+  expect d.count == 1 and d.typical_duration == 400s
+  expect is_about(c.by_chance, 0.018571) and is_about(d.by_chance, 0.018571) and b.by_chance == 0.0
 }
 
 test "a line is judged by its own events, and not those from before it began" {

@@ -8,6 +8,7 @@ data WrongAnswer { what: Text }
 
 fn main() {
   addresses_that_failed_once()
+  addresses_that_are_forgotten()
   addresses_that_failed_fifty_times()
   for seed in 0..4 { drawn_pattern(seed) }
 }
@@ -24,6 +25,24 @@ fn addresses_that_failed_once() {
   report = report_within(10s, counter, id)
   check("a line for each address", report.lines.size == 1_000_000)
   check("no count and no baseline", report.count == 0 and report.by_chance == 0.0)
+}
+
+// Kept, these would take about 2 GB.
+fn addresses_that_are_forgotten() {
+  started = Clock.monotonic()
+  tasks.isolated(limits: tasks.Limits { memory: 100_000_000 }, () => {
+    var counter = Counter(), dropped = 0
+    id = counter.add_by_source(failed_logins(20), 60s)
+    for address in 0..1_000_000 {
+      counter.record("failed login", Moment.from_seconds(address), "address {address}")
+      if (address + 1) % 10_000 == 0 { dropped += counter.forget_quiet_sources(3600s) }
+    }
+
+    check("the lines that were dropped", dropped == 996_399)
+    check("the lines that are left", counter.report(id)?.lines.size == 3601)
+  })
+
+  Console.print("a million addresses in 100 MB: {Clock.monotonic() - started}")
 }
 
 fn addresses_that_failed_fifty_times() {
