@@ -531,6 +531,15 @@ pub fn Counter.forget_quiet_sources(edit self, quiet_time: Duration) -> Int fail
     }
   }
 
+  // No line that added to a pattern's totals is gone.
+  claim every id: PatternId {
+    every source: Text {
+      if (old self).line(id, source) is some(line) and @line(id, source) is none {
+        line.count == 0 and (line.by_chance is none or line.by_chance == 0.0)
+      }
+    }
+  }
+
   // Each pattern forgets just the sources whose lines were stale, and none of their occurrences.
   claim every id, split in @sources.splits {
     (old @sources).splits.get(id) is some(before) and split.is_like(before) and every source: Text {

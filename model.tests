@@ -136,10 +136,11 @@ pub fn is_dropped(
   clock: Moment,
 ) -> Bool {
   last = line.last() else return false
-  lacks_a_kind = steps.any(kind => line.all(event => event.kind != kind))
+  has_too_few =
+    steps.any(kind => line.count(event => event.kind == kind) < steps.count(step => step == kind))
 
   // Dropping it would lose an occurrence if the later steps could still make one, by all coming
   // now.
   finished = line + steps[1..].map(kind => Event { kind, time: clock })
-  lacks_a_kind and clock - last.time > quiet_time and greatest_count(steps, limit, finished) == 0
+  has_too_few and clock - last.time > quiet_time and greatest_count(steps, limit, finished) == 0
 }

@@ -11,7 +11,8 @@ pub spec fn has_sent(pattern: Pattern, source: Str, stream: [Event]) -> Bool {
   any kind in pattern.steps { pattern.for_line(source).arrivals(stream, kind) > 0 }
 }
 
-// Whether a source has a line that lacks a kind, has gone quiet, and has no start that's in time.
+// Whether a source has a line that has too few events, has gone quiet, and has no start that's in
+// time.
 pub spec fn is_stale(
   pattern: Pattern,
   source: Str,
@@ -23,7 +24,7 @@ pub spec fn is_stale(
   line = pattern.for_line(source)
   pattern.steps.size > 0
     and (any kind in pattern.steps { line.arrivals(stream, kind) > 0 })
-    and (any kind in pattern.steps { line.arrivals(stream, kind) == 0 })
+    and line.has_too_few(stream)
     and (every kind in pattern.steps { line.is_quiet(stream, kind, quiet_time, clock) })
     and line.is_quiet(stream, pattern.steps[0], pattern.limit, clock)
 }
