@@ -4,12 +4,6 @@
 - May a removal leave a few slots of one shared table for later? Removal should free its sources'
   memory, and unrelated sources shouldn't slow it, but shrinking that table visits them all. So the
   slots, of about 0.1 KB, wait until they're about 3% of the table. The rest is freed at once.
-- Should forgetting drop a line whose source could still finish an occurrence? The ticket "Forget
-  sources that came to nothing" would, if the quiet time is shorter than the pattern's limit. Take
-  dip, alarm, restart within 600 s: dip A 0, door 100, forget 60, alarm A 200, restart A 300.
-  Dropping A would give a count of 0, where SPEC.md and rule 1 give 1. The ticket doesn't name that
-  rule, so it stands: such a line stays until its match has run out of time. A quiet time that's at
-  least the limit never meets this.
 
 ## Rules that must always hold
 1. A pattern's count is exactly the greatest number of its occurrences that don't overlap in time.
@@ -82,8 +76,7 @@
   lines', or zero with no lines.
 - Nothing is forgotten until the caller asks, with a quiet time. Each pattern by source then drops a
   line, and forgets its source, if all of these are so:
-  - The line has no event of one or more of the pattern's kinds. One event is enough for a kind that
-    several steps name.
+  - The line has fewer events of some kind than the pattern has steps of that kind.
   - Its last event of those kinds is more than the quiet time before the clock.
   - Its last event of the first step's kind, if any, is more than the limit before the clock.
 - Both of those times go by real time, outages included.

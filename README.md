@@ -138,8 +138,8 @@ fn main() {
 ```
 
 Each pattern by source is judged alone, and drops a line if all of these are so:
-- The source has yet to send one or more of the pattern's kinds, so the line adds nothing to the
-  totals.
+- It has fewer events of some kind than the pattern has steps of that kind, so it adds nothing to
+  the totals.
 - The last event that it sent of the pattern's kinds is more than the quiet time before the clock.
 - It has no match that could still finish: its last event of the first step's kind, if any, is more
   than the pattern's limit before the clock. So forgetting never costs an occurrence. This only
@@ -153,8 +153,8 @@ line, with its numbers of events from zero. The period is still the pattern's.
 This has its limits:
 - A source that comes back has its earlier events left out of its baseline, so its ratio can read
   high, and so can the pattern's. Choose a quiet time that's longer than a live source's silences.
-- A line that has every one of its pattern's kinds is never dropped, even if its count is zero. So
-  nor is any line of a pattern that names only one kind.
+- A line that has an event for each of its pattern's steps is never dropped, even if its count is
+  zero. So nor is any line of a pattern that has only one step.
 - A source that keeps one line and loses others takes about 0.1 KB in each pattern that forgot it,
   for each kind that it has sent of both that one's and a kept line's.
 
@@ -313,7 +313,7 @@ For sources:
 - One source's events are never part of another's occurrences, or of its numbers of events.
 - A pattern that isn't by source has no lines, and the events' sources make no difference to it.
 - `forget_quiet_sources` drops exactly the lines described above, and no other call forgets a source.
-  It changes no line that stays, no count, no counted occurrence, and no report of a pattern that
+  None of them had a count, or a baseline above zero. It changes no line that stays, no count, no counted occurrence, and no report of a pattern that
   isn't by source. It leaves the clock and the number of events alone.
 
 For the whole counter:
@@ -356,7 +356,7 @@ For the whole counter:
   frees that, and that a million sources of unrelated events fit in a megabyte.
 - The number that `forget_quiet_sources` returns, and that it leaves a pattern's baseline as it was.
 - That a source with no line takes no memory after that call, and that the example's million batches
-  never take more than 50 MB.
+  never take more than 50 MB, or 100 MB for a pattern of twenty steps.
 - The wording of a refusal.
 
 The counts, examples and typical durations are also compared with a slow search of the whole stream,

@@ -505,10 +505,10 @@ pub fn Counter.declare_outage(edit self, until: Moment) fails LateOutage {
 }
 
 // Has each pattern by source drop the lines that came to nothing, and returns how many it dropped
-// in all. Such a line lacks one of the pattern's kinds, and its last event is more than
-// `quiet_time` before the clock. It stays while it has a match that's within the time limit, so no
-// occurrence is lost. A source that comes back gets a new line, whose numbers of events start from
-// zero.
+// in all. Such a line has fewer events of some kind than the pattern has steps of that kind, and
+// its last event is more than `quiet_time` before the clock. It stays while it has a match that's
+// within the time limit, so no occurrence is lost. A source that comes back gets a new line, whose
+// numbers of events start from zero.
 pub fn Counter.forget_quiet_sources(edit self, quiet_time: Duration) -> Int fails BadQuietTime {
   claim fails == (quiet_time < 0s)
   claim if fails or @clock is none { identical(self, old self) }

@@ -315,7 +315,7 @@ fn Sources.judge(
   proof agrees_soundly(judged, self, stream, clock)
 }
 
-// Whether a source has a line that lacks one of the pattern's kinds, and has gone quiet.
+// Whether a source has a line that has too few events for an occurrence, and has gone quiet.
 fn Sources.came_to_nothing(
   self,
   id: PatternId,
@@ -344,7 +344,7 @@ fn Sources.came_to_nothing(
   if times[0] is some(start) and clock - start <= split.limit { return false }
 
   latest = times.filter_map(time => time).max() else return false
-  times.has(none) and clock - latest > quiet_time
+  clock - latest > quiet_time and @has_too_few(id, source, stream)
 }
 
 fn Sources.drop_line(edit self, id: PatternId, source: Str, stream: ProofOnly<List<Event>>) {

@@ -4,6 +4,7 @@
 import ../matcher { Sighting }
 import ../rules { Event, Pattern, is_in_time_order }
 import ../source_rules { is_stale }
+import ./too_few
 
 // The time of the last event of a kind that the pattern has taken.
 pub spec fn last_arrival(pattern: Pattern, stream: [Event], kind: Str) -> Moment? {
@@ -99,4 +100,6 @@ pub proof fn stale_line_is_spent(
   claim every events: List<Sighting> { not own.is_occurrence(stream, events) }
   claim none_starts_before(own, stream.size, stream)
   claim expired_before(own, stream.size, stream, clock)
+
+  too_few.too_few_have_no_occurrence(line, stream)
 }
