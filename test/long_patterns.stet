@@ -11,6 +11,7 @@ fn main() {
   addresses_that_are_forgotten()
   addresses_that_failed_fifty_times()
   for seed in 0..4 { drawn_pattern(seed) }
+  forgetting_with_many_steps()
 }
 
 fn failed_logins(count: Int) -> List<Text> { List.filled_by(count, _ => "failed login") }
@@ -89,6 +90,20 @@ fn drawn_pattern(seed: Int) {
     var twin = copy counter
     _ = twin.add_by_source(steps, 1h)
   })
+}
+
+// This takes well under a second, and a glance at each step for each line would take ten.
+fn forgetting_with_many_steps() {
+  started = Clock.monotonic()
+  tasks.isolated(limits: tasks.Limits { cpu: :total(3s) }, () => {
+    var counter = Counter()
+    _ = counter.add_by_source([copy "start"] + failed_logins(1000), 60s)
+    for address in 0..150_000 { counter.record("failed login", Moment.epoch(), "{address}") }
+    counter.declare_outage(Moment.from_seconds(4000))
+    check("the lines that were dropped", counter.forget_quiet_sources(1h) == 150_000)
+  })
+
+  Console.print("forgetting with a thousand steps: {Clock.monotonic() - started}")
 }
 
 fn report_within(cpu: Duration, counter: Counter, id: PatternId) -> Report {
