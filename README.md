@@ -351,7 +351,7 @@ For the whole counter:
 - That unrelated sources don't slow a removal or the event after it, by limits on time beside a
   million of them, and by the bytes that drawn calls ask for.
 - That a report on a long pattern of a few repeated kinds takes only seconds with many sources, and
-  that adding one is quick, by limits on CPU time.
+  that adding one and forgetting its lines are quick, by limits on CPU time.
 - That 100,000 sources take at most 2 KB each for a three-step pattern, that removing the pattern
   frees that, and that a million sources of unrelated events fit in a megabyte.
 - The number that `forget_quiet_sources` returns, and that it leaves a pattern's baseline as it was.

@@ -4,9 +4,11 @@ pub type Repeats {
   pub readonly steps: ProofOnly<List<Text>>,
   // For each step, how many earlier ones have its kind.
   earlier: List<Int>,
-  // Each of the kinds once, with the number of steps that name it.
+  // Each of the kinds once, and the number of steps that name it.
+  pub readonly kinds: List<Text>,
   pub readonly needed: Map<Text, Int>,
 }
+  claim every kind: Text { @kinds.has(kind) == @steps.has(kind) }
   claim are_needed(@needed, @steps)
   claim @earlier.size == @steps.size
   claim every step, kind in @steps { @earlier[step] == @steps[..step].count_of(kind) }
@@ -30,13 +32,7 @@ pub fn Repeats.new(steps: [Text]) -> Repeats {
     needed.increment(kind)
   }
 
-  Repeats { steps: proof_only(steps), earlier, needed }
-}
-
-pub fn Repeats.kinds(self) -> List<Text> {
-  claim every kind: Text { result.has(kind) == @steps.has(kind) }
-
-  @needed.keys()
+  Repeats { steps: proof_only(steps), earlier, kinds: needed.keys(), needed }
 }
 
 // How many events each step has to choose from, once the earlier steps have each taken one.

@@ -335,12 +335,12 @@ pub fn SourceCensus.patterns_naming(self, kinds: [Text]) -> Set<PatternId> {
 }
 
 // Has a pattern count a source's events from zero again.
-pub fn SourceCensus.restart(edit self, id: PatternId, steps: [Text], source: Str) {
-  proved require every kind in steps { @has(id, kind) }
-  claim @has_restarted(old self, id, steps, source)
+pub fn SourceCensus.restart(edit self, id: PatternId, kinds: [Text], source: Str) {
+  proved require every kind in kinds { @has(id, kind) }
+  claim @has_restarted(old self, id, kinds, source)
 
-  for done, kind in steps {
-    invariant @has_restarted(old self, id, steps[..done], source)
+  for done, kind in kinds {
+    invariant @has_restarted(old self, id, kinds[..done], source)
 
     edit tally = @tallies[kind]
     if tally.events.get(source) is some(sent) { tally.starts[id][source] = sent }

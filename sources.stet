@@ -76,7 +76,7 @@ pub fn Sources.add(edit self, id: PatternId, take split: Split) {
   }
 
   @starters.add(split.steps[0], id)
-  @census.add(id, split.repeats.kinds())
+  @census.add(id, split.repeats.kinds)
   @splits[id] = split
 }
 
@@ -328,22 +328,27 @@ fn Sources.came_to_nothing(
   claim result == is_stale(@splits[id].pattern(), source, stream, quiet_time, clock)
 
   split = @splits[id]
-  times = split.steps.map(kind => @census.last_sent(id, kind, source))
+  times = split.repeats.kinds.map(kind => @census.last_sent(id, kind, source))
   spec line = split.pattern().for_line(source)
-  prove every step, kind in split.steps {
-    times[step] == last_arrival(line, stream, kind)
-      and (times[step] is none) == (line.arrivals(stream, kind) == 0)
+  prove every index, kind in split.repeats.kinds {
+    times[index] == last_arrival(line, stream, kind)
+      and (times[index] is none) == (line.arrivals(stream, kind) == 0)
       and line.is_quiet(stream, kind, quiet_time, clock)
-        == if times[step] is some(time) { clock - time > quiet_time } else { true }
+        == if times[index] is some(time) { clock - time > quiet_time } else { true }
   } by {
     forgetting.last_arrival_decides(line, stream, kind, quiet_time, clock)
   }
 
   // A match that's still in time could yet finish, and the count would fall short without it.
   proof forgetting.last_arrival_decides(line, stream, split.steps[0], split.limit, clock)
-  if times[0] is some(start) and clock - start <= split.limit { return false }
+  if @census.last_sent(id, split.steps[0], source) is some(start) and clock - start <= split.limit {
+    return false
+  }
 
   latest = times.filter_map(time => time).max() else return false
+  prove (clock - latest > quiet_time)
+    == every kind in split.repeats.kinds { line.is_quiet(stream, kind, quiet_time, clock) }
+  prove any kind in split.repeats.kinds { line.arrivals(stream, kind) > 0 }
   clock - latest > quiet_time and @has_too_few(id, source, stream)
 }
 
@@ -359,7 +364,7 @@ fn Sources.drop_line(edit self, id: PatternId, source: Str, stream: ProofOnly<Li
   }
 
   split.forget(source, proof_only(stream.size))
-  @census.restart(id, split.steps, source)
+  @census.restart(id, split.repeats.kinds, source)
 }
 
 // A map keeps the room of the entries that it has lost.
@@ -439,7 +444,7 @@ fn Sources.lines(
   proved require @splits.has(id) and period >= 0s and @tracks(stream) and is_in_time_order(stream)
   claim are_true_lines(result, @splits[id], stream, period)
 
-  senders = @census.senders(id, @splits[id].repeats.kinds()).into_list()
+  senders = @census.senders(id, @splits[id].repeats.kinds).into_list()
   var lines = List<Line>(), estimates = Estimates(period, @splits[id].limit)
   for done, source in senders {
     invariant estimates.period == period and estimates.limit == @splits[id].limit
