@@ -244,6 +244,18 @@ pub fn Sources.forget_quiet(
   // frees.
   var dropped = 0
   kinds_by_source = @census.kinds_by_source()
+
+  // Without this step, the proof needs the longer search.
+  prove every _, split in @splits {
+    every kind in split.steps {
+      every source: Text {
+        if split.pattern().for_line(source).arrivals(stream, kind) > 0 {
+          source_census.lists(kinds_by_source, source, kind)
+        }
+      }
+    }
+  }
+
   for source, kinds in kinds_by_source {
     invariant @is_sound(stream, clock) and @is_like(old self)
     invariant every id, split in @splits {
@@ -254,6 +266,11 @@ pub fn Sources.forget_quiet(
           split.has_judged((old @splits)[id], any_source, stream, quiet_time, clock)
         }
       }
+    }
+
+    // Without this step, the proof needs the longer search.
+    prove every id, split in @splits {
+      split.pattern().for_line(source) == (old @splits)[id].pattern().for_line(source)
     }
 
     @judge(source, kinds, quiet_time, clock, edit dropped, stream)
@@ -345,10 +362,19 @@ fn Sources.came_to_nothing(
     return false
   }
 
-  latest = times.filter_map(time => time).max() else return false
+  latest = times.filter_map(time => time).max() else {
+    // Without this step, the proof needs the longer search.
+    prove every kind in split.steps { line.arrivals(stream, kind) == 0 }
+    return false
+  }
+
   prove (clock - latest > quiet_time)
     == every kind in split.repeats.kinds { line.is_quiet(stream, kind, quiet_time, clock) }
-  prove any kind in split.repeats.kinds { line.arrivals(stream, kind) > 0 }
+
+  // Without these steps, the proof needs the longer search.
+  prove (clock - latest > quiet_time)
+    == every kind in split.steps { line.is_quiet(stream, kind, quiet_time, clock) }
+  prove any kind in split.steps { line.arrivals(stream, kind) > 0 }
   clock - latest > quiet_time and @has_too_few(id, source, stream)
 }
 

@@ -1,7 +1,7 @@
 // Proves what follows from having too few events of some kind for a pattern's steps.
 
 import ../matcher { Sighting }
-import ../rules { Event, Pattern, one_more_event }
+import ../rules { Event, Pattern }
 
 // Some step has no event left just when there are too few.
 pub proof fn too_few_leaves_none(pattern: Pattern, stream: [Event], events: [Int]) {
@@ -72,6 +72,5 @@ proof fn match_has_its_events(
       if is_used { done - 1 } else { done },
       end - 1,
     )
-    one_more_event(pattern, stream[..end - 1], stream[..end])
   }
 }
