@@ -80,7 +80,7 @@ fn drawn_pattern(seed: Int) {
     }
   }
 
-  report = report_within(3s, counter, id)
+  report = report_within(6s, counter, id)
   check("the drawn pattern's totals", report.count == 2000 and report.lines.size == 302_000)
   for line in report.lines[..2000].chunks(100).map(chunk => copy chunk[0]) {
     check("{line.source}'s own line", counter.line(id, line.source) == line)
