@@ -77,7 +77,7 @@
 - Nothing is forgotten until the caller asks, with a quiet time. Each pattern by source then drops a
   line, and forgets its source, if all of these are so:
   - The line has fewer events of some kind than the pattern has steps of that kind.
-  - Its last event of those kinds is more than the quiet time before the clock.
+  - Its last event of the pattern's kinds is more than the quiet time before the clock.
   - Its last event of the first step's kind, if any, is more than the limit before the clock.
 - Both of those times go by real time, outages included.
 - Forgetting returns how many lines it dropped in all. It isn't an event, and doesn't move the clock.

@@ -275,10 +275,10 @@ A long pattern's report pays for its length once for all the lines that have the
 events, and not at all for a line that has too few for an occurrence. In test/long_patterns.stet, a
 report takes about a second for twenty steps and a million sources, or for fifty steps and 100,000.
 Each different set of numbers costs about a millisecond for fifty steps. So a report is still slow if
-a long pattern names many kinds, and a great many sources each send enough, in different numbers.
+a long pattern names several kinds, and a great many sources each send enough, in different numbers.
 
 `forget_quiet_sources` visits every source and every line, and needs some memory for each source
-while it runs. It takes about a second for a million lines, so don't call it after each event.
+while it runs. It takes a second or two for a million lines, so don't call it after each event.
 
 ## What's proved
 These hold for any patterns and any stream, with "occurrence" as rules.stet defines it. They cover
@@ -313,8 +313,9 @@ For sources:
 - One source's events are never part of another's occurrences, or of its numbers of events.
 - A pattern that isn't by source has no lines, and the events' sources make no difference to it.
 - `forget_quiet_sources` drops exactly the lines described above, and no other call forgets a source.
-  None of them had a count, or a baseline above zero. It changes no line that stays, no count, no counted occurrence, and no report of a pattern that
-  isn't by source. It leaves the clock and the number of events alone.
+  No dropped line had an occurrence, or a baseline above zero. It changes no line that stays, no
+  count, no counted occurrence, and no report of a pattern that isn't by source. It leaves the clock
+  and the number of events alone.
 
 For the whole counter:
 - Adding or removing a pattern never changes another's count, typical duration or baseline, then or
