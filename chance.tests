@@ -1,10 +1,7 @@
 import random
 import ./matcher { Matcher, Sighting }
 import ./repeats { Repeats }
-
-fn is_within(percent: F64, estimate: F64?, truth: F64) -> Bool {
-  estimate is some(value) and (value - truth).abs() <= truth * percent / 100.0
-}
+import ./tests/helpers { is_within }
 
 test "one step is expected as often as its kind came" {
   expect is_within(0.001, expected_count([42], 1h, each(0s, 1m, 9h)), 42.0)

@@ -1,30 +1,27 @@
 import random
 import sim
-import ./model {
+import ./tests/helpers { figures, hunch, period, play, positions, report_of }
+import ./tests/model {
   Entry, Gap, Kind, Seconds, Steps, at, clock_of, counted_spans, events, events_left, events_of,
   greatest_count, names, period_of,
 }
 import ./rules { Event }
-
-fn Counter.play(edit self, stream: Str) {
-  for event in events(stream) { @record(event.kind, event.time, event.source) }
-}
 
 test "patterns that share events are each counted in full" {
   var counter = Counter()
   whole = counter.add(["dip", "alarm", "restart"], 10m)
   twin = counter.add(["dip", "alarm", "restart"], 10m)
   part = counter.add(["dip", "alarm"], 10m)
-  counter.play("dip@0 door@5 alarm@60 restart@300 dip@1000 alarm@1100 restart@1601")
+  play(edit counter, "dip@0 door@5 alarm@60 restart@300 dip@1000 alarm@1100 restart@1601")
   expect counter.count(whole) == 1 and counter.count(twin) == 1 and counter.count(part) == 2
 }
 
 test "a pattern counts only the events that come after it's added" {
   var counter = Counter()
   early = counter.add(["a", "b"], 10s)
-  counter.play("a@0")
+  play(edit counter, "a@0")
   late = counter.add(["a", "b"], 10s)
-  counter.play("b@1 a@2 b@3")
+  play(edit counter, "b@1 a@2 b@3")
   expect counter.count(early) == 2 and counter.count(late) == 1
 }
 
@@ -39,7 +36,7 @@ test "a removed pattern's id never names another" {
 test "a bad pattern or a late event is refused, and changes nothing" {
   var counter = Counter()
   _ = counter.add(["a", "b"], 10s)
-  counter.play("a@5")
+  play(edit counter, "a@5")
   before = copy counter
   expect counter.add([], 1s) fails :no_steps
   expect counter.add(["a"], -1us) fails :negative_limit
@@ -47,13 +44,13 @@ test "a bad pattern or a late event is refused, and changes nothing" {
   expect counter.reports() == before.reports() and counter.latest == before.latest
   expect counter.waitlist == before.waitlist and counter.census == before.census
   expect counter.events_recorded == 1 and counter.patterns_added == 1
-  counter.play("b@5")
+  play(edit counter, "b@5")
   expect counter.reports()[0].count == 1
 }
 
 test "a refusal says what was wrong" {
   var counter = Counter(), messages = List<Text>()
-  counter.play("a@5")
+  play(edit counter, "a@5")
   _ = counter.add([], 1s) catch e { messages.push("{e}") }
   _ = counter.add(["a"], -1us) catch e { messages.push("{e}") }
   counter.record("a", at(4)) catch e { messages.push("{e}") }
@@ -66,7 +63,7 @@ test "a refusal says what was wrong" {
 
 test "a refusal about the longest gap says what was wrong" {
   var counter = Counter.with_longest_gap(1s), messages = List<Text>()
-  counter.play("a@5")
+  play(edit counter, "a@5")
   _ = Counter.with_longest_gap(-1s) catch e { messages.push("{e}") }
   counter.record("a", at(7)) catch e { messages.push("{e}") }
   expect messages == [
@@ -77,7 +74,7 @@ test "a refusal about the longest gap says what was wrong" {
 
 test "a late outage's refusal says what was wrong" {
   var counter = Counter()
-  counter.play("a@5")
+  play(edit counter, "a@5")
   expect counter.declare_outage(at(4)) fails LateOutage(e)
     and "{e}" == "an outage until 1970-01-01T00:00:04.000Z ends before the clock, at {at(5)}"
 }
@@ -102,7 +99,7 @@ test "any times and limit give the right count, and a baseline and ratio that ar
     counter.record(kind.name, time)
   }
 
-  report = counter.report_of(id)
+  report = report_of(counter, id)
   expect report.count == greatest_count(names(steps), limit.abs(), stream)
   if report.by_chance is some(by_chance) { expect by_chance.is_finite() and by_chance >= 0.0 }
   if report.ratio_to_chance() is some(ratio) { expect ratio >= 0.0 }
@@ -119,13 +116,11 @@ test "a pattern is woken for a step only while a partial match waits there" {
   }
 }
 
-fn Counter.report_of(self, id: PatternId) -> Report { @report(id) else panic("it was removed") }
-
 test "a report has no duration or example until something is counted" {
   var counter = Counter()
   id = counter.add(["a", "b"], 10s)
-  counter.play("a@0")
-  report = counter.report_of(id)
+  play(edit counter, "a@0")
+  report = report_of(counter, id)
   expect report.steps == ["a", "b"] and report.limit == 10s and report.count == 0
   expect report.typical_duration is none and report.recent is none
 }
@@ -133,8 +128,8 @@ test "a report has no duration or example until something is counted" {
 test "a report has the mean of the tightest durations, and the last occurrence" {
   var counter = Counter()
   id = counter.add(["a", "b"], 10s)
-  counter.play("a@0 a@3 b@4 a@10 x@11 b@14 b@15 a@20")
-  report = counter.report_of(id)
+  play(edit counter, "a@0 a@3 b@4 a@10 x@11 b@14 b@15 a@20")
+  report = report_of(counter, id)
   expect report.count == 2 and report.typical_duration == 2.5s
   expect report.recent?.map(event => (event.position, event.time)) == [(3, at(10)), (5, at(14))]
 }
@@ -145,7 +140,7 @@ test "an occurrence can span all of time" {
   id = counter.add(["a", "b"], all_time)
   counter.record("a", at(0) - all_time)
   counter.record("b", at(0) + all_time)
-  expect counter.report_of(id).typical_duration == all_time
+  expect report_of(counter, id).typical_duration == all_time
 }
 
 test "reports keep the order that the patterns were added in" {
@@ -176,7 +171,7 @@ test "each example is the soonest and tightest occurrence after the one before" 
     now += gap * 1s
     stream.push(Event { kind: kind.name, time: now })
     counter.record(kind.name, now)
-    if counter.report_of(id).recent is some(example) { examples.push_unique(example) }
+    if report_of(counter, id).recent is some(example) { examples.push_unique(example) }
   }
 
   var total = 0s
@@ -190,7 +185,7 @@ test "each example is the soonest and tightest occurrence after the one before" 
     total += duration
   }
 
-  report = counter.report_of(id)
+  report = report_of(counter, id)
   expect report.count == examples.size
   expect examples.is_empty() or report.typical_duration == total / examples.size
   expect examples.map(example => (example[0].position, example[steps.size - 1].position))
@@ -200,23 +195,23 @@ test "each example is the soonest and tightest occurrence after the one before" 
 test "the baseline uses only the rates since the pattern was added" {
   var counter = Counter()
   early = counter.add(["a", "b"], 2s)
-  counter.play("x@100 a@101 a@102 a@110")
+  play(edit counter, "x@100 a@101 a@102 a@110")
   late = counter.add(["a", "b"], 2s)
-  counter.play("a@111 b@112 b@120 x@130")
-  expect counter.report_of(early).by_chance == chance.expected_count([4, 2], 30s, 2s)
-  expect counter.report_of(late).by_chance == chance.expected_count([1, 2], 20s, 2s)
+  play(edit counter, "a@111 b@112 b@120 x@130")
+  expect report_of(counter, early).by_chance == chance.expected_count([4, 2], 30s, 2s)
+  expect report_of(counter, late).by_chance == chance.expected_count([1, 2], 20s, 2s)
 }
 
 test "a repeated kind has the baseline of different kinds, each with one event fewer" {
   var counter = Counter()
   repeated = counter.add(["dip", "alarm", "dip"], 600s)
   different = counter.add(["dip", "alarm", "restart"], 600s)
-  counter.play("dip@0")
+  play(edit counter, "dip@0")
   for round in 1..=4 {
-    counter.play("dip@{round}000 alarm@{round}100 restart@{round}200")
+    play(edit counter, "dip@{round}000 alarm@{round}100 restart@{round}200")
   }
 
-  expect counter.report_of(each(repeated, different)).by_chance
+  expect report_of(counter, each(repeated, different)).by_chance
     == chance.expected_count([5, 4, 4], 4200s, 600s)
 }
 
@@ -224,7 +219,7 @@ test "the baseline for fifty different steps is within 5% of what chance gives" 
   var counter = Counter()
   steps = List.filled_by(50, step => "step {step}")
   id = counter.add(steps, 1ms)
-  counter.play("x@0")
+  play(edit counter, "x@0")
   for second in 1..=100 {
     for kind in steps { counter.record(kind, at(second)) }
   }
@@ -232,25 +227,27 @@ test "the baseline for fifty different steps is within 5% of what chance gives" 
   // Each kind comes once a second. So each of the 100 first steps is followed in time by the other
   // 49 with a chance of 0.001^49 / 49!.
   truth = 100.0 * 1e-147 / 6.0828e62
-  expect counter.report_of(id).by_chance is some(by_chance)
+  expect report_of(counter, id).by_chance is some(by_chance)
     and (by_chance / truth).is_near(1.0, 0.05)
 }
 
 test "the ratio to chance needs time to have passed, and each kind to have come" {
   var counter = Counter()
   id = counter.add(["a", "b"], 1s)
-  expect counter.report_of(id).by_chance is none and counter.report_of(id).ratio_to_chance() is none
-  counter.play("a@0 a@500")
-  expect counter.report_of(id).by_chance == 0.0 and counter.report_of(id).ratio_to_chance() is none
-  counter.play("b@501 b@1000")
-  expect counter.report_of(id).ratio_to_chance() is some(ratio) and ratio.is_near(250.0, 1.0)
+  expect report_of(counter, id).by_chance is none
+    and report_of(counter, id).ratio_to_chance() is none
+  play(edit counter, "a@0 a@500")
+  expect report_of(counter, id).by_chance == 0.0
+    and report_of(counter, id).ratio_to_chance() is none
+  play(edit counter, "b@501 b@1000")
+  expect report_of(counter, id).ratio_to_chance() is some(ratio) and ratio.is_near(250.0, 1.0)
 }
 
 test "a pattern that chance suggests, and that never occurred, has a ratio of zero" {
   var counter = Counter()
   id = counter.add(["a", "b"], 10s)
-  counter.play("b@0 a@100")
-  report = counter.report_of(id)
+  play(edit counter, "b@0 a@100")
+  report = report_of(counter, id)
   expect report.count == 0 and report.by_chance is some(by_chance) and by_chance > 0.0
   expect report.ratio_to_chance() == 0.0
 }
@@ -260,8 +257,8 @@ test "a pattern that occurred against odds too small for a float has an infinite
   steps = List.filled_by(50, step => "step {step}")
   id = counter.add(steps, 1us)
   for kind in steps { counter.record(kind, at(0)) }
-  counter.play("x@1000000")
-  report = counter.report_of(id)
+  play(edit counter, "x@1000000")
+  report = report_of(counter, id)
   expect report.count == 1 and report.by_chance == 0.0
   expect report.ratio_to_chance() == F64.infinity()
 }
@@ -269,17 +266,17 @@ test "a pattern that occurred against odds too small for a float has an infinite
 test "a pattern that occurred has no ratio if it has no baseline" {
   var counter = Counter()
   id = counter.add(["a", "b"], 0s)
-  counter.play("a@0 b@0 x@100")
-  report = counter.report_of(id)
+  play(edit counter, "a@0 b@0 x@100")
+  report = report_of(counter, id)
   expect report.count == 1 and report.by_chance is none and report.ratio_to_chance() is none
 }
 
 test "unrelated events and removed patterns take no memory" {
   var counter = Counter(), idle = Counter()
   id = counter.add(["a", "b", "a"], 10s)
-  counter.play("a@0 x@1 b@2 y@3")
+  play(edit counter, "a@0 x@1 b@2 y@3")
   expect counter.remove(id)
-  idle.play("z@0 z@3")
+  play(edit idle, "z@0 z@3")
   expect counter.census == idle.census and counter.waitlist == idle.waitlist
 }
 
@@ -346,7 +343,7 @@ fn footprint_after_removal(source_count: Int, keeps_another: Bool) -> Int {
   for source in 0..source_count { counter.record("a", at(0), "{source}") }
   late = counter.add_by_source(["b", "a", "c"], 10s)
   for source in 0..source_count { counter.record("b", at(1), "{source}") }
-  counter.play("x@2/0")
+  play(edit counter, "x@2/0")
   expect counter.remove(early) and counter.remove(late)
   counter.footprint()
 }
@@ -366,7 +363,7 @@ fn footprint_after_forgetting(batch_count: Int) -> Int {
   for batch in 0..batch_count { counter.record("a", at(1), "{batch}") }
   _ = counter.add_by_source(["b", "c", "a"], 10s)
   for batch in 0..batch_count { counter.record("b", at(2), "{batch}") }
-  counter.play("a@3/X b@3/X c@3/X x@100")
+  play(edit counter, "a@3/X b@3/X c@3/X x@100")
   expect counter.remove(removed) and counter.forget_quiet_sources(60s) == 2 * batch_count
   counter.footprint()
 }
@@ -374,10 +371,6 @@ fn footprint_after_forgetting(batch_count: Int) -> Int {
 test "after forgetting, a source with no line takes no memory" {
   expect footprint_after_forgetting(1000) == footprint_after_forgetting(0)
 }
-
-fn Counter.add_hunch(edit self) -> PatternId { @add(["dip", "alarm", "restart"], 600s) }
-
-fn Report.positions(self) -> List<Int>? { @recent?.map(event => event.position) }
 
 fn Counter.looks_like(self, other: Counter) -> Bool {
   @reports() == other.reports()
@@ -388,18 +381,18 @@ fn Counter.looks_like(self, other: Counter) -> Bool {
 
 test "an event that's more than the longest gap ahead is refused, and counting goes on" {
   var counter = Counter.with_longest_gap(86_400s)
-  id = counter.add_hunch()
-  counter.play("dip@0")
+  id = counter.add(hunch, 600s)
+  play(edit counter, "dip@0")
   before = copy counter
-  expect counter.play("door@4000000000") fails TooFarAhead { time, clock }
+  expect play(edit counter, "door@4000000000") fails TooFarAhead { time, clock }
     and (time, clock) == (at(4_000_000_000), at(0))
   expect counter.looks_like(before)
-  counter.play("alarm@90 restart@300")
-  expect counter.count(id) == 1 and counter.report_of(id).positions() == [0, 1, 2]
-  counter.play("door@86700")
-  expect counter.play("door@173101") fails TooFarAhead { .. }
+  play(edit counter, "alarm@90 restart@300")
+  expect counter.count(id) == 1 and positions(report_of(counter, id).recent) == [0, 1, 2]
+  play(edit counter, "door@86700")
+  expect play(edit counter, "door@173101") fails TooFarAhead { .. }
   expect counter.record("door", at(173_100) + 1us) fails TooFarAhead { .. }
-  expect counter.play("door@86699") fails OutOfOrder { .. }
+  expect play(edit counter, "door@86699") fails OutOfOrder { .. }
 }
 
 test "a longest gap has to be more than zero" {
@@ -409,29 +402,23 @@ test "a longest gap has to be more than zero" {
 
 test "a wrong date is believed if there's no longest gap, or no clock yet" {
   var plain = Counter(), wary = Counter.with_longest_gap(86_400s)
-  _ = plain.add_hunch()
-  plain.play("dip@0 door@4000000000")
-  expect plain.play("alarm@90") fails OutOfOrder { .. }
-  wary.play("door@4000000000")
-  expect wary.play("alarm@90") fails OutOfOrder { .. }
-}
-
-// A pattern's count, its period and its baseline to four places.
-fn Counter.figures(self, id: PatternId) -> (Int, Duration, Text?) {
-  report = @report_of(id)
-  (report.count, @census.period(id), report.by_chance?.to_fixed(4))
+  _ = plain.add(hunch, 600s)
+  play(edit plain, "dip@0 door@4000000000")
+  expect play(edit plain, "alarm@90") fails OutOfOrder { .. }
+  play(edit wary, "door@4000000000")
+  expect play(edit wary, "alarm@90") fails OutOfOrder { .. }
 }
 
 test "the baseline leaves out an outage, as if its time had never passed" {
   var counter = Counter(), unbroken = Counter()
-  id = counter.add_hunch()
-  counter.play("dip@0 alarm@90 restart@300 door@1000")
+  id = counter.add(hunch, 600s)
+  play(edit counter, "dip@0 alarm@90 restart@300 door@1000")
   counter.declare_outage(at(1_000_000))
-  counter.play("dip@1000100 door@1001000")
-  expect counter.figures(id) == (1, 2000s, "0.0602")
+  play(edit counter, "dip@1000100 door@1001000")
+  expect figures(counter, id) == "1 0.0602" and period(counter, id) == 2000s
 
-  _ = unbroken.add_hunch()
-  unbroken.play("dip@0 alarm@90 restart@300 door@1000 dip@1100 door@2000")
+  _ = unbroken.add(hunch, 600s)
+  play(edit unbroken, "dip@0 alarm@90 restart@300 door@1000 dip@1100 door@2000")
   expect counter.reports() == unbroken.reports()
 }
 
@@ -471,43 +458,44 @@ test "the same shifts with no nights between them have a baseline that's within 
 
 test "an outage before any event says when the log starts" {
   var counter = Counter.with_longest_gap(86_400s)
-  id = counter.add_hunch()
+  id = counter.add(hunch, 600s)
   counter.declare_outage(at(1000))
   expect counter.clock == at(1000) and counter.latest is none
-  expect counter.play("boot@0") fails OutOfOrder { .. }
-  expect counter.play("boot@4000000000") fails TooFarAhead { time: _, clock } and clock == at(1000)
-  counter.play("dip@1100 alarm@1190 restart@1400 door@3000")
-  expect counter.figures(id) == (1, 2000s, "0.0332")
-  expect counter.report_of(id).positions() == [0, 1, 2]
+  expect play(edit counter, "boot@0") fails OutOfOrder { .. }
+  expect play(edit counter, "boot@4000000000") fails TooFarAhead { time: _, clock }
+    and clock == at(1000)
+  play(edit counter, "dip@1100 alarm@1190 restart@1400 door@3000")
+  expect figures(counter, id) == "1 0.0332" and period(counter, id) == 2000s
+  expect positions(report_of(counter, id).recent) == [0, 1, 2]
 }
 
 test "an outage gets past a first event that's wrongly dated 1970" {
   var counter = Counter.with_longest_gap(86_400s)
-  id = counter.add_hunch()
-  counter.play("boot@0")
-  expect counter.play("dip@1800000100") fails TooFarAhead { .. }
+  id = counter.add(hunch, 600s)
+  play(edit counter, "boot@0")
+  expect play(edit counter, "dip@1800000100") fails TooFarAhead { .. }
   counter.declare_outage(at(1_800_000_000))
-  expect counter.report_of(id).by_chance is none
-  counter.play("dip@1800000100 alarm@1800000190 restart@1800000400 door@1800002000")
-  expect counter.figures(id) == (1, 2000s, "0.0332")
-  expect counter.report_of(id).positions() == [1, 2, 3]
+  expect report_of(counter, id).by_chance is none
+  play(edit counter, "dip@1800000100 alarm@1800000190 restart@1800000400 door@1800002000")
+  expect figures(counter, id) == "1 0.0332" and period(counter, id) == 2000s
+  expect positions(report_of(counter, id).recent) == [1, 2, 3]
 }
 
 test "an occurrence may span an outage, if it's within its limit by real time" {
   (restart, count, duration) = each((600, 1, some(600s)), (601, 0, none))
   var counter = Counter()
-  id = counter.add_hunch()
-  counter.play("dip@0 door@100")
+  id = counter.add(hunch, 600s)
+  play(edit counter, "dip@0 door@100")
   counter.declare_outage(at(400))
-  counter.play("alarm@500 restart@{restart}")
-  expect counter.count(id) == count and counter.report_of(id).typical_duration == duration
+  play(edit counter, "alarm@500 restart@{restart}")
+  expect counter.count(id) == count and report_of(counter, id).typical_duration == duration
 }
 
 test "an outage moves the clock, never back, and isn't an event" {
   var counter = Counter()
-  _ = counter.add_hunch()
+  _ = counter.add(hunch, 600s)
   dips = counter.add(["dip"], 0s)
-  counter.play("door@1000")
+  play(edit counter, "door@1000")
   before = copy counter
   expect counter.declare_outage(at(999)) fails LateOutage { until, clock }
     and (until, clock) == (at(999), at(1000))
@@ -516,10 +504,10 @@ test "an outage moves the clock, never back, and isn't an event" {
 
   counter.declare_outage(at(5000))
   expect counter.events_recorded == 1 and counter.latest == at(1000) and counter.clock == at(5000)
-  expect counter.play("dip@4999") fails OutOfOrder { time, latest }
+  expect play(edit counter, "dip@4999") fails OutOfOrder { time, latest }
     and (time, latest) == (at(4999), at(5000))
-  counter.play("dip@5000")
-  expect counter.report_of(dips).positions() == [1]
+  play(edit counter, "dip@5000")
+  expect positions(report_of(counter, dips).recent) == [1]
 }
 
 test "an outage or a period can span all of time" {
@@ -530,19 +518,20 @@ test "an outage or a period can span all of time" {
   is_off = each(false, true)
   if is_off { counter.declare_outage(at(0) + all_time) }
   counter.record("b", at(0) + all_time)
-  expect counter.report_of(id).typical_duration == all_time
-  expect counter.census.period(id) == if is_off { 0s } else { all_time }
+  expect report_of(counter, id).typical_duration == all_time
+  expect period(counter, id) == if is_off { 0s } else { all_time }
 }
 
 test "a pattern has the same period whether it's added before or after some outages" {
   var counter = Counter()
-  counter.play("door@0 door@200")
-  early = counter.add_hunch()
+  play(edit counter, "door@0 door@200")
+  early = counter.add(hunch, 600s)
   counter.declare_outage(at(700))
   counter.declare_outage(at(1000))
-  late = counter.add_hunch()
-  counter.play("dip@1100 alarm@1190 restart@1400 door@3000")
-  expect counter.figures(each(early, late)) == (1, 2000s, "0.0332")
+  late = counter.add(hunch, 600s)
+  play(edit counter, "dip@1100 alarm@1190 restart@1400 door@3000")
+  id = each(early, late)
+  expect figures(counter, id) == "1 0.0332" and period(counter, id) == 2000s
 }
 
 // A removal's number picks one of the patterns that are still there.
@@ -576,7 +565,7 @@ test "each count is the greatest possible, as other patterns come and go" (actio
 
   for watch in watches {
     expect counter.count(watch.id) == greatest_count(watch.steps, watch.limit, stream[watch.from..])
-    expect counter.report_of(watch.id) == Report { ..report_alone(watch, stream), id: watch.id }
+    expect report_of(counter, watch.id) == Report { ..report_alone(watch, stream), id: watch.id }
     expect counter.remove(watch.id)
   }
 
@@ -589,7 +578,7 @@ fn report_alone(watch: Watch, stream: [Event]) -> Report {
   for event in stream[..watch.from] { counter.record(event.kind, event.time) }
   id = counter.add(watch.steps, watch.limit)
   for event in stream[watch.from..] { counter.record(event.kind, event.time) }
-  counter.report_of(id)
+  report_of(counter, id)
 }
 
 // A jump is the seconds from the clock to the time that's given.
@@ -651,7 +640,7 @@ test "refusals and reports follow the model, with any longest gap and outages" (
     seen = events_of(log[watch.from..])
     left = events_left(watch.steps, seen)
     by_chance = chance.expected_count(left, period_of(log, watch.from), watch.limit)
-    expect counter.report_of(watch.id) == Report { ..plain, id: watch.id, by_chance }
+    expect report_of(counter, watch.id) == Report { ..plain, id: watch.id, by_chance }
     expect counter.count(watch.id) == greatest_count(watch.steps, watch.limit, seen)
   }
 }

@@ -1,4 +1,4 @@
-import ./model { Gap, Kind, Seconds, Steps, at, events, greatest_count, names }
+import ./tests/model { Gap, Kind, Seconds, Steps, at, events, greatest_count, names }
 
 fn count(steps: [Text], limit: Duration, stream: [Event]) -> Int {
   var matcher = Matcher(copy steps, limit, proof_only(0))

@@ -1,5 +1,5 @@
 import ./coincidences { Counter }
-import ./model { at }
+import ./tests/model { at }
 
 fn two_ids() -> (PatternId, PatternId) {
   var counter = Counter()

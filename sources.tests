@@ -1,60 +1,37 @@
 import random
 import sim
 import ./coincidences { BadQuietTime, Counter, OutOfOrder, TooFarAhead }
-import ./model {
+import ./tests/helpers {
+  add_either, both_ways, figures, hunch, is_within, play, positions, report_of, sources_of,
+}
+import ./tests/model {
   Entry, Gap, Kind, Seconds, Steps, at, clock_of, counted_spans, events, events_left, events_of,
   greatest_count, is_dropped, names, period_of, seen_by, ways_to_fill,
 }
 
-fn Counter.play(edit self, stream: Str) {
-  for event in events(stream) { @record(event.kind, event.time, event.source) }
-}
-
-const hunch: List<Text> = ["dip", "alarm", "restart"]
-
-// A counter with the hunch added both ways, and the ids of the one by source and the plain one.
-fn both_ways() -> (Counter, PatternId, PatternId) {
-  var counter = Counter()
-  by_source = counter.add_by_source(hunch, 600s)
-  plain = counter.add(hunch, 600s)
-  (counter, by_source, plain)
-}
-
-fn Counter.report_of(self, id: PatternId) -> Report { @report(id) else panic("it was removed") }
-
-fn positions(example: List<Sighting>?) -> List<Int>? { example?.map(event => event.position) }
-
-fn rounded(by_chance: F64?) -> Text { by_chance?.to_fixed(4) else "none" }
-
-// The count and the baseline, and then each line's source, count and baseline.
-fn Report.figures(self) -> Text {
-  lines = @lines.map(line => "; {line.source} {line.count} {rounded(line.by_chance)}")
-  "{@count} {rounded(@by_chance)}{lines.join("")}"
-}
-
 test "one source's events are no part of another's occurrences" {
   var (counter, id, plain) = both_ways()
-  counter.play("dip@0/A alarm@90/B restart@300/A door@2000")
+  play(edit counter, "dip@0/A alarm@90/B restart@300/A door@2000")
   expect counter.count(plain) == 1 and counter.count(id) == 0
-  expect counter.report_of(plain).figures() == "1 0.0332"
+  expect figures(counter, plain) == "1 0.0332"
 
-  report = counter.report_of(id)
-  expect report.is_by_source and not counter.report_of(plain).is_by_source
-  expect report.figures() == "0 0.0000; A 0 0.0000; B 0 0.0000"
+  report = report_of(counter, id)
+  expect report.is_by_source and not report_of(counter, plain).is_by_source
+  expect figures(counter, id) == "0 0.0000; A 0 0.0000; B 0 0.0000"
   expect report.typical_duration is none and report.ratio_to_chance() is none
   expect report.recent is none and report.recent_source is none
 }
 
 test "occurrences on different sources may overlap, and all count" {
   var (counter, id, plain) = both_ways()
-  counter.play("dip@0/A dip@10/B alarm@50/B alarm@90/A restart@300/A restart@411/B door@2000")
+  play(edit counter, "dip@0/A dip@10/B alarm@50/B alarm@90/A restart@300/A restart@411/B door@2000")
   expect counter.count(plain) == 1 and counter.count(id) == 2
-  whole = counter.report_of(plain)
-  expect whole.figures() == "1 0.1950" and whole.typical_duration == 290s
+  whole = report_of(counter, plain)
+  expect figures(counter, plain) == "1 0.1950" and whole.typical_duration == 290s
   expect whole.recent_source is none
 
-  report = counter.report_of(id)
-  expect report.figures() == "2 0.0665; A 1 0.0332; B 1 0.0332"
+  report = report_of(counter, id)
+  expect figures(counter, id) == "2 0.0665; A 1 0.0332; B 1 0.0332"
   expect report.typical_duration == 350.5s
   expect report.recent_source == "B" and positions(report.recent) == [1, 2, 5]
   expect report.lines == ["A", "B"].filter_map(source => counter.line(id, source))
@@ -62,11 +39,11 @@ test "occurrences on different sources may overlap, and all count" {
 
 test "an empty source is a source, and events with none are passed over" {
   var (counter, id, plain) = both_ways()
-  counter.play("dip@0 alarm@10/ restart@20/ dip@30/ alarm@40 restart@50/")
+  play(edit counter, "dip@0 alarm@10/ restart@20/ dip@30/ alarm@40 restart@50/")
   expect counter.count(plain) == 2 and counter.count(id) == 0
-  counter.play("alarm@60/ restart@70/")
+  play(edit counter, "alarm@60/ restart@70/")
   expect counter.count(plain) == 2 and counter.count(id) == 1
-  report = counter.report_of(id)
+  report = report_of(counter, id)
   expect positions(report.recent) == [3, 6, 7] and report.recent_source == ""
   expect report.lines.map(line => line.source) == [""]
 }
@@ -101,7 +78,7 @@ test "a pattern is woken for a step only by a source that has a partial match wa
 
 test "a line has its source's own count, duration, example, baseline and ratio" {
   var (counter, id, _) = both_ways()
-  counter.play("dip@0/A dip@10/B alarm@50/B alarm@90/A restart@300/A restart@411/B door@2000")
+  play(edit counter, "dip@0/A dip@10/B alarm@50/B alarm@90/A restart@300/A restart@411/B door@2000")
   (source, duration, example) = each(("A", 300s, [0, 3, 4]), ("B", 401s, [1, 2, 5]))
   line = counter.line(id, source) else panic("it has sent events")
   expect line.source == source and line.count == 1 and line.typical_duration == duration
@@ -111,7 +88,7 @@ test "a line has its source's own count, duration, example, baseline and ratio" 
 
 test "a source has a line once it has sent any of the pattern's kinds" {
   var (counter, id, plain) = both_ways()
-  counter.play("restart@0/A door@10/B dip@20")
+  play(edit counter, "restart@0/A door@10/B dip@20")
   expect counter.line(id, "A")
     == Line { source: "A", count: 0, typical_duration: none, recent: none, by_chance: 0.0 }
   expect counter.line(id, each("B", "a", "A ", "")) is none and counter.line(plain, "A") is none
@@ -121,9 +98,12 @@ test "a source has a line once it has sent any of the pattern's kinds" {
 test "the highest count comes first, and the typical duration is the mean of all occurrences" {
   var counter = Counter()
   id = counter.add_by_source(["dip", "alarm"], 60s)
-  counter.play("dip@0/b alarm@10/b dip@10/b alarm@20/b dip@20/a alarm@50/a dip@60/b alarm@80/b")
-  counter.play("dip@80/B alarm@140/B alarm@150/c door@200/d")
-  report = counter.report_of(id)
+  play(
+    edit counter,
+    "dip@0/b alarm@10/b dip@10/b alarm@20/b dip@20/a alarm@50/a dip@60/b alarm@80/b",
+  )
+  play(edit counter, "dip@80/B alarm@140/B alarm@150/c door@200/d")
+  report = report_of(counter, id)
   expect report.lines.map(line => (line.source, line.count, line.typical_duration))
     == [("b", 2, 15s), ("B", 1, 60s), ("a", 1, 30s), ("c", 0, none)]
   expect counter.line(id, "d") is none
@@ -136,17 +116,17 @@ test "lines that tie go by code points, and not by UTF-16 or by a language's ord
   id = counter.add_by_source(["a"], 0s)
   sources = ["", "10", "9", "Z", "a", "a ", "e\u{301}", "z", "é", "\u{FF21}", "\u{1F600}"]
   for source in sources.reversed() { counter.record("a", at(0), source) }
-  expect counter.report_of(id).lines.map(line => line.source) == sources.map(source => "{source}")
+  expect report_of(counter, id).lines.map(line => line.source) == sources.map(source => "{source}")
 }
 
 test "a pattern by source has only the events and sources that come after it's added" {
   var (counter, first, plain) = both_ways()
-  counter.play("dip@0/A dip@50/C dip@100/B")
+  play(edit counter, "dip@0/A dip@50/C dip@100/B")
   second = counter.add_by_source(hunch, 600s)
-  counter.play("alarm@150/A dip@200/B alarm@290/B restart@400/A restart@500/B door@2100")
-  expect counter.report_of(first).figures() == "2 0.0863; A 1 0.0306; B 1 0.0557; C 0 0.0000"
-  report = counter.report_of(second)
-  expect report.figures() == "1 0.0332; B 1 0.0332; A 0 0.0000"
+  play(edit counter, "alarm@150/A dip@200/B alarm@290/B restart@400/A restart@500/B door@2100")
+  expect figures(counter, first) == "2 0.0863; A 1 0.0306; B 1 0.0557; C 0 0.0000"
+  report = report_of(counter, second)
+  expect figures(counter, second) == "1 0.0332; B 1 0.0332; A 0 0.0000"
   expect counter.reports().map(each_report => each_report.id) == [first, plain, second]
   expect counter.remove(first) and counter.remove(plain) and counter.reports() == [report]
 }
@@ -154,14 +134,14 @@ test "a pattern by source has only the events and sources that come after it's a
 test "positions, refusals and outages belong to the whole counter" {
   var counter = Counter.with_longest_gap(86_400s)
   id = counter.add_by_source(hunch, 600s)
-  counter.play("dip@0/A door@100/B")
-  expect counter.play("alarm@50/C") fails OutOfOrder(late)
+  play(edit counter, "dip@0/A door@100/B")
+  expect play(edit counter, "alarm@50/C") fails OutOfOrder(late)
     and "{late}" == "an event at {at(50)} is older than the clock, at {at(100)}"
-  expect counter.play("alarm@4000000000/C") fails TooFarAhead { .. }
+  expect play(edit counter, "alarm@4000000000/C") fails TooFarAhead { .. }
   counter.declare_outage(at(400))
-  counter.play("alarm@500/A restart@600/A door@2300")
-  report = counter.report_of(id)
-  expect report.figures() == "1 0.0332; A 1 0.0332"
+  play(edit counter, "alarm@500/A restart@600/A door@2300")
+  report = report_of(counter, id)
+  expect figures(counter, id) == "1 0.0332; A 1 0.0332"
   expect report.lines[0].typical_duration == 600s and positions(report.lines[0].recent) == [0, 2, 3]
 }
 
@@ -169,21 +149,21 @@ test "sources may each have an occurrence at one instant, which has no baseline"
   var counter = Counter()
   id = counter.add_by_source(["restart"], 0s)
   plain = counter.add(["restart"], 0s)
-  counter.play("restart@5/A restart@5/B restart@5/A")
-  report = counter.report_of(id)
-  expect counter.count(plain) == 1 and report.figures() == "2 none; A 1 none; B 1 none"
+  play(edit counter, "restart@5/A restart@5/B restart@5/A")
+  report = report_of(counter, id)
+  expect counter.count(plain) == 1 and figures(counter, id) == "2 none; A 1 none; B 1 none"
   expect report.recent_source == "B" and positions(report.recent) == [1]
-  counter.play("door@10")
-  expect counter.report_of(id).figures() == "2 3.0000; A 1 2.0000; B 1 1.0000"
+  play(edit counter, "door@10")
+  expect figures(counter, id) == "2 3.0000; A 1 2.0000; B 1 1.0000"
 }
 
 test "with no lines the baseline is zero, unless any pattern's would be missing" {
   var (counter, id, _) = both_ways()
   instant = counter.add_by_source(hunch, 0s)
-  expect counter.report_of(id).figures() == "0 none"
-  counter.play("dip@0 alarm@10 restart@20")
-  expect counter.report_of(id).figures() == "0 0.0000"
-  expect counter.report_of(instant).figures() == "0 none"
+  expect figures(counter, id) == "0 none"
+  play(edit counter, "dip@0 alarm@10 restart@20")
+  expect figures(counter, id) == "0 0.0000"
+  expect figures(counter, instant) == "0 none"
 }
 
 test "the mean is exact when the sources' occurrences add up to more than all of time" {
@@ -195,46 +175,40 @@ test "the mean is exact when the sources' occurrences add up to more than all of
   counter.record("a", at(0), "quick")
   counter.record("b", at(0), "quick")
   for source in 0..100 { counter.record("b", at(0) + all_time, "{source}") }
-  total = counter.report_of(id).lines.sum(line => i128(line.typical_duration?.micros() else 0))
+  total = report_of(counter, id).lines.sum(line => i128(line.typical_duration?.micros() else 0))
   expect total > Int.max_value()
-  expect counter.report_of(id).typical_duration == Int(total / 101) * 1us
-}
-
-fn Counter.sources_of(self, id: PatternId) -> List<Text> {
-  @report_of(id).lines.map(line => line.source)
-}
-
-// Whether a baseline is within 0.1% of this one.
-fn is_about(by_chance: F64?, expected: F64) -> Bool {
-  by_chance is some(count) and count.is_near(expected, expected * 0.001)
+  expect report_of(counter, id).typical_duration == Int(total / 101) * 1us
 }
 
 test "a repeated kind's second step has one event fewer, so one event gives no baseline" {
   var counter = Counter()
   id = counter.add_by_source(["dip", "dip"], 600s)
   plain = counter.add(["dip", "dip"], 600s)
-  counter.play("dip@0/A dip@10/B dip@100/B dip@2000/C door@6000")
-  report = counter.report_of(id)
-  expect report.figures() == "1 0.1724; B 1 0.1724; A 0 0.0000; C 0 0.0000"
+  play(edit counter, "dip@0/A dip@10/B dip@100/B dip@2000/C door@6000")
+  report = report_of(counter, id)
+  expect figures(counter, id) == "1 0.1724; B 1 0.1724; A 0 0.0000; C 0 0.0000"
   expect report.lines[0].typical_duration == 90s and report.lines[0].by_chance == report.by_chance
-  expect is_about(report.by_chance, 0.17236)
+  expect is_within(0.1, report.by_chance, 0.17236)
   expect report.lines[1..].all(line => line.by_chance == 0.0 and line.ratio_to_chance() is none)
 
-  whole = counter.report_of(plain)
-  expect whole.count == 1 and whole.typical_duration == 10s and is_about(whole.by_chance, 0.85446)
+  whole = report_of(counter, plain)
+  expect whole.count == 1
+    and whole.typical_duration == 10s
+    and is_within(0.1, whole.by_chance, 0.85446)
 }
 
 test "a kind's steps needn't be side by side to share its events" {
   var counter = Counter()
   steps: List<Text> = ["dip", "alarm", "dip"]
-  id = counter.add_either(steps, 600s, each(false, true))
-  counter.play("dip@0/A alarm@50/A door@1000")
-  expect counter.report_of(id).by_chance == 0.0 and counter.report_of(id).ratio_to_chance() is none
+  id = add_either(edit counter, steps, 600s, each(false, true))
+  play(edit counter, "dip@0/A alarm@50/A door@1000")
+  expect report_of(counter, id).by_chance == 0.0
+    and report_of(counter, id).ratio_to_chance() is none
 
-  counter.play("dip@1100/A alarm@1150/A dip@1300/A door@5000")
-  report = counter.report_of(id)
+  play(edit counter, "dip@1100/A alarm@1150/A dip@1300/A door@5000")
+  report = report_of(counter, id)
   expect report.count == 1 and report.typical_duration == 200s
-  expect is_about(report.by_chance, 0.06518)
+  expect is_within(0.1, report.by_chance, 0.06518)
 }
 
 test "dips that come at random from a million sources pair up about as often as the baseline says" {
@@ -244,7 +218,7 @@ test "dips that come at random from a million sources pair up about as often as 
     counter.record(if rng.below(2) == 0 { "dip" } else { "alarm" }, time, "{rng.below(1_000_000)}")
   }
 
-  report = counter.report_of(id)
+  report = report_of(counter, id)
   expect report.by_chance is some(by_chance) and 155.0 <= by_chance <= 195.0
   expect report.ratio_to_chance() is some(ratio) and 0.8 <= ratio <= 1.2
 }
@@ -257,59 +231,62 @@ test "with a short limit, a baseline is the number of occurrences that its event
   is_by_source: Bool,
 ) {
   var counter = Counter()
-  id = counter.add_either(names(steps), 1s, is_by_source)
-  counter.play("door@0")
+  id = add_either(edit counter, names(steps), 1s, is_by_source)
+  play(edit counter, "door@0")
   for kind in kinds { counter.record(kind.name, at(1), "A") }
-  counter.play("door@1000000")
+  play(edit counter, "door@1000000")
 
   // Suppose that the events came at random times. For each way to fill the steps, every later event
   // has a millionth of the period to come in, and only one order of them will do.
   var truth = F64(ways_to_fill(names(steps), names(kinds)))
   for step in 1..steps.size { truth *= 1e-6 / F64(step) }
-  expect is_about(counter.report_of(id).by_chance, truth)
+  expect is_within(0.1, report_of(counter, id).by_chance, truth)
 }
 
 test "forgetting drops just the lines that lack a kind and have gone quiet" {
   var (counter, id, plain) = both_ways()
-  counter.play("dip@0/A dip@10/B alarm@50/B restart@300/B restart@400/C alarm@500/C dip@600/C")
-  counter.play("alarm@3000/D door@5000")
-  before = counter.report_of(id)
-  plain_before = counter.report_of(plain)
-  expect before.figures() == "1 0.0128; B 1 0.0064; A 0 0.0000; C 0 0.0064; D 0 0.0000"
+  play(
+    edit counter,
+    "dip@0/A dip@10/B alarm@50/B restart@300/B restart@400/C alarm@500/C dip@600/C",
+  )
+  play(edit counter, "alarm@3000/D door@5000")
+  before = report_of(counter, id)
+  plain_before = report_of(counter, plain)
+  expect figures(counter, id) == "1 0.0128; B 1 0.0064; A 0 0.0000; C 0 0.0064; D 0 0.0000"
   expect before.typical_duration == 290s
 
   expect counter.forget_quiet_sources(3600s) == 1 and counter.line(id, "A") is none
-  expect counter.report_of(id)
+  expect report_of(counter, id)
     == Report { ..before, lines: before.lines.filter(line => line.source != "A") }
-  expect counter.report_of(plain) == plain_before and counter.forget_quiet_sources(3600s) == 0
+  expect report_of(counter, plain) == plain_before and counter.forget_quiet_sources(3600s) == 0
 }
 
 test "a line has to be quiet for more than the quiet time, and other kinds don't keep it" {
   var (counter, id, _) = both_ways()
-  counter.play("dip@0/A door@3600/A")
+  play(edit counter, "dip@0/A door@3600/A")
   expect counter.forget_quiet_sources(3600s) == 0
-  counter.play("door@3601/A")
-  expect counter.forget_quiet_sources(3600s) == 1 and counter.report_of(id).figures() == "0 0.0000"
+  play(edit counter, "door@3601/A")
+  expect counter.forget_quiet_sources(3600s) == 1 and figures(counter, id) == "0 0.0000"
 }
 
 test "a forgotten source starts afresh, over the pattern's whole period" {
   var (counter, id, plain) = both_ways()
-  counter.play("dip@0/A dip@100/A door@4000")
+  play(edit counter, "dip@0/A dip@100/A door@4000")
   expect counter.forget_quiet_sources(3600s) == 1
-  counter.play("dip@4100/A alarm@4190/A restart@4400/A door@5000")
-  expect counter.report_of(id).figures() == "1 0.0064; A 1 0.0064"
+  play(edit counter, "dip@4100/A alarm@4190/A restart@4400/A door@5000")
+  expect figures(counter, id) == "1 0.0064; A 1 0.0064"
   line = counter.line(id, "A") else panic("it came back")
   expect line.typical_duration == 300s and positions(line.recent) == [3, 4, 5]
-  whole = counter.report_of(plain)
-  expect whole.figures() == "1 0.0177" and whole.recent == line.recent
+  whole = report_of(counter, plain)
+  expect figures(counter, plain) == "1 0.0177" and whole.recent == line.recent
 }
 
 test "a source may lose one line and keep another" {
   var (counter, id, _) = both_ways()
   short = counter.add_by_source(["dip", "alarm"], 60s)
-  counter.play("dip@0/A alarm@30/A dip@40/B door@5000")
-  expect counter.forget_quiet_sources(3600s) == 3 and counter.sources_of(id).is_empty()
-  expect counter.report_of(short).figures() == "1 0.0119; A 1 0.0119"
+  play(edit counter, "dip@0/A alarm@30/A dip@40/B door@5000")
+  expect counter.forget_quiet_sources(3600s) == 3 and sources_of(counter, id).is_empty()
+  expect figures(counter, short) == "1 0.0119; A 1 0.0119"
   expect counter.line(short, "A")?.typical_duration == 30s
 }
 
@@ -317,62 +294,64 @@ test "forgetting counts outages as quiet, refuses a negative time, and isn't an 
   var (counter, id, _) = both_ways()
   expect counter.forget_quiet_sources(0s) == 0 and counter.clock is none
   expect counter.forget_quiet_sources(-1us) fails BadQuietTime { .. }
-  counter.play("alarm@0/A")
+  play(edit counter, "alarm@0/A")
   counter.declare_outage(at(100))
   expect counter.forget_quiet_sources(-1s) fails BadQuietTime(refusal)
     and "{refusal}" == "a quiet time can't be negative, and -1s is"
-  expect counter.sources_of(id) == ["A"] and counter.forget_quiet_sources(60s) == 1
+  expect sources_of(counter, id) == ["A"] and counter.forget_quiet_sources(60s) == 1
   expect counter.clock == at(100) and counter.latest == at(0) and counter.events_recorded == 1
 }
 
 test "a quiet line stays while its match could still finish, so the count is exact" {
   var (counter, id, _) = both_ways()
-  counter.play("dip@0/A dip@0/B alarm@1/B door@100")
+  play(edit counter, "dip@0/A dip@0/B alarm@1/B door@100")
   expect counter.forget_quiet_sources(60s) == 0
   counter.declare_outage(at(600))
   expect counter.forget_quiet_sources(60s) == 0
-  counter.play("alarm@600/A restart@600/A")
+  play(edit counter, "alarm@600/A restart@600/A")
   expect counter.count(id) == 1
 
   // B's match ran out 600 seconds after its dip, and not after its alarm.
   counter.declare_outage(at(600) + 1us)
-  expect counter.forget_quiet_sources(60s) == 1 and counter.sources_of(id) == ["A"]
+  expect counter.forget_quiet_sources(60s) == 1 and sources_of(counter, id) == ["A"]
 }
 
 test "a line needs an event for each step of a repeated kind to be kept" {
   var counter = Counter()
   id = counter.add_by_source(["dip", "dip"], 1s)
-  counter.play("dip@0/A dip@0/B dip@50/B door@100")
-  expect counter.forget_quiet_sources(0s) == 1 and counter.sources_of(id) == ["B"]
+  play(edit counter, "dip@0/A dip@0/B dip@50/B door@100")
+  expect counter.forget_quiet_sources(0s) == 1 and sources_of(counter, id) == ["B"]
 }
 
 test "forgetting drops a line with too few of a repeated kind, unless its match could finish" {
   var counter = Counter()
   id = counter.add_by_source(["dip", "dip", "dip"], 600s)
-  counter.play("dip@0/A dip@10/B dip@20/B dip@30/C dip@1000/C dip@2000/C")
-  counter.play("dip@5700/D dip@5800/D door@6000")
-  before = counter.report_of(id)
-  expect before.count == 0 and is_about(before.by_chance, 0.024564)
+  play(edit counter, "dip@0/A dip@10/B dip@20/B dip@30/C dip@1000/C dip@2000/C")
+  play(edit counter, "dip@5700/D dip@5800/D door@6000")
+  before = report_of(counter, id)
+  expect before.count == 0 and is_within(0.1, before.by_chance, 0.024564)
   expect counter.line(id, "C")?.by_chance == before.by_chance
-  expect counter.forget_quiet_sources(60s) == 2 and counter.sources_of(id) == ["C", "D"]
-  expect counter.report_of(id) == Report { ..before, lines: copy before.lines[2..] }
+  expect counter.forget_quiet_sources(60s) == 2 and sources_of(counter, id) == ["C", "D"]
+  expect report_of(counter, id) == Report { ..before, lines: copy before.lines[2..] }
 
-  counter.play("dip@6100/D dip@6200/B door@7000")
-  [d, b, c] = counter.report_of(id).lines else panic("there are three lines")
+  play(edit counter, "dip@6100/D dip@6200/B door@7000")
+  [d, b, c] = report_of(counter, id).lines else panic("there are three lines")
   expect [d.source, b.source, c.source] == ["D", "B", "C"]
   expect d.count == 1 and d.typical_duration == 400s
-  expect is_about(c.by_chance, 0.018571) and is_about(d.by_chance, 0.018571) and b.by_chance == 0.0
+  expect is_within(0.1, c.by_chance, 0.018571)
+    and is_within(0.1, d.by_chance, 0.018571)
+    and b.by_chance == 0.0
 }
 
 test "a line is judged by its own events, and not those from before it began" {
   var (counter, early, _) = both_ways()
-  counter.play("dip@0/A")
+  play(edit counter, "dip@0/A")
   late = counter.add_by_source(hunch, 600s)
-  counter.play("alarm@10/A restart@20/A door@100")
-  expect counter.forget_quiet_sources(0s) == 1 and counter.sources_of(late).is_empty()
-  counter.play("dip@200/A door@1000")
-  expect counter.forget_quiet_sources(0s) == 1 and counter.sources_of(late).is_empty()
-  expect counter.sources_of(early) == ["A"] and counter.count(early) == 1
+  play(edit counter, "alarm@10/A restart@20/A door@100")
+  expect counter.forget_quiet_sources(0s) == 1 and sources_of(counter, late).is_empty()
+  play(edit counter, "dip@200/A door@1000")
+  expect counter.forget_quiet_sources(0s) == 1 and sources_of(counter, late).is_empty()
+  expect sources_of(counter, early) == ["A"] and counter.count(early) == 1
 }
 
 test "a source can be quiet for all of time" {
@@ -445,8 +424,8 @@ test "lines and totals follow the model, as patterns of both sorts come and go" 
   for call in [Call.add(steps, limit, true)] + calls {
     match call {
       :add(kinds, seconds, is_by_source) => {
-        id = counter.add_either(names(kinds), seconds * 1s, is_by_source)
-        _ = untold.add_either(names(kinds), seconds * 1s, is_by_source)
+        id = add_either(edit counter, names(kinds), seconds * 1s, is_by_source)
+        _ = add_either(edit untold, names(kinds), seconds * 1s, is_by_source)
         watches.push(Watch {
           id,
           steps: names(kinds),
@@ -528,10 +507,6 @@ test "no call on a pattern asks for more memory beside more unrelated sources" (
   expect bytes_beside(300, calls) == bytes_beside(600, calls)
 }
 
-fn Counter.add_either(edit self, steps: [Text], limit: Duration, is_by_source: Bool) -> PatternId {
-  if is_by_source { @add_by_source(copy steps, limit) } else { @add(copy steps, limit) }
-}
-
 fn Counter.holds(self, source: Str) -> Bool {
   @sources.census.kinds_by_source().has(source)
     or @sources.waitlists.has(source)
@@ -577,7 +552,7 @@ fn expect_model(counter: Counter, watch: Watch, log: [Entry]) {
   recent_source = stream.get(last_end)?.source
   has_baseline = period > 0s and (watch.limit > 0s or watch.steps.size == 1)
   expect counter.count(watch.id) == all_durations.size
-  expect counter.report_of(watch.id) == Report {
+  expect report_of(counter, watch.id) == Report {
     id: watch.id,
     steps: watch.steps,
     limit: watch.limit,

@@ -1,7 +1,7 @@
 // A slow, plain reading of the spec, for the other tests to compare with. It calls none of the
 // package's code.
 
-import ./rules { Event }
+import ../rules { Event }
 
 // With so few kinds and such short gaps, generated streams are full of repeats and ties.
 pub type Kind = a | b | c
