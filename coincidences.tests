@@ -1,10 +1,7 @@
 import random
 import sim
 import ./tests/helpers { figures, hunch, period, play, positions, report_of }
-import ./tests/model {
-  Entry, Gap, Kind, Seconds, Steps, at, clock_of, counted_spans, events, events_left, events_of,
-  greatest_count, names, period_of,
-}
+import ./tests/model { Gap, Kind, Seconds, Steps, at, counted_spans, events, greatest_count, names }
 import ./rules { Event }
 
 test "patterns that share events are each counted in full" {
@@ -532,115 +529,4 @@ test "a pattern has the same period whether it's added before or after some outa
   play(edit counter, "dip@1100 alarm@1190 restart@1400 door@3000")
   id = each(early, late)
   expect figures(counter, id) == "1 0.0332" and period(counter, id) == 2000s
-}
-
-// A removal's number picks one of the patterns that are still there.
-type Action = add(Steps, Seconds) | remove(u8) | record(List<(Kind, Gap)>)
-type Watch { id: PatternId, steps: List<Text>, limit: Duration, from: Int }
-
-test "each count is the greatest possible, as other patterns come and go" (actions: List<Action>) {
-  var counter = Counter(), watches = List<Watch>(), stream = List<Event>(), now = at(0)
-  for action in actions {
-    match action {
-      :add(steps, seconds) => {
-        id = counter.add(names(steps), seconds * 1s)
-        watches.push(Watch { id, steps: names(steps), limit: seconds * 1s, from: stream.size })
-      }
-      :remove(pick) => if not watches.is_empty() {
-        expect counter.remove(watches.remove(Int(pick) % watches.size).id)
-      }
-      :record(moves) => for (kind, gap) in moves {
-        now += gap * 1s
-        stream.push(Event { kind: kind.name, time: now })
-        counter.record(kind.name, now)
-      }
-    }
-
-    for kind in Kind.all {
-      waiting = watches.filter(watch => counter.matchers[watch.id].waits_for(kind.name))
-      expect Set.of(counter.waitlist.waiting_for(kind.name))
-        == Set.of(waiting.map(watch => watch.id))
-    }
-  }
-
-  for watch in watches {
-    expect counter.count(watch.id) == greatest_count(watch.steps, watch.limit, stream[watch.from..])
-    expect report_of(counter, watch.id) == Report { ..report_alone(watch, stream), id: watch.id }
-    expect counter.remove(watch.id)
-  }
-
-  expect counter.waitlist == Waitlist()
-}
-
-// What a counter with no other patterns would report.
-fn report_alone(watch: Watch, stream: [Event]) -> Report {
-  var counter = Counter()
-  for event in stream[..watch.from] { counter.record(event.kind, event.time) }
-  id = counter.add(watch.steps, watch.limit)
-  for event in stream[watch.from..] { counter.record(event.kind, event.time) }
-  report_of(counter, id)
-}
-
-// A jump is the seconds from the clock to the time that's given.
-type Jump = Int where -1 <= it <= 5
-type LongestGap = Int where 1 <= it <= 4
-type Call = add(Steps, Seconds) | record(List<(Kind, Jump)>) | outage(Jump)
-
-test "refusals and reports follow the model, with any longest gap and outages" (
-  longest: LongestGap?,
-  calls: List<Call>,
-) {
-  var counter = if longest is some(gap) { Counter.with_longest_gap(gap * 1s) } else { Counter() }
-  var log = List<Entry>(), watches = List<Watch>()
-
-  // This one is given the same patterns and the accepted events, and is told of no outage.
-  var untold = Counter()
-  for call in calls {
-    match call {
-      :add(steps, seconds) => {
-        id = counter.add(names(steps), seconds * 1s)
-        _ = untold.add(names(steps), seconds * 1s)
-        watches.push(Watch { id, steps: names(steps), limit: seconds * 1s, from: log.size })
-      }
-      :record(moves) => for (kind, jump) in moves {
-        time = (clock_of(log) else at(0)) + jump * 1s
-        if not log.is_empty() and jump < 0 {
-          expect counter.record(kind.name, time) fails OutOfOrder(e)
-            and e.time == time
-            and e.latest == clock_of(log)
-        } else if not log.is_empty() and longest is some(gap) and jump > gap {
-          expect counter.record(kind.name, time) fails TooFarAhead(e)
-            and e.time == time
-            and e.clock == clock_of(log)
-        } else {
-          counter.record(kind.name, time)
-          untold.record(kind.name, time)
-          log.push(Entry { kind: "{kind.name}", time })
-        }
-      }
-      :outage(jump) => {
-        until = (clock_of(log) else at(0)) + jump * 1s
-        if not log.is_empty() and jump < 0 {
-          expect counter.declare_outage(until) fails LateOutage(e)
-            and e.until == until
-            and e.clock == clock_of(log)
-        } else {
-          counter.declare_outage(until)
-          log.push(Entry { kind: none, time: until })
-        }
-      }
-    }
-
-    expect counter.clock == clock_of(log) and counter.latest == untold.latest
-    expect counter.events_recorded == untold.events_recorded and counter.waitlist == untold.waitlist
-  }
-
-  for index, plain in untold.reports() {
-    watch = watches[index]
-    seen = events_of(log[watch.from..])
-    left = events_left(watch.steps, seen)
-    by_chance = chance.expected_count(left, period_of(log, watch.from), watch.limit)
-    expect report_of(counter, watch.id) == Report { ..plain, id: watch.id, by_chance }
-    expect counter.count(watch.id) == greatest_count(watch.steps, watch.limit, seen)
-  }
 }

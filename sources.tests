@@ -5,8 +5,7 @@ import ./tests/helpers {
   add_either, both_ways, figures, hunch, is_within, play, positions, report_of, sources_of,
 }
 import ./tests/model {
-  Entry, Gap, Kind, Seconds, Steps, at, clock_of, counted_spans, events, events_left, events_of,
-  greatest_count, is_dropped, names, period_of, seen_by, ways_to_fill,
+  Gap, Kind, Machine, Seconds, Steps, at, events, machines, names, ways_to_fill,
 }
 
 test "one source's events are no part of another's occurrences" {
@@ -363,205 +362,34 @@ test "a source can be quiet for all of time" {
   expect counter.forget_quiet_sources(all_time - 1us) == 1
 }
 
-// These are in order of code points.
-const machines: List<Text> = ["", "B", "a"]
-
-type Machine = Int where 0 <= it <= 2
-
-// An event that's dated this far from the clock is late if it's negative.
-type Jump = Int where -1 <= it <= 2
-
-// A removal's number picks one of the patterns that are still there.
-type Call =
-  | add(Steps, Seconds, Bool)
+// Forgetting isn't among these, since it has to visit every source. A removal's number picks one of
+// the patterns that are still there.
+type LocalCall =
+  | add(Steps, Seconds)
   | remove(u8)
-  | record(List<(Kind, Jump, Machine?)>)
+  | record(List<(Kind, Machine)>)
   | outage(Gap)
-  | forget(Jump)
-
-// `from` is the number of entries that the log had when the pattern was added, and `forgotten` has
-// the number that it had when the pattern last forgot a source.
-type Watch {
-  id: PatternId,
-  steps: List<Text>,
-  limit: Duration,
-  is_by_source: Bool,
-  from: Int,
-  forgotten: Map<Text, Int> = Map(),
-}
-
-fn Watch.line_events(self, source: Str, log: [Entry]) -> List<Event> {
-  events_of(log[(@forgotten.get(source) else @from)..])
-    .filter(event => event.source == source and @steps.has(event.kind))
-}
-
-// Returns how many lines were dropped.
-fn forget_in_model(edit watches: [Watch], log: [Entry], quiet_time: Duration) -> Int {
-  clock = clock_of(log) else return 0
-  var dropped = 0
-  for edit watch in watches {
-    if not watch.is_by_source { continue }
-    for source in machines {
-      if is_dropped(watch.steps, watch.limit, watch.line_events(source, log), quiet_time, clock) {
-        watch.forgotten[source] = log.size
-        dropped += 1
-      }
-    }
-  }
-
-  dropped
-}
-
-test "lines and totals follow the model, as patterns of both sorts come and go" (
-  steps: Steps,
-  limit: Seconds,
-  calls: List<Call>,
-) {
-  var counter = Counter(), log = List<Entry>(), watches = List<Watch>()
-
-  // This one is given the same calls, but no event's source, and never forgets.
-  var untold = Counter()
-  for call in [Call.add(steps, limit, true)] + calls {
-    match call {
-      :add(kinds, seconds, is_by_source) => {
-        id = add_either(edit counter, names(kinds), seconds * 1s, is_by_source)
-        _ = add_either(edit untold, names(kinds), seconds * 1s, is_by_source)
-        watches.push(Watch {
-          id,
-          steps: names(kinds),
-          limit: seconds * 1s,
-          is_by_source,
-          from: log.size,
-        })
-      }
-      :remove(pick) => if not watches.is_empty() {
-        id = watches.remove(Int(pick) % watches.size).id
-        expect counter.remove(id) and untold.remove(id)
-      }
-      :record(moves) => for (kind, jump, machine) in moves {
-        time = (clock_of(log) else at(0)) + jump * 1s
-        source = machine.map(number => copy machines[number])
-        if not log.is_empty() and jump < 0 {
-          expect counter.record(kind.name, time, source) fails OutOfOrder { .. }
-        } else {
-          counter.record(kind.name, time, source)
-          untold.record(kind.name, time)
-          log.push(Entry { kind: "{kind.name}", time, source })
-        }
-      }
-      :outage(gap) => {
-        until = (clock_of(log) else at(0)) + gap * 1s
-        counter.declare_outage(until)
-        untold.declare_outage(until)
-        log.push(Entry { kind: none, time: until })
-      }
-      :forget(seconds) => if seconds < 0 {
-        expect counter.forget_quiet_sources(seconds * 1s) fails BadQuietTime { .. }
-      } else {
-        before = counter.reports()
-        dropped = forget_in_model(edit watches, log, seconds * 1s)
-        expect counter.forget_quiet_sources(seconds * 1s) == dropped
-        expect counter.reports() == before.map(report => Report {
-          ..report,
-          lines: report.lines.filter(line => counter.line(report.id, line.source) is not none),
-        })
-
-        // What's kept of a source is all in some line.
-        for source in machines {
-          has_line = watches.any(watch => counter.line(watch.id, source) is not none)
-          expect counter.holds(source) == has_line
-        }
-      }
-    }
-
-    expect counter.reports().map(report => report.id) == watches.map(watch => watch.id)
-    for watch in watches {
-      if watch.is_by_source {
-        expect_model(counter, watch, log)
-      } else {
-        expect counter.report(watch.id) == untold.report(watch.id)
-      }
-    }
-  }
-}
+  | report
 
 // The bytes that each call asks for, beside batches that send none of the calls' kinds. Rebuilding
 // or copying a table of the sources shows up here, and exactly, as it wouldn't on a clock.
-fn bytes_beside(batch_count: Int, calls: [Call]) -> List<Int> {
+fn bytes_beside(batch_count: Int, calls: [LocalCall]) -> List<Int> {
   var (counter, _, _) = both_ways()
   for batch in 0..batch_count { counter.record("dip", at(0), "batch {batch}") }
   var ids = List<PatternId>()
   calls.map(call => sim.bytes_allocated(() => match call {
-    :add(kinds, seconds, _) => ids.push(counter.add_by_source(names(kinds), seconds * 1s))
+    :add(kinds, seconds) => ids.push(counter.add_by_source(names(kinds), seconds * 1s))
     :remove(pick) => if not ids.is_empty() { _ = counter.remove(ids.remove(Int(pick) % ids.size)) }
-    :record(moves) => for (kind, _, machine) in moves {
-      counter.record(kind.name, counter.clock else at(0), machines[machine else 0])
+    :record(moves) => for (kind, machine) in moves {
+      counter.record(kind.name, counter.clock else at(0), machines[machine])
     }
     :outage(gap) => counter.declare_outage((counter.clock else at(0)) + gap * 1s)
-    // Forgetting has to visit every source, so these ask for the reports in its place.
-    :forget(_) => for id in ids { _ = counter.report(id) }
+    :report => for id in ids { _ = counter.report(id) }
   }))
 }
 
-test "no call on a pattern asks for more memory beside more unrelated sources" (calls: List<Call>) {
+test "no call on a pattern asks for more memory beside more unrelated sources" (
+  calls: List<LocalCall>,
+) {
   expect bytes_beside(300, calls) == bytes_beside(600, calls)
-}
-
-fn Counter.holds(self, source: Str) -> Bool {
-  @sources.census.kinds_by_source().has(source)
-    or @sources.waitlists.has(source)
-    or @sources.splits.any((_, split) => split.matchers.has(source))
-}
-
-fn mean(durations: [Duration]) -> Duration? {
-  if durations.is_empty() { none } else { durations.sum(d => d.micros()) / durations.size * 1us }
-}
-
-fn expect_model(counter: Counter, watch: Watch, log: [Entry]) {
-  first_position = events_of(log[..watch.from]).size
-  stream = events_of(log[watch.from..])
-  period = period_of(log, watch.from)
-  var lines = List<Line>(), all_durations = List<Duration>(), last_end = -1
-  for source in machines {
-    // Forgetting restarts the numbers of events, and loses none of the occurrences.
-    own = seen_by(source, stream)
-    line_events = watch.line_events(source, log)
-    expect (counter.line(watch.id, source) is none) == line_events.is_empty()
-    spans = counted_spans(watch.steps, watch.limit, own)
-    expect not line_events.is_empty() or spans.is_empty()
-    line = counter.line(watch.id, source) else continue
-
-    durations = spans.map(span => own[span.1].time - own[span.0].time)
-    expect line.source == source and line.count == greatest_count(watch.steps, watch.limit, own)
-    expect line.typical_duration == mean(durations)
-    left = events_left(watch.steps, line_events)
-    expect line.by_chance == chance.expected_count(left, period, watch.limit)
-
-    example = (line.recent else []).map(event => event.position - first_position)
-    expect (line.recent is none) == spans.is_empty()
-    if spans.last() is some(span) {
-      expect example.map(position => own[position].kind) == watch.steps
-      expect (example[0], example[example.size - 1]) == span
-      last_end = max(last_end, span.1)
-    }
-
-    all_durations.extend(durations)
-    lines.insert(lines.count(other => other.count >= line.count), line)
-  }
-
-  recent_source = stream.get(last_end)?.source
-  has_baseline = period > 0s and (watch.limit > 0s or watch.steps.size == 1)
-  expect counter.count(watch.id) == all_durations.size
-  expect report_of(counter, watch.id) == Report {
-    id: watch.id,
-    steps: watch.steps,
-    limit: watch.limit,
-    count: lines.sum(line => line.count),
-    typical_duration: mean(all_durations),
-    recent: lines.first_where(line => line.source == recent_source)?.recent,
-    by_chance: if has_baseline { lines.filter_map(line => line.by_chance).sum() } else { none },
-    is_by_source: true,
-    recent_source,
-    lines,
-  }
 }

@@ -9,6 +9,11 @@ pub type Seconds = Int where 0 <= it <= 6
 pub type Gap = Int where 0 <= it <= 2
 pub type Steps = List<Kind> where 1 <= it.size <= 4
 
+// Generated events come from these sources, which are in order of code points.
+pub const machines: List<Text> = ["", "B", "a"]
+
+pub type Machine = Int where 0 <= it <= 2
+
 pub fn at(seconds: Int) -> Moment { Moment.from_seconds(seconds) }
 
 pub fn names(kinds: [Kind]) -> List<Text> { kinds.map(kind => "{kind.name}") }
@@ -57,6 +62,12 @@ pub fn counted_spans(steps: [Text], limit: Duration, stream: [Event]) -> List<(I
   }
 
   spans
+}
+
+// The mean time that the occurrences with these spans took, or none if there aren't any.
+pub fn mean_time(spans: [(Int, Int)], stream: [Event]) -> Duration? {
+  if spans.is_empty() { return none }
+  spans.sum(span => (stream[span.1].time - stream[span.0].time).micros()) / spans.size * 1us
 }
 
 fn has_in_order(stream: [Event], steps: [Text]) -> Bool {
