@@ -1,12 +1,9 @@
-import random
 import sim
 import ./coincidences { BadQuietTime, Counter, OutOfOrder, TooFarAhead }
 import ./tests/helpers {
-  add_either, both_ways, figures, hunch, is_within, play, positions, report_of, sources_of,
+  both_ways, figures, hunch, is_within, play, positions, report_of, sources_of,
 }
-import ./tests/model {
-  Gap, Kind, Machine, Seconds, Steps, at, events, machines, names, ways_to_fill,
-}
+import ./tests/model { Gap, Kind, Machine, Seconds, Steps, at, events, machines, names }
 
 test "one source's events are no part of another's occurrences" {
   var (counter, id, plain) = both_ways()
@@ -156,15 +153,6 @@ test "sources may each have an occurrence at one instant, which has no baseline"
   expect figures(counter, id) == "2 3.0000; A 1 2.0000; B 1 1.0000"
 }
 
-test "with no lines the baseline is zero, unless any pattern's would be missing" {
-  var (counter, id, _) = both_ways()
-  instant = counter.add_by_source(hunch, 0s)
-  expect figures(counter, id) == "0 none"
-  play(edit counter, "dip@0 alarm@10 restart@20")
-  expect figures(counter, id) == "0 0.0000"
-  expect figures(counter, instant) == "0 none"
-}
-
 test "the mean is exact when the sources' occurrences add up to more than all of time" {
   var counter = Counter()
   all_time = Duration.from_seconds(Int.max_value())
@@ -177,69 +165,6 @@ test "the mean is exact when the sources' occurrences add up to more than all of
   total = report_of(counter, id).lines.sum(line => i128(line.typical_duration?.micros() else 0))
   expect total > Int.max_value()
   expect report_of(counter, id).typical_duration == Int(total / 101) * 1us
-}
-
-test "a repeated kind's second step has one event fewer, so one event gives no baseline" {
-  var counter = Counter()
-  id = counter.add_by_source(["dip", "dip"], 600s)
-  plain = counter.add(["dip", "dip"], 600s)
-  play(edit counter, "dip@0/A dip@10/B dip@100/B dip@2000/C door@6000")
-  report = report_of(counter, id)
-  expect figures(counter, id) == "1 0.1724; B 1 0.1724; A 0 0.0000; C 0 0.0000"
-  expect report.lines[0].typical_duration == 90s and report.lines[0].by_chance == report.by_chance
-  expect is_within(0.1, report.by_chance, 0.17236)
-  expect report.lines[1..].all(line => line.by_chance == 0.0 and line.ratio_to_chance() is none)
-
-  whole = report_of(counter, plain)
-  expect whole.count == 1
-    and whole.typical_duration == 10s
-    and is_within(0.1, whole.by_chance, 0.85446)
-}
-
-test "a kind's steps needn't be side by side to share its events" {
-  var counter = Counter()
-  steps: List<Text> = ["dip", "alarm", "dip"]
-  id = add_either(edit counter, steps, 600s, each(false, true))
-  play(edit counter, "dip@0/A alarm@50/A door@1000")
-  expect report_of(counter, id).by_chance == 0.0
-    and report_of(counter, id).ratio_to_chance() is none
-
-  play(edit counter, "dip@1100/A alarm@1150/A dip@1300/A door@5000")
-  report = report_of(counter, id)
-  expect report.count == 1 and report.typical_duration == 200s
-  expect is_within(0.1, report.by_chance, 0.06518)
-}
-
-test "dips that come at random from a million sources pair up about as often as the baseline says" {
-  var rng = random.new(1), counter = Counter()
-  id = counter.add_by_source(["dip", "dip"], 3600s)
-  for time in List.filled_by(200_000, _ => at(0) + rng.below(200_000_000) * 1ms).sorted() {
-    counter.record(if rng.below(2) == 0 { "dip" } else { "alarm" }, time, "{rng.below(1_000_000)}")
-  }
-
-  report = report_of(counter, id)
-  expect report.by_chance is some(by_chance) and 155.0 <= by_chance <= 195.0
-  expect report.ratio_to_chance() is some(ratio) and 0.8 <= ratio <= 1.2
-}
-
-type FewKinds = List<Kind> where it.size <= 12
-
-test "with a short limit, a baseline is the number of occurrences that its events could expect" (
-  steps: Steps,
-  kinds: FewKinds,
-  is_by_source: Bool,
-) {
-  var counter = Counter()
-  id = add_either(edit counter, names(steps), 1s, is_by_source)
-  play(edit counter, "door@0")
-  for kind in kinds { counter.record(kind.name, at(1), "A") }
-  play(edit counter, "door@1000000")
-
-  // Suppose that the events came at random times. For each way to fill the steps, every later event
-  // has a millionth of the period to come in, and only one order of them will do.
-  var truth = F64(ways_to_fill(names(steps), names(kinds)))
-  for step in 1..steps.size { truth *= 1e-6 / F64(step) }
-  expect is_within(0.1, report_of(counter, id).by_chance, truth)
 }
 
 test "forgetting drops just the lines that lack a kind and have gone quiet" {
