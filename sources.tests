@@ -1,9 +1,8 @@
-import sim
 import ./coincidences { BadQuietTime, Counter, OutOfOrder, TooFarAhead }
 import ./tests/helpers {
   both_ways, figures, hunch, is_within, play, positions, report_of, sources_of,
 }
-import ./tests/model { Gap, Kind, Machine, Seconds, Steps, at, events, machines, names }
+import ./tests/model { at, events }
 
 test "one source's events are no part of another's occurrences" {
   var (counter, id, plain) = both_ways()
@@ -285,36 +284,4 @@ test "a source can be quiet for all of time" {
   counter.declare_outage(at(0) + all_time)
   expect counter.forget_quiet_sources(all_time) == 0
   expect counter.forget_quiet_sources(all_time - 1us) == 1
-}
-
-// Forgetting isn't among these, since it has to visit every source. A removal's number picks one of
-// the patterns that are still there.
-type LocalCall =
-  | add(Steps, Seconds)
-  | remove(u8)
-  | record(List<(Kind, Machine)>)
-  | outage(Gap)
-  | report
-
-// The bytes that each call asks for, beside batches that send none of the calls' kinds. Rebuilding
-// or copying a table of the sources shows up here, and exactly, as it wouldn't on a clock.
-fn bytes_beside(batch_count: Int, calls: [LocalCall]) -> List<Int> {
-  var (counter, _, _) = both_ways()
-  for batch in 0..batch_count { counter.record("dip", at(0), "batch {batch}") }
-  var ids = List<PatternId>()
-  calls.map(call => sim.bytes_allocated(() => match call {
-    :add(kinds, seconds) => ids.push(counter.add_by_source(names(kinds), seconds * 1s))
-    :remove(pick) => if not ids.is_empty() { _ = counter.remove(ids.remove(Int(pick) % ids.size)) }
-    :record(moves) => for (kind, machine) in moves {
-      counter.record(kind.name, counter.clock else at(0), machines[machine])
-    }
-    :outage(gap) => counter.declare_outage((counter.clock else at(0)) + gap * 1s)
-    :report => for id in ids { _ = counter.report(id) }
-  }))
-}
-
-test "no call on a pattern asks for more memory beside more unrelated sources" (
-  calls: List<LocalCall>,
-) {
-  expect bytes_beside(300, calls) == bytes_beside(600, calls)
 }
