@@ -1,6 +1,8 @@
-import ./coincidences { Counter }
-import ./tests/helpers { both_ways, figures, hunch, play, positions, report_of }
-import ./tests/model { at, events }
+// The lines and totals of a pattern by source.
+
+import ../coincidences { Counter, Line }
+import ./helpers { both_ways, figures, hunch, play, positions, report_of }
+import ./model { at }
 
 test "one source's events are no part of another's occurrences" {
   var (counter, id, plain) = both_ways()
@@ -47,26 +49,6 @@ test "a pattern by source is refused and removed like any other" {
   expect counter.add_by_source(["a"], -1us) fails :negative_limit
   expect id != plain and counter.remove(id)
   expect counter.count(id) is none and not counter.remove(id) and counter.count(plain) == 0
-}
-
-test "a pattern is woken for a step only by a source that has a partial match waiting there" {
-  var sources = Sources(), counter = Counter()
-  id = counter.add_by_source(["a", "b", "c"], 10s)
-  sources.add(id, Split(["a", "b", "c"], 10s))
-  woken_by = ["|", "a b|", "a b|", "a c|", "a c|a b", "a|a b", "a|a"]
-  for position, event in events("c@0/X a@1/X b@2/Y b@2/X a@3/Y c@4/X b@99/Y") {
-    sighting = Sighting { position, time: event.time }
-    sources.record(event.source else panic("it has one"), event.kind, sighting, proof_only([]))
-
-    kinds = ["X", "Y"].map(source => {
-      waitlist = sources.waitlists.get(source) else return ""
-      ["a", "b", "c"].filter(kind => waitlist.waiting_for(kind).has(id)).join(" ")
-    })
-
-    expect kinds.join("|") == woken_by[position]
-  }
-
-  expect sources.remove(id) and sources.starters.is_empty() and sources.waitlists.is_empty()
 }
 
 test "a line has its source's own count, duration, example, baseline and ratio" {

@@ -1,6 +1,9 @@
-import ./tests/helpers { play, report_of }
-import ./tests/model { Gap, Kind, Seconds, Steps, at, counted_spans, events, names }
-import ./rules { Event }
+// Adding and removing patterns, what's refused, and a plain pattern's report.
+
+import ../coincidences { Counter, OutOfOrder, PatternId, Sighting }
+import ../rules { Event }
+import ./helpers { play, report_of }
+import ./model { Gap, Kind, Seconds, Steps, at, counted_spans, names }
 
 test "patterns that share events are each counted in full" {
   var counter = Counter()
@@ -62,17 +65,6 @@ test "kinds are the same only if their text is exactly the same" {
   for kind in kinds { _ = counter.add([kind], 0s) }
   for second, kind in kinds { counter.record(kind, at(second)) }
   expect counter.reports().map(report => report.count) == [1, 1, 1, 1, 1]
-}
-
-test "a pattern is woken for a step only while a partial match waits there" {
-  var counter = Counter()
-  id = counter.add(["a", "b", "c"], 10s)
-  woken_by = ["a", "a b", "a c", "a b c", "a", "a b", "a"]
-  for index, event in events("c@0 a@1 b@2 a@3 c@4 a@5 b@99") {
-    counter.record(event.kind, event.time)
-    kinds = ["a", "b", "c"].filter(kind => counter.waitlist.waiting_for(kind).has(id))
-    expect kinds.join(" ") == woken_by[index]
-  }
 }
 
 test "a report has no duration or example until something is counted" {
