@@ -5,7 +5,9 @@ import random
 import ../chance
 import ../coincidences { Counter }
 import ../rules { Event }
-import ./helpers { add_either, both_ways, figures, hunch, is_within, period, play, report_of }
+import ./helpers {
+  add_either, both_ways, figures, hunch, is_within, period, play, positions, report_of,
+}
 import ./model { Kind, Steps, at, greatest_count, names, ways_to_fill }
 
 test "the baseline uses only the rates since the pattern was added" {
@@ -234,4 +236,43 @@ test "the baseline reads high unless the limit is much shorter than the spells b
 
 test "the same shifts with no nights between them have a baseline that's within 5%" {
   expect baseline_over_count(200_000, [4h, 8h], false).all(factor => factor.is_near(1.0, 0.05))
+}
+
+test "each line's baseline has its own numbers of events, and falls as the period grows" {
+  var counter = Counter()
+  id = counter.add_by_source(["dip", "alarm", "dip"], 600s)
+  play(edit counter, "dip@0/A dip@10/A dip@20/A alarm@30/A dip@40/B alarm@50/B alarm@60/B dip@70/B")
+  play(edit counter, "alarm@80/C dip@90/C dip@100/C dip@110/C")
+  for (now, of_b, of_others) in [(6000, 0.016926, 0.024564), (12_000, 0.0046002, 0.006787)] {
+    counter.record("door", at(now))
+    [b, a, c] = report_of(counter, id).lines else panic("there are three lines")
+    expect [b.source, a.source, c.source] == ["B", "A", "C"]
+    expect b.count == 1 and b.typical_duration == 30s and a.count == 0 and c.count == 0
+    expect is_within(0.1, b.by_chance, of_b)
+    expect is_within(0.1, a.by_chance, of_others) and is_within(0.1, c.by_chance, of_others)
+  }
+}
+
+test "a pattern that's removed and added again has a new period, and none of its old events" {
+  var counter = Counter()
+  removed = counter.add_by_source(["dip", "dip"], 600s)
+  plain = counter.add(["dip", "dip"], 600s)
+  play(edit counter, "dip@0/A dip@100/A dip@200/A")
+  expect counter.remove(removed)
+  id = counter.add_by_source(["dip", "dip"], 600s)
+  expect figures(counter, id) == "0 none"
+
+  counter.declare_outage(at(500))
+  play(edit counter, "dip@600/A")
+  expect figures(counter, id) == "0 0.0000; A 0 0.0000"
+
+  play(edit counter, "dip@700/A door@6500")
+  report = report_of(counter, id)
+  expect report.count == 1
+    and report.typical_duration == 100s
+    and positions(report.recent) == [3, 4]
+  expect is_within(0.1, report.by_chance, 0.17236)
+  whole = report_of(counter, plain)
+  expect whole.count == 2 and whole.typical_duration == 250s
+  expect is_within(0.1, whole.by_chance, 1.2753)
 }

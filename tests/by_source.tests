@@ -1,7 +1,7 @@
 // The lines and totals of a pattern by source.
 
 import ../coincidences { Counter, Line }
-import ./helpers { both_ways, figures, hunch, play, positions, report_of }
+import ./helpers { both_ways, figures, hunch, is_within, play, positions, report_of }
 import ./model { at }
 
 test "one source's events are no part of another's occurrences" {
@@ -130,4 +130,21 @@ test "the mean is exact when the sources' occurrences add up to more than all of
   total = report_of(counter, id).lines.sum(line => i128(line.typical_duration?.micros() else 0))
   expect total > Int.max_value()
   expect report_of(counter, id).typical_duration == Int(total / 101) * 1us
+}
+
+test "times may be before 1970, and a mean is rounded down to a microsecond" {
+  var counter = Counter()
+  id = counter.add_by_source(["dip", "alarm"], 60s)
+  plain = counter.add(["dip", "alarm"], 60s)
+  play(edit counter, "dip@-300/A alarm@-299/A dip@-200/B alarm@-198/B dip@-100/A alarm@-98/A")
+  play(edit counter, "door@700")
+  for report in counter.reports() {
+    expect report.count == 3 and report.typical_duration == 1_666_666us
+    expect positions(report.recent) == [4, 5]
+  }
+
+  expect report_of(counter, id).lines.map(line => (line.source, line.count, line.typical_duration))
+    == [("A", 2, 1.5s), ("B", 1, 2s)]
+  expect is_within(0.1, report_of(counter, id).by_chance, 0.26948)
+  expect is_within(0.1, report_of(counter, plain).by_chance, 0.45178)
 }

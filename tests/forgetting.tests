@@ -1,6 +1,6 @@
 // Which lines forgetting drops, and what it leaves alone.
 
-import ../coincidences { BadQuietTime, Counter, Report }
+import ../coincidences { BadQuietTime, Counter, OutOfOrder, Report, TooFarAhead }
 import ./helpers { both_ways, figures, hunch, is_within, play, positions, report_of, sources_of }
 import ./model { at }
 
@@ -122,4 +122,37 @@ test "a source can be quiet for all of time" {
   counter.declare_outage(at(0) + all_time)
   expect counter.forget_quiet_sources(all_time) == 0
   expect counter.forget_quiet_sources(all_time - 1us) == 1
+}
+
+test "a forgotten source stays forgotten when the pattern that kept it is removed" {
+  var counter = Counter()
+  dips = counter.add_by_source(["dip"], 0s)
+  id = counter.add_by_source(["dip", "alarm"], 600s)
+  play(edit counter, "dip@0/A dip@100/A door@5000")
+  expect counter.forget_quiet_sources(60s) == 1
+  expect figures(counter, dips) == "2 2.0000; A 2 2.0000" and sources_of(counter, id).is_empty()
+
+  expect counter.remove(dips)
+  play(edit counter, "alarm@5100/A")
+  expect figures(counter, id) == "0 0.0000; A 0 0.0000"
+}
+
+test "with a limit and a quiet time of zero, a line stays until the clock moves on" {
+  var counter = Counter()
+  id = counter.add_by_source(["dip", "alarm"], 0s)
+  play(edit counter, "dip@5/A dip@5/B")
+  expect counter.forget_quiet_sources(0s) == 0
+  play(edit counter, "alarm@5/A door@6")
+  expect counter.forget_quiet_sources(0s) == 1 and figures(counter, id) == "1 none; A 1 none"
+  line = report_of(counter, id).lines[0]
+  expect line.typical_duration == 0s and positions(line.recent) == [0, 2]
+}
+
+test "a refused event doesn't keep a line" {
+  var counter = Counter.with_longest_gap(3600s)
+  id = counter.add_by_source(["dip", "alarm"], 600s)
+  play(edit counter, "dip@0/A door@3000")
+  expect play(edit counter, "dip@10000/A") fails TooFarAhead { .. }
+  expect play(edit counter, "alarm@2999/A") fails OutOfOrder { .. }
+  expect counter.forget_quiet_sources(60s) == 1 and sources_of(counter, id).is_empty()
 }
