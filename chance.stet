@@ -20,7 +20,7 @@ pub fn has_estimate(step_count: Int, period: Duration, limit: Duration) -> Bool 
   period != 0s and (limit != 0s or step_count <= 1)
 }
 
-// `events` has the number of the period's events that are left for each step, as Repeats gives it.
+// `events` has the number of the period's events that are left for each step, as Kinds gives it.
 pub fn expected_count(events: [Int], period: Duration, limit: Duration) -> F64? {
   require not events.is_empty(), period >= 0s, limit >= 0s
   claim (result is none) == (period == 0s or (limit == 0s and events.size > 1))

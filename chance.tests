@@ -1,6 +1,6 @@
 import random
+import ./kinds { Kinds }
 import ./matcher { Matcher, Sighting }
-import ./repeats { Repeats }
 import ./tests/helpers { is_within }
 
 test "one step is expected as often as its kind came" {
@@ -104,7 +104,7 @@ fn estimate_over_count(word: Str, limit: Duration) -> F64 {
     matcher.see(kind, Sighting { position, time: now })
   }
 
-  events = Repeats(steps).events_left(steps.map(kind => seen[kind]))
+  events = Kinds(steps).events_left(steps.map(kind => seen[kind]))
   estimate = expected_count(events, now - Moment.epoch(), limit)
   (estimate else panic("time has passed")) / F64(matcher.count)
 }
@@ -129,7 +129,7 @@ test "the estimate is about double for twenty in a row, at worst" {
 // each step. The limit is this share of the period.
 fn estimate_over_truth(step_count: Int, share: F64) -> F64 {
   steps = List.filled_by(step_count, _ => copy "a")
-  events = Repeats(steps).events_left(List.filled(step_count, step_count))
+  events = Kinds(steps).events_left(List.filled(step_count, step_count))
   limit = Duration.from_float_seconds(1000.0 * share) else panic("it's finite")
 
   // This is the chance that so many random times lie within the limit of each other.

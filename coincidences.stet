@@ -7,9 +7,9 @@ must only panic explicitly
 
 import ./census { Census }
 import ./chance
+import ./kinds { Kinds }
 import ./matcher as matching { Matcher }
 import ./proofs/too_few
-import ./repeats { Repeats }
 import ./rules { Event, Outage, Pattern, clock_after, is_in_time_order, is_mean_time }
 import ./source_rules { has_sent, is_exact_total, is_stale, is_true_line, is_true_report }
 import ./sources { Sources }
@@ -650,7 +650,7 @@ fn Counter.describe(self, id: PatternId) -> Report {
   matcher = @matchers[id]
   proof matching.counts_the_most(matcher, @stream)
   proof matching.times_the_mean(matcher, @stream)
-  events = Repeats(matcher.steps).events_left(@census.events(id, matcher.steps))
+  events = Kinds(matcher.steps).events_left(@census.events(id, matcher.steps))
   proof too_few.too_few_leaves_none(matcher.pattern(), @stream, events)
   Report {
     id,

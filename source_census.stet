@@ -3,6 +3,7 @@
 // none of them.
 
 import ./coincidences { PatternId }
+import ./kinds { Kinds }
 
 // How many events of one kind a source has sent, and the time of the last.
 type Sent { count: Int, latest: Moment }
@@ -78,6 +79,10 @@ pub type SourceCensus { tallies: Map<Text, Tally> }
 // Whether a kind is being counted for a pattern.
 pub spec fn SourceCensus.has(self, id: PatternId, kind: Str) -> Bool {
   @tallies.get(kind) is some(tally) and tally.starts.has(id)
+}
+
+pub spec fn SourceCensus.has_all(self, id: PatternId, kinds: Kinds) -> Bool {
+  every kind in kinds.steps { @has(id, kind) }
 }
 
 // How many events of that kind a source has sent since the pattern's start for it.
@@ -156,25 +161,25 @@ pub spec fn SourceCensus.agrees_on_others(self, another: SourceCensus, id: Patte
 
 pub fn SourceCensus.new() -> SourceCensus { SourceCensus { tallies: Map() } }
 
-// This copies a tally for each of `kinds`, so list each just once.
-pub fn SourceCensus.add(edit self, id: PatternId, kinds: [Text]) {
+// The pattern starts from a copy of each of its kinds' tallies.
+pub fn SourceCensus.add(edit self, id: PatternId, kinds: Kinds) {
   claim @agrees_on_others(old self, id)
   claim every kind: Text {
-    kinds.has(kind) or @has(id, kind) == (old self).has(id, kind)
+    kinds.steps.has(kind) or @has(id, kind) == (old self).has(id, kind)
   }
 
-  claim every kind in kinds {
+  claim every kind in kinds.steps {
     @has(id, kind) and every source: Text { @sent(id, kind, source) == 0 }
   }
 
-  for done, kind in kinds {
+  for kind, _ in kinds.needed {
     invariant @agrees_on_others(old self, id)
     invariant every other: Text {
-      kinds.has(other) or @has(id, other) == (old self).has(id, other)
+      kinds.steps.has(other) or @has(id, other) == (old self).has(id, other)
     }
 
-    invariant every added in kinds[..done] {
-      @has(id, added) and every source: Text { @sent(id, added, source) == 0 }
+    invariant every added, _ in kinds.needed {
+      _rest.has(added) or (@has(id, added) and every source: Text { @sent(id, added, source) == 0 })
     }
 
     edit tally = @tallies.get_or_insert_by(kind, () => Tally {})
@@ -182,19 +187,21 @@ pub fn SourceCensus.add(edit self, id: PatternId, kinds: [Text]) {
   }
 }
 
-pub fn SourceCensus.remove(edit self, id: PatternId, steps: [Text]) {
+pub fn SourceCensus.remove(edit self, id: PatternId, kinds: Kinds) {
+  proved require @has_all(id, kinds)
   claim @agrees_on_others(old self, id)
   claim every kind: Text {
-    @has(id, kind) == ((old self).has(id, kind) and not steps.has(kind))
+    @has(id, kind) == ((old self).has(id, kind) and not kinds.steps.has(kind))
   }
 
-  for done, kind in steps {
+  for kind, _ in kinds.needed {
     invariant @agrees_on_others(old self, id)
     invariant every any_kind: Text {
-      @has(id, any_kind) == ((old self).has(id, any_kind) and not steps[..done].has(any_kind))
+      is_done = kinds.needed.has(any_kind) and not _rest.has(any_kind)
+      @has(id, any_kind) == ((old self).has(id, any_kind) and not is_done)
     }
 
-    edit tally = @tallies.get(kind) else continue  // An earlier step had the same kind.
+    edit tally = @tallies[kind]
     tally.starts.swap_remove(id)
     if tally.starts.is_empty() { @tallies.swap_remove(kind) }
   }
@@ -244,23 +251,31 @@ pub fn SourceCensus.count(self, id: PatternId, kind: Str, source: Str) -> Int {
 }
 
 // How many events of each step's kind a source has sent since the pattern's start for it.
-pub fn SourceCensus.events(self, id: PatternId, steps: [Text], source: Str) -> List<Int> {
-  proved require every kind in steps { @has(id, kind) }
-  claim result.size == steps.size
-  claim every step, kind in steps { result[step] == @sent(id, kind, source) }
+pub fn SourceCensus.events(self, id: PatternId, kinds: Kinds, source: Str) -> List<Int> {
+  proved require @has_all(id, kinds)
+  claim result.size == kinds.steps.size
+  claim every step, kind in kinds.steps { result[step] == @sent(id, kind, source) }
 
-  List.filled_by(steps.size, step => @count(id, steps[step], source))
+  List.filled_by(kinds.steps.size, step => @count(id, kinds.steps[step], source))
+}
+
+// Whether a source has sent one of the pattern's kinds since the pattern's start for it.
+pub fn SourceCensus.has_sender(self, id: PatternId, kinds: Kinds, source: Str) -> Bool {
+  proved require @has_all(id, kinds)
+  claim result == any kind in kinds.steps { @sent(id, kind, source) > 0 }
+
+  kinds.needed.any((kind, _) => @count(id, kind, source) > 0)
 }
 
 // The sources that have sent one of the pattern's kinds since its start for them.
-pub fn SourceCensus.senders(self, id: PatternId, kinds: [Text]) -> Set<Text> {
-  proved require every kind in kinds { @has(id, kind) }
+pub fn SourceCensus.senders(self, id: PatternId, kinds: Kinds) -> Set<Text> {
+  proved require @has_all(id, kinds)
   claim every source: Text {
-    result.has(source) == any kind in kinds { @sent(id, kind, source) > 0 }
+    result.has(source) == any kind in kinds.steps { @sent(id, kind, source) > 0 }
   }
 
   var senders = Set<Text>()
-  for kind in kinds {
+  for kind, _ in kinds.needed {
     tally = @tallies[kind]
     for source, _ in tally.events {
       if tally.since(id, source) > 0 { senders.add(source) }
@@ -319,15 +334,15 @@ pub spec fn lists(kinds_by_source: Map<Text, List<Text>>, source: Str, kind: Str
   kinds_by_source.get(source) is some(kinds) and kinds.has(kind)
 }
 
-// The patterns that name any of these kinds.
-pub fn SourceCensus.patterns_naming(self, kinds: [Text]) -> Set<PatternId> {
-  proved require every kind in kinds { @counts(kind) }
+// The patterns that name any of the kinds that a source has sent.
+pub fn SourceCensus.patterns_naming(self, sent_kinds: [Text]) -> Set<PatternId> {
+  proved require every kind in sent_kinds { @counts(kind) }
   claim every id: PatternId {
-    result.has(id) == any kind in kinds { @has(id, kind) }
+    result.has(id) == any kind in sent_kinds { @has(id, kind) }
   }
 
   var ids = Set<PatternId>()
-  for kind in kinds {
+  for kind in sent_kinds {
     for id, _ in @tallies[kind].starts { ids.add(id) }
   }
 
@@ -335,24 +350,29 @@ pub fn SourceCensus.patterns_naming(self, kinds: [Text]) -> Set<PatternId> {
 }
 
 // Has a pattern count a source's events from zero again.
-pub fn SourceCensus.restart(edit self, id: PatternId, kinds: [Text], source: Str) {
-  proved require every kind in kinds { @has(id, kind) }
-  claim @has_restarted(old self, id, kinds, source)
+pub fn SourceCensus.restart(edit self, id: PatternId, kinds: Kinds, source: Str) {
+  proved require @has_all(id, kinds)
+  claim @has_restarted(old self, id, kinds.steps, source)
 
-  for done, kind in kinds {
-    invariant @has_restarted(old self, id, kinds[..done], source)
+  spec var done: [Text] = []
+  for kind, _ in kinds.needed {
+    invariant @has_restarted(old self, id, done, source)
+    invariant every any_kind: Text {
+      done.has(any_kind) == (kinds.needed.has(any_kind) and not _rest.has(any_kind))
+    }
 
+    spec done = done + [kind]
     edit tally = @tallies[kind]
     if tally.events.get(source) is some(sent) { tally.starts[id][source] = sent }
   }
 }
 
 // Takes a source out of each of these kinds' tallies in which no pattern counts its events.
-pub fn SourceCensus.release(edit self, source: Str, kinds: [Text]) {
-  proved require every kind in kinds { @counts(kind) }
+pub fn SourceCensus.release(edit self, source: Str, sent_kinds: [Text]) {
+  proved require every kind in sent_kinds { @counts(kind) }
   claim @agrees(old self)
 
-  for kind in kinds {
+  for kind in sent_kinds {
     invariant @agrees(old self)
 
     @tallies[kind].release(source)

@@ -122,7 +122,7 @@ pub spec fn is_true_report(
   period: Duration,
 ) -> Bool {
   report.is_by_source
-    and report.steps == split.steps
+    and report.steps == split.kinds.steps
     and report.limit == split.limit
     and is_exact_total(report.count, split, stream)
     and are_true_lines(report.lines, split, stream, period)

@@ -31,23 +31,24 @@ pub type Sources {
 }
   claim every id: PatternId {
     every kind: Text {
-      @starters.has(kind, id) == (@splits.get(id) is some(split) and split.steps[0] == kind)
+      @starters.has(kind, id) == (@splits.get(id) is some(split) and split.kinds.steps[0] == kind)
     }
   }
   // A source's waitlist has exactly the patterns whose matchers for it are waiting for each kind.
   claim are_listed(@waitlists, @splits)
-  claim every id, split in @splits {
-    every kind in split.steps { @census.has(id, kind) }
-  }
+  claim every id, split in @splits { @census.has_all(id, split.kinds) }
   claim every id: PatternId {
     every kind: Text {
-      if @census.has(id, kind) { @splits.get(id) is some(split) and split.steps.has(kind) }
+      if @census.has(id, kind) {
+        @splits.get(id) is some(split) and split.kinds.steps.has(kind)
+      }
     }
   }
 
 // Whether a pattern starts with this kind, or the source has a partial match that's waiting for it.
 pub spec fn Sources.may_wake(self, id: PatternId, source: Str, kind: Str) -> Bool {
-  @splits.get(id) is some(split) and (split.steps[0] == kind or split.is_waiting_for(source, kind))
+  @splits.get(id) is some(split)
+    and (split.kinds.steps[0] == kind or split.is_waiting_for(source, kind))
 }
 
 // Whether what's kept for each pattern is true of the stream.
@@ -71,12 +72,12 @@ pub fn Sources.new() -> Sources {
 pub fn Sources.add(edit self, id: PatternId, take split: Split) {
   proved require not @splits.has(id) and split.matchers.is_empty()
   claim @agrees_on_others(old self, id) and identical(@splits.get(id), some(old split))
-  claim every kind in (old split).steps {
+  claim every kind in (old split).kinds.steps {
     every source: Text { @census.sent(id, kind, source) == 0 }
   }
 
-  @starters.add(split.steps[0], id)
-  @census.add(id, split.repeats.kinds)
+  @starters.add(split.kinds.steps[0], id)
+  @census.add(id, split.kinds)
   @splits[id] = split
 }
 
@@ -87,8 +88,8 @@ pub fn Sources.remove(edit self, id: PatternId) -> Bool {
   claim @agrees_on_others(old self, id)
 
   split = @splits.swap_remove(id) else return false
-  @starters.forget(split.steps, id)
-  @census.remove(id, split.steps)
+  @starters.forget(split.kinds.steps, id)
+  @census.remove(id, split.kinds)
   @most_waitlists = max(@most_waitlists, @waitlists.size)
   for source, _ in split.matchers {
     invariant every other: PatternId {
@@ -101,8 +102,8 @@ pub fn Sources.remove(edit self, id: PatternId) -> Bool {
       }
     }
 
-    prove is_listed(old @waitlists, source, split.steps[0], id)
-    unlist(edit @waitlists, source, split.steps, id)
+    prove is_listed(old @waitlists, source, split.kinds.steps[0], id)
+    unlist(edit @waitlists, source, split.kinds.steps, id)
   }
 
   // A map keeps the room of the entries that it has lost.
@@ -176,7 +177,7 @@ fn Sources.admit(edit self, source: Str, kind: Str) {
   claim every id: PatternId { @splits.has(id) == (old @splits).has(id) }
   claim every id, split in @splits {
     split.may_have_admitted((old @splits)[id], source)
-      and (split.steps[0] != kind or split.matchers.has(source))
+      and (split.kinds.steps[0] != kind or split.matchers.has(source))
   }
 
   starting = @starters.waiting_for(kind)
@@ -247,7 +248,7 @@ pub fn Sources.forget_quiet(
 
   // Without this step, the proof needs the longer search.
   prove every _, split in @splits {
-    every kind in split.steps {
+    every kind in split.kinds.steps {
       every source: Text {
         if split.pattern().for_line(source).arrivals(stream, kind) > 0 {
           source_census.lists(kinds_by_source, source, kind)
@@ -295,7 +296,7 @@ fn Sources.judge(
   proved require @is_sound(stream, clock)
   proved require every kind in kinds { @census.counts(kind) }
   proved require every _, split in @splits {
-    every kind in split.steps {
+    every kind in split.kinds.steps {
       if split.pattern().for_line(source).arrivals(stream, kind) > 0 { kinds.has(kind) }
     }
   }
@@ -345,9 +346,10 @@ fn Sources.came_to_nothing(
   claim result == is_stale(@splits[id].pattern(), source, stream, quiet_time, clock)
 
   split = @splits[id]
-  times = split.repeats.kinds.map(kind => @census.last_sent(id, kind, source))
+  kinds = split.kinds.needed.keys()
+  times = kinds.map(kind => @census.last_sent(id, kind, source))
   spec line = split.pattern().for_line(source)
-  prove every index, kind in split.repeats.kinds {
+  prove every index, kind in kinds {
     times[index] == last_arrival(line, stream, kind)
       and (times[index] is none) == (line.arrivals(stream, kind) == 0)
       and line.is_quiet(stream, kind, quiet_time, clock)
@@ -357,24 +359,25 @@ fn Sources.came_to_nothing(
   }
 
   // A match that's still in time could yet finish, and the count would fall short without it.
-  proof forgetting.last_arrival_decides(line, stream, split.steps[0], split.limit, clock)
-  if @census.last_sent(id, split.steps[0], source) is some(start) and clock - start <= split.limit {
+  proof forgetting.last_arrival_decides(line, stream, split.kinds.steps[0], split.limit, clock)
+  if @census.last_sent(id, split.kinds.steps[0], source) is some(start)
+      and clock - start <= split.limit {
     return false
   }
 
   latest = times.filter_map(time => time).max() else {
     // Without this step, the proof needs the longer search.
-    prove every kind in split.steps { line.arrivals(stream, kind) == 0 }
+    prove every kind in split.kinds.steps { line.arrivals(stream, kind) == 0 }
     return false
   }
 
   prove (clock - latest > quiet_time)
-    == every kind in split.repeats.kinds { line.is_quiet(stream, kind, quiet_time, clock) }
+    == every kind in kinds { line.is_quiet(stream, kind, quiet_time, clock) }
 
   // Without these steps, the proof needs the longer search.
   prove (clock - latest > quiet_time)
-    == every kind in split.steps { line.is_quiet(stream, kind, quiet_time, clock) }
-  prove any kind in split.steps { line.arrivals(stream, kind) > 0 }
+    == every kind in split.kinds.steps { line.is_quiet(stream, kind, quiet_time, clock) }
+  prove any kind in split.kinds.steps { line.arrivals(stream, kind) > 0 }
   clock - latest > quiet_time and @has_too_few(id, source, stream)
 }
 
@@ -385,12 +388,12 @@ fn Sources.drop_line(edit self, id: PatternId, source: Str, stream: ProofOnly<Li
 
   edit split = @splits[id]
   if split.matchers.has(source) {
-    prove is_listed(@waitlists, source, split.steps[0], id)
-    unlist(edit @waitlists, source, split.steps, id)
+    prove is_listed(@waitlists, source, split.kinds.steps[0], id)
+    unlist(edit @waitlists, source, split.kinds.steps, id)
   }
 
   split.forget(source, proof_only(stream.size))
-  @census.restart(id, split.repeats.kinds, source)
+  @census.restart(id, split.kinds, source)
 }
 
 // A map keeps the room of the entries that it has lost.
@@ -422,7 +425,7 @@ pub fn Sources.report(
   split = @splits[id]
   lines = @lines(id, period, stream)
   latest = counted_last(lines)
-  has_baseline = chance.has_estimate(split.steps.size, period, split.limit)
+  has_baseline = chance.has_estimate(split.kinds.steps.size, period, split.limit)
   proof splitting.keeps_true_totals(split, stream)
   proof splitting.totals_the_most(split, stream)
   proof lines_add_up(lines, split, stream, period)
@@ -431,7 +434,7 @@ pub fn Sources.report(
   prove split.count == lines.sum(line => line.count)
   Report {
     id,
-    steps: split.steps,
+    steps: split.kinds.steps,
     limit: split.limit,
     count: split.count,
     typical_duration: split.mean_duration(),
@@ -470,7 +473,7 @@ fn Sources.lines(
   proved require @splits.has(id) and period >= 0s and @tracks(stream) and is_in_time_order(stream)
   claim are_true_lines(result, @splits[id], stream, period)
 
-  senders = @census.senders(id, @splits[id].repeats.kinds).into_list()
+  senders = @census.senders(id, @splits[id].kinds).into_list()
   var lines = List<Line>(), estimates = Estimates(period, @splits[id].limit)
   for done, source in senders {
     invariant estimates.period == period and estimates.limit == @splits[id].limit
@@ -504,7 +507,7 @@ pub fn Sources.line(
     line.source == source and is_true_line(line, @splits[id], stream, period)
   }
 
-  if not @census.events(id, @splits[id].steps, source).any(count => count > 0) { return none }
+  if not @census.has_sender(id, @splits[id].kinds, source) { return none }
   var estimates = Estimates(period, @splits[id].limit)
   @line_of(id, source, edit estimates, stream)
 }
@@ -549,7 +552,7 @@ fn Sources.baseline_of(
 
   // Only a source that has sent an event for each step costs any time or memory for each step.
   split = @splits[id]
-  spec events = split.repeats.events_left(@census.events(id, split.steps, source))
+  spec events = split.kinds.events_left(@census.events(id, split.kinds, source))
   proof too_few.too_few_leaves_none(line, stream, events)
   if @has_too_few(id, source, stream) {
     prove is_estimate(
@@ -558,14 +561,14 @@ fn Sources.baseline_of(
       stream,
       estimates.period,
     )
-    return if chance.has_estimate(split.steps.size, estimates.period, split.limit) {
+    return if chance.has_estimate(split.kinds.steps.size, estimates.period, split.limit) {
       0.0
     } else {
       none
     }
   }
 
-  estimates.get(split.repeats.events_left(@census.events(id, split.steps, source)))
+  estimates.get(split.kinds.events_left(@census.events(id, split.kinds, source)))
 }
 
 // Whether a source's line has fewer events of some kind than the pattern has steps of that kind.
@@ -573,5 +576,5 @@ fn Sources.has_too_few(self, id: PatternId, source: Str, stream: ProofOnly<List<
   proved require @splits.has(id) and @tracks(stream)
   claim result == @splits[id].pattern().for_line(source).has_too_few(stream)
 
-  @splits[id].repeats.needed.any((kind, needed) => @census.count(id, kind, source) < needed)
+  @splits[id].kinds.needed.any((kind, needed) => @census.count(id, kind, source) < needed)
 }

@@ -3,16 +3,15 @@
 part proofs/split
 
 import ./coincidences { PatternId }
+import ./kinds { Kinds }
 import ./matcher as matching { Matcher, Sighting }
 import ./proofs/forgetting { expired_before, none_starts_before }
-import ./repeats { Repeats }
 import ./rules { Event, Forgetting, Pattern, is_in_time_order, one_more_event, total_time }
 import ./source_rules { is_exact_total, is_stale }
 import ./waitlist { Waitlist, agree_on_others, lists, wake }
 
 pub type Split {
-  pub readonly steps: List<Text>,
-  pub readonly repeats: Repeats,
+  pub readonly kinds: Kinds,
   pub readonly limit: Duration,
   // How things stood when the pattern was added: the next position, the clock, and how long the log
   // had been on.
@@ -26,13 +25,13 @@ pub type Split {
   // Only the claims read this, so a source that's forgotten takes no memory.
   forgettings: ProofOnly<List<Forgetting>> = proof_only([]),
 }
-  claim @steps.size >= 1 and @limit >= 0s and @repeats.steps == @steps
+  claim @kinds.steps.size >= 1 and @limit >= 0s
   claim every source, matcher in @matchers { matcher.pattern() == @pattern().for_line(source) }
   claim @count == @matchers.values().sum(matcher => matcher.count)
 
 pub spec fn Split.pattern(self) -> Pattern {
   Pattern {
-    steps: @steps,
+    steps: @kinds.steps,
     limit: @limit,
     from: @from,
     added_at: @added_at,
@@ -60,8 +59,7 @@ pub fn Split.new(
 ) -> Split {
   require not steps.is_empty(), limit >= 0s
 
-  repeats = Repeats(steps)
-  Split { steps, repeats, limit, from, added_at, prior_uptime, matchers: Map() }
+  Split { kinds: Kinds(steps), limit, from, added_at, prior_uptime, matchers: Map() }
 }
 
 // Gives a source its matcher.
@@ -71,7 +69,7 @@ pub fn Split.admit(edit self, source: Str) {
   claim @matchers.get(source) is some(matcher) and matcher.is_new()
 
   spec from = @pattern().for_line(source).from
-  @matchers[source] = Matcher(@steps, @limit, proof_only(from), @added_at, source)
+  @matchers[source] = Matcher(@kinds.steps, @limit, proof_only(from), @added_at, source)
 }
 
 // Drops a source's matcher, if it has one. `position` is the next event's.

@@ -55,15 +55,15 @@ pub fn Waitlist.remove(edit self, kind: Str, id: PatternId) {
 }
 
 // Removes a pattern that won't be back, and frees the sets that this leaves empty.
-pub fn Waitlist.forget(edit self, kinds: [Text], id: PatternId) {
+pub fn Waitlist.forget(edit self, steps: [Text], id: PatternId) {
   claim every any_kind: Text {
     every any_id: PatternId {
       @has(any_kind, any_id)
-        == ((old self).has(any_kind, any_id) and not (kinds.has(any_kind) and any_id == id))
+        == ((old self).has(any_kind, any_id) and not (steps.has(any_kind) and any_id == id))
     }
   }
 
-  for kind in kinds {
+  for kind in steps {
     @remove(kind, id)
     if @by_kind.get(kind) is some(waiting) and waiting.is_empty() { @by_kind.swap_remove(kind) }
   }

@@ -81,7 +81,7 @@ pub proof fn adds_on_track(
   require next.agrees_on_others(sources, id), next.splits.has(id)
   require next.splits[id].matchers.is_empty(), next.splits[id].pattern().forgettings.size == 0
   require next.splits[id].pattern().from == stream.size
-  require every kind in next.splits[id].steps {
+  require every kind in next.splits[id].kinds.steps {
     every source: Text { next.census.sent(id, kind, source) == 0 }
   }
 
@@ -174,7 +174,7 @@ spec fn Sources.has_dropped(
   @splits.has(id)
     and before.splits.has(id)
     and @splits[id].has_dropped(before.splits[id], source, position)
-    and @census.has_restarted(before.census, id, @splits[id].steps, source)
+    and @census.has_restarted(before.census, id, @splits[id].kinds.steps, source)
     and every other: PatternId {
       other == id or identical(@splits.get(other), before.splits.get(other))
     }

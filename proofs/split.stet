@@ -14,7 +14,7 @@ spec fn Split.tracks_source(self, source: Str, stream: [Event]) -> Bool {
     and if @matchers.get(source) is some(matcher) {
       matcher.tracks(stream)
     } else {
-      line.arrivals(stream, @steps[0]) == 0
+      line.arrivals(stream, @kinds.steps[0]) == 0
     }
 }
 
@@ -165,7 +165,7 @@ pub proof fn stays_on_track(
   require split.forgot_only_expired(stream, sighting.time)
   require if longer[stream.size].source is some(source) {
     split.leads_to(next, source, kind, sighting)
-      and (split.steps[0] != kind or split.matchers.has(source))
+      and (split.kinds.steps[0] != kind or split.matchers.has(source))
   } else {
     identical(next, split)
   }
@@ -210,11 +210,11 @@ pub proof fn counts_the_most(split: Split, source: Str, stream: [Event]) {
   claim pattern.are_the_most(stream, split.counted(source))
   claim pattern.are_prompt(stream, split.counted(source))
   claim if split.matchers.get(source) is some(matcher) { matcher.tracks(stream) }
-  claim split.counted(source).size == 0 or line.arrivals(stream, split.steps[0]) > 0
+  claim split.counted(source).size == 0 or line.arrivals(stream, split.kinds.steps[0]) > 0
 
   prove split.tracks_source(source, stream)
   if split.matchers.get(source) is some(matcher) { matching.counts_the_most(matcher, stream) }
-  if line.arrivals(stream, split.steps[0]) == 0 { matching.has_no_occurrence(line, stream) }
+  if line.arrivals(stream, split.kinds.steps[0]) == 0 { matching.has_no_occurrence(line, stream) }
   forgetting.later_start_loses_nothing(pattern, line, stream, split.counted(source))
 }
 
