@@ -242,6 +242,18 @@ pub fn SourceCensus.last_sent(self, id: PatternId, kind: Str, source: Str) -> Mo
   }
 }
 
+// When a source last sent any of the pattern's kinds, or none if it has counted no such event.
+pub fn SourceCensus.last_sent_any(self, id: PatternId, kinds: Kinds, source: Str) -> Moment? {
+  claim if result is some(latest) {
+    (any kind in kinds.steps { @last(id, kind, source) == latest })
+      and every kind in kinds.steps { (@last(id, kind, source) else latest) <= latest }
+  } else {
+    every kind in kinds.steps { @last(id, kind, source) is none }
+  }
+
+  kinds.needed.filter_map((kind, _) => @last_sent(id, kind, source)).max()
+}
+
 // How many events of a kind a source has sent since the pattern's start for it.
 pub fn SourceCensus.count(self, id: PatternId, kind: Str, source: Str) -> Int {
   proved require @has(id, kind)

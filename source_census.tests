@@ -41,6 +41,11 @@ test "each pattern has the time of a source's last event of a kind, if that came
   expect census.last_sent(early, "a", "X") == at(2) and census.last_sent(early, "b", "X") is none
   expect census.last_sent(late, "a", "Y") == at(3) and census.last_sent(late, "a", "X") is none
   expect census.last_sent(late, each("b", ""), "X") is none
+
+  census.record("X", "b", at(4))
+  expect census.last_sent_any(early, Kinds(["a", "b"]), "X") == at(4)
+  expect census.last_sent_any(early, Kinds(["a", "b"]), "Y") == at(3)
+  expect census.last_sent_any(late, Kinds(["a"]), "X") is none
 }
 
 test "a source starts again for one pattern alone, and is released once no pattern counts it" {

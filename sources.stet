@@ -1,6 +1,6 @@
 // Keeps the patterns by source, and shows each event to those that its source has waiting.
 
-part proofs/sources
+part source_forgetting, proofs/sources
 
 import ./chance { Estimates }
 import ./coincidences { Line, PatternId, Report }
@@ -223,193 +223,6 @@ fn Sources.show(edit self, source: Str, kind: Str, sighting: Sighting) {
 
     @splits[id].see(source, edit waitlist, id, kind, sighting)
   }
-}
-
-// Drops each line that came to nothing, and returns how many there were.
-pub fn Sources.forget_quiet(
-  edit self,
-  quiet_time: Duration,
-  clock: Moment,
-  stream: ProofOnly<List<Event>>,
-) -> Int {
-  proved require @is_sound(stream, clock)
-  claim @is_sound(stream, clock) and @is_like(old self)
-  claim every id, split in @splits {
-    every source: Text {
-      split.has_judged((old @splits)[id], source, stream, quiet_time, clock)
-    }
-  }
-
-  // Each source is released before the next is judged. Going pattern by pattern would first give
-  // each pattern its own start for every source, which can take far more memory than the call
-  // frees.
-  var dropped = 0
-  kinds_by_source = @census.kinds_by_source()
-
-  // Without this step, the proof needs the longer search.
-  prove every _, split in @splits {
-    every kind in split.kinds.steps {
-      every source: Text {
-        if split.pattern().for_line(source).arrivals(stream, kind) > 0 {
-          source_census.lists(kinds_by_source, source, kind)
-        }
-      }
-    }
-  }
-
-  for source, kinds in kinds_by_source {
-    invariant @is_sound(stream, clock) and @is_like(old self)
-    invariant every id, split in @splits {
-      every any_source: Text {
-        if _rest.has(any_source) {
-          split.has_kept((old @splits)[id], any_source)
-        } else {
-          split.has_judged((old @splits)[id], any_source, stream, quiet_time, clock)
-        }
-      }
-    }
-
-    // Without this step, the proof needs the longer search.
-    prove every id, split in @splits {
-      split.pattern().for_line(source) == (old @splits)[id].pattern().for_line(source)
-    }
-
-    @judge(source, kinds, quiet_time, clock, edit dropped, stream)
-  }
-
-  spec judged = self
-  @shrink_to_fit()
-  proof agrees_soundly(judged, self, stream, clock)
-  dropped
-}
-
-// Does that for one source. `kinds` are those whose tallies have it.
-fn Sources.judge(
-  edit self,
-  source: Str,
-  kinds: [Text],
-  quiet_time: Duration,
-  clock: Moment,
-  edit dropped: Int,
-  stream: ProofOnly<List<Event>>,
-) {
-  proved require @is_sound(stream, clock)
-  proved require every kind in kinds { @census.counts(kind) }
-  proved require every _, split in @splits {
-    every kind in split.kinds.steps {
-      if split.pattern().for_line(source).arrivals(stream, kind) > 0 { kinds.has(kind) }
-    }
-  }
-
-  claim @is_sound(stream, clock) and @is_like(old self)
-  claim every id, split in @splits {
-    split.has_judged((old @splits)[id], source, stream, quiet_time, clock)
-      and every other: Text { other == source or split.has_kept((old @splits)[id], other) }
-  }
-
-  ids = @census.patterns_naming(kinds)
-  for id in ids {
-    invariant @is_sound(stream, clock) and @is_like(old self)
-    invariant every any_id, split in @splits {
-      before = (old @splits)[any_id]
-      if not _rest.has(any_id) and is_stale(before.pattern(), source, stream, quiet_time, clock) {
-        split.has_dropped(before, source, stream.size)
-      } else {
-        identical(split, before)
-      }
-    }
-
-    if @came_to_nothing(id, source, quiet_time, clock, stream) {
-      spec before = self
-      proof splitting.stale_line_has_no_count(@splits[id], source, stream, quiet_time, clock)
-      @drop_line(id, source, stream)
-      proof drops_soundly(before, self, id, source, stream, quiet_time, clock)
-      dropped += 1
-    }
-  }
-
-  spec judged = self
-  @census.release(source, kinds)
-  proof agrees_soundly(judged, self, stream, clock)
-}
-
-// Whether a source has a line that has too few events for an occurrence, and has gone quiet.
-fn Sources.came_to_nothing(
-  self,
-  id: PatternId,
-  source: Str,
-  quiet_time: Duration,
-  clock: Moment,
-  stream: ProofOnly<List<Event>>,
-) -> Bool {
-  proved require @splits.has(id) and @tracks(stream) and is_in_time_order(stream)
-  claim result == is_stale(@splits[id].pattern(), source, stream, quiet_time, clock)
-
-  split = @splits[id]
-  kinds = split.kinds.needed.keys()
-  times = kinds.map(kind => @census.last_sent(id, kind, source))
-  spec line = split.pattern().for_line(source)
-  prove every index, kind in kinds {
-    times[index] == last_arrival(line, stream, kind)
-      and (times[index] is none) == (line.arrivals(stream, kind) == 0)
-      and line.is_quiet(stream, kind, quiet_time, clock)
-        == if times[index] is some(time) { clock - time > quiet_time } else { true }
-  } by {
-    forgetting.last_arrival_decides(line, stream, kind, quiet_time, clock)
-  }
-
-  // A match that's still in time could yet finish, and the count would fall short without it.
-  proof forgetting.last_arrival_decides(line, stream, split.kinds.steps[0], split.limit, clock)
-  if @census.last_sent(id, split.kinds.steps[0], source) is some(start)
-      and clock - start <= split.limit {
-    return false
-  }
-
-  latest = times.filter_map(time => time).max() else {
-    // Without this step, the proof needs the longer search.
-    prove every kind in split.kinds.steps { line.arrivals(stream, kind) == 0 }
-    return false
-  }
-
-  prove (clock - latest > quiet_time)
-    == every kind in kinds { line.is_quiet(stream, kind, quiet_time, clock) }
-
-  // Without these steps, the proof needs the longer search.
-  prove (clock - latest > quiet_time)
-    == every kind in split.kinds.steps { line.is_quiet(stream, kind, quiet_time, clock) }
-  prove any kind in split.kinds.steps { line.arrivals(stream, kind) > 0 }
-  clock - latest > quiet_time and @has_too_few(id, source, stream)
-}
-
-fn Sources.drop_line(edit self, id: PatternId, source: Str, stream: ProofOnly<List<Event>>) {
-  proved require @splits.has(id) and stream.size <= Int.max_value()
-  proved require if @splits[id].matchers.get(source) is some(matcher) { matcher.count == 0 }
-  claim @has_dropped(old self, id, source, stream.size)
-
-  edit split = @splits[id]
-  if split.matchers.has(source) {
-    prove is_listed(@waitlists, source, split.kinds.steps[0], id)
-    unlist(edit @waitlists, source, split.kinds.steps, id)
-  }
-
-  split.forget(source, proof_only(stream.size))
-  @census.restart(id, split.kinds, source)
-}
-
-// A map keeps the room of the entries that it has lost.
-fn Sources.shrink_to_fit(edit self) {
-  claim @agrees(old self)
-
-  for _, edit split in @splits {
-    invariant every id: PatternId { @splits.has(id) == (old @splits).has(id) }
-    invariant every id, any_split in @splits { any_split.agrees((old @splits)[id]) }
-
-    split.shrink_to_fit()
-  }
-
-  @waitlists.shrink_to_fit()
-  @most_waitlists = 0
-  @census.shrink_to_fit()
 }
 
 // `period` is how long the log has been on since the pattern was added.

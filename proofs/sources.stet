@@ -128,6 +128,29 @@ pub proof fn stay_expired(sources: Sources, stream: [Event], clock: Moment?, lat
   claim sources.forgot_only_expired(stream, later)
 }
 
+// The time of a line's last event of a kind says whether it has any, and whether they're all old.
+proof fn tallies_tell_quiet(
+  sources: Sources,
+  id: PatternId,
+  source: Str,
+  stream: [Event],
+  age: Duration,
+  clock: Moment,
+) {
+  spec line = sources.splits[id].pattern().for_line(source)
+
+  require sources.splits.has(id), sources.tracks(stream), is_in_time_order(stream)
+
+  claim every kind in line.steps {
+    last = sources.census.last(id, kind, source)
+    (last is none) == (line.arrivals(stream, kind) == 0)
+      and line.is_quiet(stream, kind, age, clock)
+        == if last is some(time) { clock - time > age } else { true }
+  } by {
+    forgetting.last_arrival_decides(line, stream, kind, age, clock)
+  }
+}
+
 // All that forgetting relies on, and keeps true.
 pub spec fn Sources.is_sound(self, stream: [Event], clock: Moment) -> Bool {
   opaque
