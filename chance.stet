@@ -41,22 +41,31 @@ pub fn expected_count(events: [Int], period: Duration, limit: Duration) -> F64? 
   if coarse == 0.0 { 0.0 } else { fine * (fine / coarse) }
 }
 
-// Gives `expected_count` for one period and limit. That takes time with the square of the number of
-// steps, so it's worked out just once for the same numbers of events.
+// Gives `expected_count` for one pattern and period. That takes time with the square of the number
+// of steps, so it's worked out just once for the same numbers of events.
 pub type Estimates {
+  pub readonly step_count: Int,
   pub readonly period: Duration,
   pub readonly limit: Duration,
+  // The estimate if some step has no event left, whatever the others have.
+  pub readonly with_too_few: F64?,
   known: Map<List<Int>, F64?>,
 }
-  claim @period >= 0s and @limit >= 0s
+  claim @step_count >= 1 and @period >= 0s and @limit >= 0s
+  claim every events: List<Int> {
+    if events.size == @step_count and events.has(0) {
+      identical(@with_too_few, expected_count(events, @period, @limit))
+    }
+  }
   claim every events, count in @known {
     not events.is_empty() and identical(count, expected_count(events, @period, @limit))
   }
 
-pub fn Estimates.new(period: Duration, limit: Duration) -> Estimates {
-  require period >= 0s, limit >= 0s
+pub fn Estimates.new(step_count: Size, period: Duration, limit: Duration) -> Estimates {
+  require step_count >= 1, period >= 0s, limit >= 0s
 
-  Estimates { period, limit, known: Map() }
+  with_too_few = expected_count(List.filled(step_count, 0), period, limit)
+  Estimates { step_count, period, limit, with_too_few, known: Map() }
 }
 
 pub fn Estimates.get(edit self, events: [Int]) -> F64? {

@@ -15,6 +15,12 @@ test "there's no estimate for a single instant" {
   expect expected_count([9, 9], 0s, 1m) is none and expected_count([9, 9], 1h, 0s) is none
 }
 
+test "too few events have one estimate, whichever step has none" {
+  (period, limit) = (each(0s, 1h), each(0s, 1m))
+  events: List<Int> = each([0], [0, 9], [9, 0, 9])
+  expect Estimates(events.size, period, limit).with_too_few == expected_count(events, period, limit)
+}
+
 test "a short limit gives the product of the rates" {
   expect is_within(1.0, expected_count([10, 20, 30], 1000s, 10ms), 6000.0 * 1e-5 * 1e-5 / 2.0)
 }
