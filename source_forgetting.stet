@@ -177,8 +177,8 @@ fn Sources.drop_line(edit self, id: PatternId, source: Str, stream: ProofOnly<Li
 
   edit split = @splits[id]
   if split.matchers.has(source) {
-    prove is_listed(@waitlists, source, split.kinds.steps[0], id)
-    unlist(edit @waitlists, source, split.kinds.steps, id)
+    prove @waitlists.has(source, split.kinds.steps[0], id)
+    @waitlists.forget(source, split.kinds.steps, id)
   }
 
   split.forget(source, proof_only(stream.size))
@@ -197,6 +197,5 @@ fn Sources.shrink_to_fit(edit self) {
   }
 
   @waitlists.shrink_to_fit()
-  @most_waitlists = 0
   @census.shrink_to_fit()
 }

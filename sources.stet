@@ -13,21 +13,15 @@ import ./source_census { SourceCensus }
 import ./source_rules {
   are_true_lines, has_sent, is_estimate, is_stale, is_true_line, is_true_report,
 }
+import ./source_waitlists { SourceWaitlists }
 import ./split as splitting { Split }
 import ./waitlist { Waitlist, wake }
-
-// Shrinking the waitlists visits every source. So a removal does it only if there are fewer than
-// this many left for each that has gone, and then it takes no longer than freeing those did.
-const most_left_to_shrink = 32
 
 pub type Sources {
   pub readonly splits: Map<PatternId, Split>,
   // Each pattern is under its first step's kind, which it waits for from any source.
   starters: Waitlist,
-  // A source has one while some pattern has a matcher for it.
-  waitlists: Map<Text, Waitlist>,
-  // The most of those that a removal has found since they were last shrunk.
-  most_waitlists: Size = 0,
+  waitlists: SourceWaitlists,
   census: SourceCensus,
 }
   claim every id: PatternId {
@@ -67,7 +61,12 @@ pub spec fn Sources.forgot_only_expired(self, stream: [Event], clock: Moment?) -
 pub fn Sources.new() -> Sources {
   claim result.splits.size == 0
 
-  Sources { splits: Map(), starters: Waitlist(), waitlists: Map(), census: SourceCensus() }
+  Sources {
+    splits: Map(),
+    starters: Waitlist(),
+    waitlists: SourceWaitlists(),
+    census: SourceCensus(),
+  }
 }
 
 pub fn Sources.add(edit self, id: PatternId, take split: Split) {
@@ -91,46 +90,23 @@ pub fn Sources.remove(edit self, id: PatternId) -> Bool {
   split = @splits.swap_remove(id) else return false
   @starters.forget(split.kinds.steps, id)
   @census.remove(id, split.kinds)
-  @most_waitlists = max(@most_waitlists, @waitlists.size)
   for source, _ in split.matchers {
     invariant every other: PatternId {
       every any_source: Text {
         every kind: Text {
-          is_listed(@waitlists, any_source, kind, other)
-            == (is_listed(old @waitlists, any_source, kind, other)
+          @waitlists.has(any_source, kind, other)
+            == ((old @waitlists).has(any_source, kind, other)
               and (other != id or _rest.has(any_source)))
         }
       }
     }
 
-    prove is_listed(old @waitlists, source, split.kinds.steps[0], id)
-    unlist(edit @waitlists, source, split.kinds.steps, id)
+    prove (old @waitlists).has(source, split.kinds.steps[0], id)
+    @waitlists.forget(source, split.kinds.steps, id)
   }
 
-  // A map keeps the room of the entries that it has lost.
-  if @waitlists.size < (@most_waitlists - @waitlists.size) * most_left_to_shrink {
-    @waitlists.shrink_to_fit()
-    @most_waitlists = 0
-  }
-
+  @waitlists.shrink_if_worthwhile()
   true
-}
-
-// Takes a pattern off a source's waitlist, and frees that if it's left empty.
-fn unlist(edit waitlists: Map<Text, Waitlist>, source: Str, steps: [Text], id: PatternId) {
-  proved require waitlists.has(source)
-  claim every any_id: PatternId {
-    every any_source: Text {
-      every kind: Text {
-        is_listed(waitlists, any_source, kind, any_id)
-          == (is_listed(old waitlists, any_source, kind, any_id)
-            and not (any_id == id and any_source == source and steps.has(kind)))
-      }
-    }
-  }
-
-  waitlists[source].forget(steps, id)
-  if waitlists[source].is_empty() { waitlists.swap_remove(source) }
 }
 
 // Takes the next event, if that has a source. `stream` is all the events before it.
@@ -193,7 +169,7 @@ fn Sources.admit(edit self, source: Str, kind: Str) {
 
     if @splits[id].matchers.has(source) { continue }
     @splits[id].admit(source)
-    @waitlists.get_or_insert_by(source, () => Waitlist()).add(kind, id)
+    @waitlists.add(source, kind, id)
   }
 }
 

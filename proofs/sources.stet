@@ -2,19 +2,15 @@
 
 part of sources
 
-spec fn is_listed(waitlists: Map<Text, Waitlist>, source: Str, kind: Str, id: PatternId) -> Bool {
-  waitlists.get(source) is some(waitlist) and waitlist.has(kind, id)
-}
-
 spec fn is_waiting(splits: Map<PatternId, Split>, id: PatternId, source: Str, kind: Str) -> Bool {
   splits.get(id) is some(split) and split.is_waiting_for(source, kind)
 }
 
-spec fn are_listed(waitlists: Map<Text, Waitlist>, splits: Map<PatternId, Split>) -> Bool {
+spec fn are_listed(waitlists: SourceWaitlists, splits: Map<PatternId, Split>) -> Bool {
   every id: PatternId {
     every source: Text {
       every kind: Text {
-        is_listed(waitlists, source, kind, id) == is_waiting(splits, id, source, kind)
+        waitlists.has(source, kind, id) == is_waiting(splits, id, source, kind)
       }
     }
   }

@@ -208,7 +208,7 @@ fn forget_in_model(edit watches: [Watch], log: [Entry], quiet_time: Duration) ->
 
 fn holds(counter: Counter, source: Str) -> Bool {
   counter.sources.census.kinds_by_source().has(source)
-    or counter.sources.waitlists.has(source)
+    or counter.sources.waitlists.get(source) is not none
     or counter.sources.splits.any((_, split) => split.matchers.has(source))
 }
 

@@ -29,5 +29,5 @@ test "a pattern is woken for a step only by a source that has a partial match wa
   }
 
   expect counter.remove(id)
-  expect counter.sources.starters.is_empty() and counter.sources.waitlists.is_empty()
+  expect counter.sources.starters.is_empty() and counter.sources.waitlists.by_source.is_empty()
 }
