@@ -94,8 +94,8 @@ test "two kinds are close to their exact formula" {
 // The estimate divided by the real count, in a random stream. Each letter of the word is a step.
 fn estimate_over_count(word: Str, limit: Duration) -> F64 {
   steps = word.char_list().map(kind => "{kind}")
-  var rng = random.new(7), matcher = Matcher(steps, limit, proof_only(0)), now = Moment.epoch()
-  var seen = Map<Text, Int>()
+  var matcher = Matcher(steps, limit, proof_only(0), proof_only(none))
+  var rng = random.new(7), now = Moment.epoch(), seen = Map<Text, Int>()
 
   // Events come once a second on average. Of every ten, six are a, three are b and one is c.
   for position in 0..100_000 {

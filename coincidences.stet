@@ -9,8 +9,9 @@ import ./census { Census }
 import ./chance
 import ./kinds { Kinds }
 import ./matcher as matching { Matcher }
+import ./periods { Periods }
 import ./proofs/too_few
-import ./rules { Event, Outage, Pattern, clock_after, is_in_time_order, is_mean_time }
+import ./rules { Event, Outage, Pattern, clock_after, is_estimate, is_in_time_order, is_mean_time }
 import ./source_rules { has_sent, is_exact_total, is_stale, is_true_line, is_true_report }
 import ./sources { Sources }
 import ./split as splitting { Split }
@@ -134,6 +135,7 @@ pub type Counter {
   waitlist: Waitlist,
   census: Census,
   sources: Sources,
+  periods: Periods,
   longest_gap: Duration? = none,
   patterns_added: Int = 0,
   // How many events have been recorded, which is also the position that the next one will get.
@@ -163,11 +165,16 @@ pub type Counter {
   // The census has the patterns and the kinds that they name, and nothing else.
   claim every id: PatternId { @census.has(id) == @matchers.has(id) }
   claim every kind: Text { @census.steps_naming(kind) == steps_naming(@matchers, kind) }
-  claim @census.spans(@stream, @outages)
-  claim every id, matcher in @matchers { @census.tracks(id, matcher.pattern(), @stream, @outages) }
+  claim every id, matcher in @matchers { @census.tracks(id, matcher.pattern(), @stream) }
   claim @sources.tracks(@stream) and @sources.forgot_only_expired(@stream, @clock)
-  claim every _, split in @sources.splits {
-    @census.gives_period(split.prior_uptime, split.pattern(), @stream, @outages)
+  // Each pattern has its period, and nothing else has one.
+  claim @periods.spans(@stream, @outages)
+  claim every id: PatternId {
+    @periods.has(id) == (@matchers.has(id) or @sources.splits.has(id))
+  }
+  claim every id, matcher in @matchers { @periods.tracks(id, matcher.pattern(), @stream, @outages) }
+  claim every id, split in @sources.splits {
+    @periods.tracks(id, split.pattern(), @stream, @outages)
   }
   // Ids are numbered in the order that they're given out, and the numbering never goes back.
   claim every id, _ in @matchers { id.number < @patterns_added }
@@ -197,8 +204,10 @@ spec fn Counter.is_exact(self, id: PatternId, count: Int) -> Bool {
 // Whether a report's count is exact, and its example and typical duration come from occurrences
 // that were each counted as soon as they ended, and timed from their latest start.
 spec fn Counter.is_true(self, report: Report) -> Bool {
+  if not @has_true_period(report.id) { return false }
+  period = @periods.get(report.id)
   if @sources.splits.get(report.id) is some(split) {
-    return @has_true_period(split) and is_true_report(report, split, @stream, @period_of(split))
+    return is_true_report(report, split, @stream, period)
   }
 
   @is_exact(report.id, report.count)
@@ -210,7 +219,7 @@ spec fn Counter.is_true(self, report: Report) -> Bool {
     and report.limit == matcher.limit
     and matcher.pattern().are_prompt(@stream, matcher.counted)
     and report.recent == matcher.counted.last()
-    and is_baseline(report.by_chance, matcher.pattern(), @stream, @outages)
+    and is_estimate(report.by_chance, matcher.pattern(), @stream, period)
     and matcher.pattern().allows_baseline(@stream, report.by_chance)
     and is_mean_time(report.typical_duration, matcher.counted)
     and if report.typical_duration is some(duration) {
@@ -220,8 +229,10 @@ spec fn Counter.is_true(self, report: Report) -> Bool {
     }
 }
 
-spec fn Counter.has_true_period(self, split: Split) -> Bool {
-  @period_of(split).micros() == split.pattern().period(@stream, @outages)
+spec fn Counter.has_true_period(self, id: PatternId) -> Bool {
+  @pattern(id) is some(pattern)
+    and @periods.has(id)
+    and @periods.get(id).micros() == pattern.period(@stream, @outages)
 }
 
 spec fn steps_naming(matchers: Map<PatternId, Matcher>, kind: Text) -> Int {
@@ -233,21 +244,17 @@ proof fn names_its_steps(matchers: Map<PatternId, Matcher>, id: PatternId) {
   claim every kind in matchers[id].steps { steps_naming(matchers, kind) > 0 }
 }
 
-// Whether this is what chance.stet estimates from the stream's own rates since a pattern was added.
-spec fn is_baseline(by_chance: F64?, pattern: Pattern, stream: [Event], outages: [Outage]) -> Bool {
-  pattern.steps.size > 0 and pattern.limit >= 0s and any period: Duration {
-    period >= 0s and period.micros() == pattern.period(stream, outages) and any events: List<Int> {
-      pattern.has_left(stream, events)
-        and identical(by_chance, chance.expected_count(events, period, pattern.limit))
-    }
-  }
-}
-
 pub fn Counter.new() -> Counter {
   claim result.stream.size == 0 and every id: PatternId { result.pattern(id) is none }
   claim result.outages.size == 0 and result.longest_gap is none
 
-  Counter { matchers: Map(), waitlist: Waitlist(), census: Census(), sources: Sources() }
+  Counter {
+    matchers: Map(),
+    waitlist: Waitlist(),
+    census: Census(),
+    sources: Sources(),
+    periods: Periods(),
+  }
 }
 
 // Makes a counter that refuses an event that's more than `longest_gap` after its clock, so that one
@@ -284,17 +291,16 @@ pub fn Counter.add(edit self, take steps: List<Text>, limit: Duration) -> Patter
   }
 
   id = @next_id(steps, limit)
+  @periods.add(id)
   @waitlist.add(steps[0], id)
   @census.add(id, steps)
-  @matchers[id] = Matcher(steps, limit, proof_only(@events_recorded), @clock)
+  @matchers[id] = Matcher(steps, limit, proof_only(@events_recorded), proof_only(@clock))
   proof matching.starts_on_track(@matchers[id], @stream)
-  prove every other, kept in old @matchers {
-    @census.tracks(other, kept.pattern(), @stream, @outages)
-  } by {
-    census.survives_removal(old @census, @census, other, kept.pattern(), @stream, @outages)
+  prove every other, kept in old @matchers { @census.tracks(other, kept.pattern(), @stream) } by {
+    census.survives_removal(old @census, @census, other, kept.pattern(), @stream)
   }
 
-  prove @census.tracks(id, @matchers[id].pattern(), @stream, @outages)
+  prove @census.tracks(id, @matchers[id].pattern(), @stream)
   id
 }
 
@@ -327,7 +333,8 @@ pub fn Counter.add_by_source(edit self, take steps: List<Text>, limit: Duration)
   }
 
   id = @next_id(steps, limit)
-  @sources.add(id, Split(steps, limit, @events_recorded, @clock, @census.uptime))
+  @periods.add(id)
+  @sources.add(id, Split(steps, limit, proof_only(@events_recorded), proof_only(@clock)))
   proof sources.adds_on_track(old @sources, @sources, id, @stream, @clock)
   id
 }
@@ -361,6 +368,7 @@ pub fn Counter.remove(edit self, id: PatternId) -> Bool {
       or (@pattern(other) == (old self).pattern(other) and @count(other) == (old self).count(other))
   }
 
+  @periods.remove(id)
   matcher = @matchers.swap_remove(id) else {
     was_there = @sources.remove(id)
 
@@ -371,11 +379,9 @@ pub fn Counter.remove(edit self, id: PatternId) -> Bool {
 
   @waitlist.forget(matcher.steps, id)
   @census.remove(id, matcher.steps)
-  prove every other, kept in @matchers {
-    @census.tracks(other, kept.pattern(), @stream, @outages)
-  } by {
+  prove every other, kept in @matchers { @census.tracks(other, kept.pattern(), @stream) } by {
     names_its_steps(@matchers, other)
-    census.survives_removal(old @census, @census, other, kept.pattern(), @stream, @outages)
+    census.survives_removal(old @census, @census, other, kept.pattern(), @stream)
   }
 
   true
@@ -425,14 +431,13 @@ pub fn Counter.record(edit self, kind: Str, time: Moment, source: Str? = none)
   proof sources.stay_expired(@sources, @stream, @clock, time)
   sighting = Sighting { position: @events_recorded, time }
   @events_recorded += 1
-  @census.record(kind, time - (@clock else time))
+  @periods.lengthen(time - (@clock else time))
+  @census.record(kind)
   @latest = time
   @clock = time
   @stream = proof_only(@stream + [Event { kind, time, source }])
   prove matching.extends(old @stream, @stream, kind, sighting)
-  prove every id, matcher in @matchers {
-    @census.tracks(id, matcher.pattern(), @stream, @outages)
-  } by {
+  prove every id, matcher in @matchers { @census.tracks(id, matcher.pattern(), @stream) } by {
     rules.one_more_event(matcher.pattern(), old @stream, @stream)
   }
 
@@ -572,7 +577,7 @@ pub fn Counter.forget_quiet_sources(edit self, quiet_time: Duration) -> Int fail
       }
     }
   } by {
-    sources.kept_line_is_the_same(before, @sources.splits[id], source, @stream, @period_of(before))
+    sources.kept_line_is_the_same(before, @sources.splits[id], source, @stream, @periods.get(id))
   }
 
   dropped
@@ -613,16 +618,13 @@ pub fn Counter.line(self, id: PatternId, source: Str) -> Line? {
   claim if result is some(line) {
     line.source == source
       and @sources.splits.get(id) is some(split)
-      and @has_true_period(split)
-      and is_true_line(line, split, @stream, @period_of(split))
+      and @has_true_period(id)
+      and is_true_line(line, split, @stream, @periods.get(id))
   }
 
-  split = try @sources.splits.get(id)
-  @sources.line(id, source, @period_of(split), @stream)
+  if not @sources.splits.has(id) { return none }
+  @sources.line(id, source, @periods.get(id), @stream)
 }
-
-// How long the log has been on since a pattern by source was added.
-fn Counter.period_of(self, split: Split) -> Duration { @census.uptime - split.prior_uptime }
 
 // Reports on every pattern, in the order that they were added.
 pub fn Counter.reports(self) -> List<Report> {
@@ -643,9 +645,7 @@ fn Counter.describe(self, id: PatternId) -> Report {
   require @matchers.has(id) or @sources.splits.has(id)
   claim result.id == id and @is_true(result)
 
-  if @sources.splits.get(id) is some(split) {
-    return @sources.report(id, @period_of(split), @stream)
-  }
+  if @sources.splits.has(id) { return @sources.report(id, @periods.get(id), @stream) }
 
   matcher = @matchers[id]
   proof matching.counts_the_most(matcher, @stream)
@@ -659,6 +659,6 @@ fn Counter.describe(self, id: PatternId) -> Report {
     count: matcher.count,
     typical_duration: matcher.mean_duration(),
     recent: matcher.example(),
-    by_chance: chance.expected_count(events, @census.period(id), matcher.limit),
+    by_chance: chance.expected_count(events, @periods.get(id), matcher.limit),
   }
 }

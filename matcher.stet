@@ -43,20 +43,13 @@ pub fn Matcher.new(
   take steps: List<Text>,
   limit: Duration,
   from: ProofOnly<Int>,
-  added_at: Moment? = none,
+  added_at: ProofOnly<Moment?>,
   source: Str? = none,
 ) -> Matcher {
   require not steps.is_empty(), limit >= 0s
 
   partials = List.filled(steps.size, List<Sighting>())
-  Matcher {
-    steps,
-    limit,
-    partials,
-    from,
-    added_at: proof_only(added_at),
-    source: proof_only(source),
-  }
+  Matcher { steps, limit, partials, from, added_at, source: proof_only(source) }
 }
 
 // Whether an event of this kind could start a match or move one on. A partial match that has run

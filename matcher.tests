@@ -1,7 +1,7 @@
 import ./tests/model { Gap, Kind, Seconds, Steps, at, events, greatest_count, names }
 
 fn count(steps: [Text], limit: Duration, stream: [Event]) -> Int {
-  var matcher = Matcher(copy steps, limit, proof_only(0))
+  var matcher = Matcher(copy steps, limit, proof_only(0), proof_only(none))
   for position, event in stream {
     matcher.see(event.kind, Sighting { position, time: event.time })
   }

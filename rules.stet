@@ -1,6 +1,7 @@
 // Says what an occurrence is, and what a count should be, in the spec's own terms. The package's
 // claims are written with these definitions, which are never compiled.
 
+import ./chance
 import ./matcher { Sighting }
 
 pub data Event { kind: Text, time: Moment, source: Text? = none }
@@ -128,6 +129,19 @@ pub spec fn Pattern.arrivals(self, stream: [Event], kind: Str) -> Int {
 pub spec fn Pattern.has_left(self, stream: [Event], events: [Int]) -> Bool {
   events.size == @steps.size and every step, kind in @steps {
     events[step] == max(@arrivals(stream, kind) - @steps[..step].count_of(kind), 0)
+  }
+}
+
+// Whether this is what chance.stet estimates from the events that a pattern has taken.
+pub spec fn is_estimate(
+  by_chance: F64?,
+  pattern: Pattern,
+  stream: [Event],
+  period: Duration,
+) -> Bool {
+  pattern.steps.size > 0 and pattern.limit >= 0s and period >= 0s and any events: List<Int> {
+    pattern.has_left(stream, events)
+      and identical(by_chance, chance.expected_count(events, period, pattern.limit))
   }
 }
 

@@ -1,9 +1,8 @@
 // Says what the lines and totals of a pattern by source should be, in the spec's own terms. As in
 // rules.stet, these definitions are only for the claims.
 
-import ./chance
 import ./coincidences { Line, Report }
-import ./rules { Event, Pattern, is_mean_time, last_position, total_time }
+import ./rules { Event, Pattern, is_estimate, is_mean_time, last_position, total_time }
 import ./split { Split }
 
 // Whether a source has sent one of the pattern's kinds since that was added, or last forgot it.
@@ -54,19 +53,6 @@ pub spec fn is_true_line(line: Line, split: Split, stream: [Event], period: Dura
     })
     and is_estimate(line.by_chance, split.pattern().for_line(line.source), stream, period)
     and split.pattern().for_line(line.source).allows_baseline(stream, line.by_chance)
-}
-
-// Whether this is what chance.stet estimates from the events that a pattern has taken.
-pub spec fn is_estimate(
-  by_chance: F64?,
-  pattern: Pattern,
-  stream: [Event],
-  period: Duration,
-) -> Bool {
-  pattern.steps.size > 0 and pattern.limit >= 0s and period >= 0s and any events: List<Int> {
-    pattern.has_left(stream, events)
-      and identical(by_chance, chance.expected_count(events, period, pattern.limit))
-  }
 }
 
 // Whether there's one true line for each source that should have one, in the right order.

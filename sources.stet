@@ -8,11 +8,9 @@ import ./coincidences { Line, PatternId, Report }
 import ./matcher as matching { Sighting }
 import ./proofs/forgetting { last_arrival }
 import ./proofs/too_few
-import ./rules { Event, Pattern, is_in_time_order, last_position, total_time }
+import ./rules { Event, Pattern, is_estimate, is_in_time_order, last_position, total_time }
 import ./source_census { SourceCensus }
-import ./source_rules {
-  are_true_lines, has_sent, is_estimate, is_stale, is_true_line, is_true_report,
-}
+import ./source_rules { are_true_lines, has_sent, is_stale, is_true_line, is_true_report }
 import ./source_waitlists { SourceWaitlists }
 import ./split as splitting { Split }
 import ./waitlist { Waitlist, wake }

@@ -13,16 +13,14 @@ import ./waitlist { Waitlist, agree_on_others, lists, wake }
 pub type Split {
   pub readonly kinds: Kinds,
   pub readonly limit: Duration,
-  // How things stood when the pattern was added: the next position, the clock, and how long the log
-  // had been on.
-  from: Int,
-  added_at: Moment?,
-  pub readonly prior_uptime: Duration,
   // A source has one once it has sent the first step's kind. Until then it can have no match.
   pub readonly matchers: Map<Text, Matcher>,
   // The sum of their counts, which is kept so that asking for it visits none of them.
   pub readonly count: Int = 0,
-  // Only the claims read this, so a source that's forgotten takes no memory.
+  // For the claims: the position of the pattern's first event, the clock when it was added, and
+  // each time that it forgot a source. These take no memory.
+  from: ProofOnly<Int>,
+  added_at: ProofOnly<Moment?>,
   forgettings: ProofOnly<List<Forgetting>> = proof_only([]),
 }
   claim @kinds.steps.size >= 1 and @limit >= 0s
@@ -53,13 +51,12 @@ pub spec fn Split.is_waiting_for(self, source: Str, kind: Str) -> Bool {
 pub fn Split.new(
   take steps: List<Text>,
   limit: Duration,
-  from: Int = 0,
-  added_at: Moment? = none,
-  prior_uptime: Duration = 0s,
+  from: ProofOnly<Int>,
+  added_at: ProofOnly<Moment?>,
 ) -> Split {
   require not steps.is_empty(), limit >= 0s
 
-  Split { kinds: Kinds(steps), limit, from, added_at, prior_uptime, matchers: Map() }
+  Split { kinds: Kinds(steps), limit, matchers: Map(), from, added_at }
 }
 
 // Gives a source its matcher.

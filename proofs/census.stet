@@ -33,18 +33,13 @@ pub proof fn survives_removal(
   id: PatternId,
   pattern: Pattern,
   stream: [Event],
-  outages: [Outage],
 ) {
-  require before.tracks(id, pattern, stream, outages)
-  require after.starts.get(id) == before.starts.get(id), after.uptime == before.uptime
+  require before.tracks(id, pattern, stream)
+  require after.starts.get(id) == before.starts.get(id)
   require every kind in pattern.steps {
     after.steps_naming(kind) > 0
       and tally_of(after.tallies, kind).events == tally_of(before.tallies, kind).events
   }
 
-  claim after.tracks(id, pattern, stream, outages)
-}
-
-spec fn is_no_later(earlier: Moment?, clock: Moment?) -> Bool {
-  earlier is none or (earlier is some(then) and clock is some(now) and then <= now)
+  claim after.tracks(id, pattern, stream)
 }

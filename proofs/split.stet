@@ -29,9 +29,7 @@ pub spec fn Split.forgot_only_expired(self, stream: [Event], clock: Moment?) -> 
 
 // Whether the two are the same, apart from the sources that they have forgotten.
 pub spec fn Split.is_like(self, before: Split) -> Bool {
-  @pattern() == Pattern { ..before.pattern(), forgettings: @forgettings }
-    and @prior_uptime == before.prior_uptime
-    and @count == before.count
+  @pattern() == Pattern { ..before.pattern(), forgettings: @forgettings } and @count == before.count
 }
 
 pub spec fn Split.has_kept(self, before: Split, source: Str) -> Bool {
@@ -117,7 +115,7 @@ pub proof fn starts_with_no_forgetting(split: Split, stream: [Event], clock: Mom
 }
 
 pub spec fn Split.differs_only_at(self, before: Split, source: Str) -> Bool {
-  @pattern() == before.pattern() and @prior_uptime == before.prior_uptime and every other: Text {
+  @pattern() == before.pattern() and every other: Text {
     other == source or identical(@matchers.get(other), before.matchers.get(other))
   }
 }

@@ -9,6 +9,7 @@ fn Counter.looks_like(self, other: Counter) -> Bool {
     and (@events_recorded, @latest, @clock) == (other.events_recorded, other.latest, other.clock)
     and @waitlist == other.waitlist
     and @census == other.census
+    and @periods == other.periods
 }
 
 test "an event that's more than the longest gap ahead is refused, and counting goes on" {

@@ -40,7 +40,7 @@ pub fn sources_of(counter: Counter, id: PatternId) -> List<Text> {
 }
 
 // How long a pattern's baseline takes the log to have been on.
-pub fn period(counter: Counter, id: PatternId) -> Duration { counter.census.period(id) }
+pub fn period(counter: Counter, id: PatternId) -> Duration { counter.periods.get(id) }
 
 // A pattern's count and baseline, and then each line's source, count and baseline.
 pub fn figures(counter: Counter, id: PatternId) -> Text {

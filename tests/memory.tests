@@ -12,6 +12,7 @@ test "unrelated events and removed patterns take no memory" {
   expect counter.remove(id)
   play(edit idle, "z@0 z@3")
   expect counter.census == idle.census and counter.waitlist == idle.waitlist
+  expect counter.periods == idle.periods
 }
 
 // The bytes that a counter holds, in any field, measured by copying it.
