@@ -5,17 +5,15 @@ pub module
 
 must only panic explicitly
 
-import ./census { Census }
-import ./chance
-import ./kinds { Kinds }
 import ./matcher as matching { Matcher }
 import ./periods { Periods }
-import ./proofs/too_few
-import ./rules { Event, Outage, Pattern, clock_after, is_estimate, is_in_time_order, is_mean_time }
+import ./plain { PlainPatterns }
+import ./plain_rules { is_exact_count, is_true_plain_report }
+import ./rules { Event, Outage, Pattern, clock_after, is_in_time_order }
 import ./source_rules { has_sent, is_exact_total, is_stale, is_true_line, is_true_report }
 import ./sources { Sources }
-import ./split as splitting { Split }
-import ./waitlist { Waitlist, lists, wake }
+import ./split as splitting
+import ./waitlist { wake }
 
 // Names a pattern in the Counter that returned it. A Counter never gives out the same one twice.
 pub type PatternId { number: Int }
@@ -130,10 +128,8 @@ BadQuietTime is Shown {
 
 // Watches one stream of events for any number of patterns.
 pub type Counter {
-  // These are for the patterns that take every event, and `sources` has the rest.
-  matchers: Map<PatternId, Matcher>,
-  waitlist: Waitlist,
-  census: Census,
+  // Each pattern is in one of these two, by whether it was added by source.
+  plain: PlainPatterns,
   sources: Sources,
   periods: Periods,
   longest_gap: Duration? = none,
@@ -154,55 +150,44 @@ pub type Counter {
   claim every outage in @outages {
     every event in @stream { not (outage.start < event.time < outage.end) }
   }
-  claim every _, matcher in @matchers {
-    matcher.pattern().source is none and matcher.tracks(@stream)
-  }
-  // The waitlist has exactly the patterns that are waiting for each kind.
-  claim every id, matcher in @matchers { lists(@waitlist, id, matcher) }
-  claim every id: PatternId {
-    @matchers.has(id) or every kind: Text { not @waitlist.has(kind, id) }
-  }
-  // The census has the patterns and the kinds that they name, and nothing else.
-  claim every id: PatternId { @census.has(id) == @matchers.has(id) }
-  claim every kind: Text { @census.steps_naming(kind) == steps_naming(@matchers, kind) }
-  claim every id, matcher in @matchers { @census.tracks(id, matcher.pattern(), @stream) }
+  claim @plain.tracks(@stream)
   claim @sources.tracks(@stream) and @sources.forgot_only_expired(@stream, @clock)
   // Each pattern has its period, and nothing else has one.
   claim @periods.spans(@stream, @outages)
   claim every id: PatternId {
-    @periods.has(id) == (@matchers.has(id) or @sources.splits.has(id))
+    @periods.has(id) == (@plain.matchers.has(id) or @sources.splits.has(id))
   }
-  claim every id, matcher in @matchers { @periods.tracks(id, matcher.pattern(), @stream, @outages) }
+  claim every id, matcher in @plain.matchers {
+    @periods.tracks(id, matcher.pattern(), @stream, @outages)
+  }
   claim every id, split in @sources.splits {
     @periods.tracks(id, split.pattern(), @stream, @outages)
   }
   // Ids are numbered in the order that they're given out, and the numbering never goes back.
-  claim every id, _ in @matchers { id.number < @patterns_added }
-  claim every id, _ in @sources.splits { id.number < @patterns_added and not @matchers.has(id) }
+  claim every id, _ in @plain.matchers { id.number < @patterns_added }
+  claim every id, _ in @sources.splits {
+    id.number < @patterns_added and not @plain.matchers.has(id)
+  }
   claim every method { @patterns_added >= old @patterns_added }
   claim if @longest_gap is some(gap) { gap > 0s }
   claim every method { @longest_gap == old @longest_gap }
 
 spec fn Counter.pattern(self, id: PatternId) -> Pattern? {
-  if @matchers.get(id) is some(matcher) { return matcher.pattern() }
+  if @plain.matchers.get(id) is some(matcher) { return matcher.pattern() }
   if @sources.splits.get(id) is some(split) { split.pattern() } else { none }
 }
 
 spec fn Counter.is_waiting(self, id: PatternId, kind: Str, source: Str?) -> Bool {
-  (@matchers.get(id) is some(matcher) and matcher.is_waiting_for(kind))
-    or (source is some(name) and @sources.may_wake(id, name, kind))
+  @plain.may_wake(id, kind) or (source is some(name) and @sources.may_wake(id, name, kind))
 }
 
 // Whether this is the greatest number of separate occurrences that the stream has of a pattern.
 spec fn Counter.is_exact(self, id: PatternId, count: Int) -> Bool {
   if @sources.splits.get(id) is some(split) { return is_exact_total(count, split, @stream) }
-  @matchers.get(id) is some(matcher)
-    and count == matcher.counted.size
-    and matcher.pattern().are_the_most(@stream, matcher.counted)
+  @plain.matchers.get(id) is some(matcher) and is_exact_count(count, matcher, @stream)
 }
 
-// Whether a report's count is exact, and its example and typical duration come from occurrences
-// that were each counted as soon as they ended, and timed from their latest start.
+// Whether all of a report's figures are true of the stream.
 spec fn Counter.is_true(self, report: Report) -> Bool {
   if not @has_true_period(report.id) { return false }
   period = @periods.get(report.id)
@@ -210,23 +195,8 @@ spec fn Counter.is_true(self, report: Report) -> Bool {
     return is_true_report(report, split, @stream, period)
   }
 
-  @is_exact(report.id, report.count)
-    and not report.is_by_source
-    and report.recent_source is none
-    and report.lines.size == 0
-    and @matchers.get(report.id) is some(matcher)
-    and report.steps == matcher.steps
-    and report.limit == matcher.limit
-    and matcher.pattern().are_prompt(@stream, matcher.counted)
-    and report.recent == matcher.counted.last()
-    and is_estimate(report.by_chance, matcher.pattern(), @stream, period)
-    and matcher.pattern().allows_baseline(@stream, report.by_chance)
-    and is_mean_time(report.typical_duration, matcher.counted)
-    and if report.typical_duration is some(duration) {
-      0s <= duration <= report.limit
-    } else {
-      true
-    }
+  @plain.matchers.get(report.id) is some(matcher)
+    and is_true_plain_report(report, matcher, @stream, period)
 }
 
 spec fn Counter.has_true_period(self, id: PatternId) -> Bool {
@@ -235,26 +205,11 @@ spec fn Counter.has_true_period(self, id: PatternId) -> Bool {
     and @periods.get(id).micros() == pattern.period(@stream, @outages)
 }
 
-spec fn steps_naming(matchers: Map<PatternId, Matcher>, kind: Text) -> Int {
-  matchers.values().sum(matcher => matcher.steps.count_of(kind))
-}
-
-proof fn names_its_steps(matchers: Map<PatternId, Matcher>, id: PatternId) {
-  require matchers.has(id)
-  claim every kind in matchers[id].steps { steps_naming(matchers, kind) > 0 }
-}
-
 pub fn Counter.new() -> Counter {
   claim result.stream.size == 0 and every id: PatternId { result.pattern(id) is none }
   claim result.outages.size == 0 and result.longest_gap is none
 
-  Counter {
-    matchers: Map(),
-    waitlist: Waitlist(),
-    census: Census(),
-    sources: Sources(),
-    periods: Periods(),
-  }
+  Counter { plain: PlainPatterns(), sources: Sources(), periods: Periods() }
 }
 
 // Makes a counter that refuses an event that's more than `longest_gap` after its clock, so that one
@@ -292,15 +247,7 @@ pub fn Counter.add(edit self, take steps: List<Text>, limit: Duration) -> Patter
 
   id = @next_id(steps, limit)
   @periods.add(id)
-  @waitlist.add(steps[0], id)
-  @census.add(id, steps)
-  @matchers[id] = Matcher(steps, limit, proof_only(@events_recorded), proof_only(@clock))
-  proof matching.starts_on_track(@matchers[id], @stream)
-  prove every other, kept in old @matchers { @census.tracks(other, kept.pattern(), @stream) } by {
-    census.survives_removal(old @census, @census, other, kept.pattern(), @stream)
-  }
-
-  prove @census.tracks(id, @matchers[id].pattern(), @stream)
+  @plain.add(id, steps, limit, @stream, proof_only(@clock))
   id
 }
 
@@ -334,8 +281,7 @@ pub fn Counter.add_by_source(edit self, take steps: List<Text>, limit: Duration)
 
   id = @next_id(steps, limit)
   @periods.add(id)
-  @sources.add(id, Split(steps, limit, proof_only(@events_recorded), proof_only(@clock)))
-  proof sources.adds_on_track(old @sources, @sources, id, @stream, @clock)
+  @sources.add(id, steps, limit, @stream, proof_only(@clock))
   id
 }
 
@@ -369,22 +315,7 @@ pub fn Counter.remove(edit self, id: PatternId) -> Bool {
   }
 
   @periods.remove(id)
-  matcher = @matchers.swap_remove(id) else {
-    was_there = @sources.remove(id)
-
-    // Without this step, the proof needs the longer search.
-    proof sources.removes_on_track(old @sources, @sources, id, @stream)
-    return was_there
-  }
-
-  @waitlist.forget(matcher.steps, id)
-  @census.remove(id, matcher.steps)
-  prove every other, kept in @matchers { @census.tracks(other, kept.pattern(), @stream) } by {
-    names_its_steps(@matchers, other)
-    census.survives_removal(old @census, @census, other, kept.pattern(), @stream)
-  }
-
-  true
+  @plain.remove(id, @stream) or @sources.remove(id, @stream)
 }
 
 // Takes the next event of the stream. Events with the same time are in the order that they're
@@ -414,8 +345,11 @@ pub fn Counter.record(edit self, kind: Str, time: Moment, source: Str? = none)
 
   // Whatever its source, it moves on each pattern that isn't by source in the same way.
   claim if succeeds {
-    every id, matcher in @matchers {
-      (old @matchers)[id].leads_to(matcher, kind, Sighting { position: old @events_recorded, time })
+    every id, matcher in @plain.matchers {
+      (old @plain).matchers[id].leads_to(matcher, kind, Sighting {
+        position: old @events_recorded,
+        time,
+      })
     }
   }
 
@@ -432,54 +366,16 @@ pub fn Counter.record(edit self, kind: Str, time: Moment, source: Str? = none)
   sighting = Sighting { position: @events_recorded, time }
   @events_recorded += 1
   @periods.lengthen(time - (@clock else time))
-  @census.record(kind)
   @latest = time
   @clock = time
   @stream = proof_only(@stream + [Event { kind, time, source }])
   prove matching.extends(old @stream, @stream, kind, sighting)
-  prove every id, matcher in @matchers { @census.tracks(id, matcher.pattern(), @stream) } by {
-    rules.one_more_event(matcher.pattern(), old @stream, @stream)
-  }
 
+  @plain.record(kind, sighting, proof_only(old @stream), @stream)
   if source is some(name) {
     @sources.record(name, kind, sighting, proof_only(old @stream))
   } else {
     proof sources.can_pass_over(@sources, old @stream, @stream, kind, sighting)
-  }
-
-  woken = @waitlist.waiting_for(kind)
-  for done, id in woken {
-    invariant every other, matcher in @matchers {
-      (old @matchers).get(other) is some(before)
-        and if woken[..done].has(other) {
-          before.leads_to(matcher, kind, sighting)
-        } else {
-          identical(matcher, before)
-        }
-    }
-
-    invariant every other: PatternId { @matchers.has(other) == (old @matchers).has(other) }
-    invariant every any_kind: Text {
-      steps_naming(@matchers, any_kind) == steps_naming(old @matchers, any_kind)
-    }
-
-    invariant every other, matcher in @matchers { lists(@waitlist, other, matcher) }
-    invariant every other: PatternId {
-      @matchers.has(other) or every any_kind: Text { not @waitlist.has(any_kind, other) }
-    }
-
-    wake(edit @matchers[id], edit @waitlist, id, kind, sighting)
-  }
-
-  prove every id, matcher in @matchers {
-    matcher.tracks(@stream) and matcher.pattern() == (old @matchers)[id].pattern()
-  } by {
-    before = (old @matchers)[id]
-    if not woken.has(id) {
-      matching.can_sleep_through(before, old @stream, kind, sighting)
-    }
-
-    matching.stays_on_track(before, matcher, old @stream, @stream, kind, sighting)
   }
 }
 
@@ -520,7 +416,7 @@ pub fn Counter.forget_quiet_sources(edit self, quiet_time: Duration) -> Int fail
 
   // It isn't an event, and leaves the clock and the patterns that aren't by source alone.
   claim identical(self, Counter { ..old self, sources: @sources })
-  claim every id, _ in @matchers { identical(@report(id), (old self).report(id)) }
+  claim every id, _ in @plain.matchers { identical(@report(id), (old self).report(id)) }
   claim every id: PatternId { @count(id) == (old self).count(id) }
 
   // Just the stale lines are gone, and the rest are as they were.
@@ -589,14 +485,7 @@ pub fn Counter.count(self, id: PatternId) -> Int? {
   claim (result is none) == (@pattern(id) is none)
   claim if result is some(count) { @is_exact(id, count) }
 
-  if @matchers.get(id) is some(matcher) {
-    proof matching.counts_the_most(matcher, @stream)
-    return matcher.count
-  }
-
-  split = try @sources.splits.get(id)
-  proof splitting.totals_the_most(split, @stream)
-  split.count
+  @plain.count(id, @stream) else @sources.count(id, @stream)
 }
 
 // Returns none if the pattern has been removed.
@@ -604,7 +493,7 @@ pub fn Counter.report(self, id: PatternId) -> Report? {
   claim (result is none) == (@pattern(id) is none)
   claim if result is some(report) { report.id == id and @is_true(report) }
 
-  if @matchers.has(id) or @sources.splits.has(id) { @describe(id) } else { none }
+  if @plain.matchers.has(id) or @sources.splits.has(id) { @describe(id) } else { none }
 }
 
 // One source's line of a pattern by source. It's none if the source has sent none of the pattern's
@@ -628,37 +517,27 @@ pub fn Counter.line(self, id: PatternId, source: Str) -> Line? {
 
 // Reports on every pattern, in the order that they were added.
 pub fn Counter.reports(self) -> List<Report> {
-  claim result.size == @matchers.size + @sources.splits.size
+  claim result.size == @plain.matchers.size + @sources.splits.size
   claim every report in result { @is_true(report) }
-  claim every id, _ in @matchers { result.any(report => report.id == id) }
+  claim every id, _ in @plain.matchers { result.any(report => report.id == id) }
   claim every id, _ in @sources.splits { result.any(report => report.id == id) }
   claim every j in 0..result.size {
     every i in 0..j { result[i].id.number < result[j].id.number }
   }
 
-  var ids = @matchers.keys() + @sources.splits.keys()
+  var ids = @plain.matchers.keys() + @sources.splits.keys()
   ids.sort_by_int(id => id.number)
   ids.map(id => @describe(id))
 }
 
 fn Counter.describe(self, id: PatternId) -> Report {
-  require @matchers.has(id) or @sources.splits.has(id)
+  require @plain.matchers.has(id) or @sources.splits.has(id)
   claim result.id == id and @is_true(result)
 
-  if @sources.splits.has(id) { return @sources.report(id, @periods.get(id), @stream) }
-
-  matcher = @matchers[id]
-  proof matching.counts_the_most(matcher, @stream)
-  proof matching.times_the_mean(matcher, @stream)
-  events = Kinds(matcher.steps).events_left(@census.events(id, matcher.steps))
-  proof too_few.too_few_leaves_none(matcher.pattern(), @stream, events)
-  Report {
-    id,
-    steps: matcher.steps,
-    limit: matcher.limit,
-    count: matcher.count,
-    typical_duration: matcher.mean_duration(),
-    recent: matcher.example(),
-    by_chance: chance.expected_count(events, @periods.get(id), matcher.limit),
+  period = @periods.get(id)
+  if @plain.matchers.has(id) {
+    @plain.report(id, period, @stream)
+  } else {
+    @sources.report(id, period, @stream)
   }
 }

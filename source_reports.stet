@@ -1,6 +1,17 @@
-// Works out the lines of a pattern by source, and its report.
+// Works out the count, the lines and the report of a pattern by source.
 
 part of sources
+
+// Returns none if there's no such pattern.
+pub fn Sources.count(self, id: PatternId, stream: ProofOnly<List<Event>>) -> Int? {
+  proved require @tracks(stream) and is_in_time_order(stream)
+  claim result == @splits.get(id)?.count
+  claim if result is some(count) { is_exact_total(count, @splits[id], stream) }
+
+  split = try @splits.get(id)
+  proof splitting.totals_the_most(split, stream)
+  split.count
+}
 
 // `period` is how long the log has been on since the pattern was added.
 pub fn Sources.report(

@@ -10,7 +10,9 @@ import ./proofs/forgetting { last_arrival }
 import ./proofs/too_few
 import ./rules { Event, Pattern, is_estimate, is_in_time_order, last_position, total_time }
 import ./source_census { SourceCensus }
-import ./source_rules { are_true_lines, has_sent, is_stale, is_true_line, is_true_report }
+import ./source_rules {
+  are_true_lines, has_sent, is_exact_total, is_stale, is_true_line, is_true_report,
+}
 import ./source_waitlists { SourceWaitlists }
 import ./split as splitting { Split }
 import ./waitlist { Waitlist, wake }
@@ -67,23 +69,36 @@ pub fn Sources.new() -> Sources {
   }
 }
 
-pub fn Sources.add(edit self, id: PatternId, take split: Split) {
-  proved require not @splits.has(id) and split.matchers.is_empty()
-  claim @agrees_on_others(old self, id) and identical(@splits.get(id), some(old split))
-  claim every kind in (old split).kinds.steps {
-    every source: Text { @census.sent(id, kind, source) == 0 }
-  }
+// Starts to count a pattern, in the events that come after `stream`.
+pub fn Sources.add(
+  edit self,
+  id: PatternId,
+  take steps: List<Text>,
+  limit: Duration,
+  stream: ProofOnly<List<Event>>,
+  clock: ProofOnly<Moment?>,
+) {
+  proved require not @splits.has(id) and steps.size > 0 and limit >= 0s
+  proved require @tracks(stream) and stream.size <= Int.max_value()
+  proved require @forgot_only_expired(stream, clock)
+  claim @tracks(stream) and @forgot_only_expired(stream, clock) and @agrees_on_others(old self, id)
+  claim @splits.get(id) is some(split)
+    and split.pattern()
+      == Pattern { steps: old steps, limit, from: stream.size, added_at: clock, is_by_source: true }
 
+  split = Split(steps, limit, proof_only(stream.size), clock)
   @starters.add(split.kinds.steps[0], id)
   @census.add(id, split.kinds)
   @splits[id] = split
+  proof adds_on_track(old self, self, id, stream, clock)
 }
 
 // Returns false if there's no such pattern.
-pub fn Sources.remove(edit self, id: PatternId) -> Bool {
+pub fn Sources.remove(edit self, id: PatternId, stream: ProofOnly<List<Event>>) -> Bool {
+  proved require @tracks(stream)
   claim result == (old @splits).has(id) and not @splits.has(id)
   claim result or identical(self, old self)
-  claim @agrees_on_others(old self, id)
+  claim @tracks(stream) and @agrees_on_others(old self, id)
 
   split = @splits.swap_remove(id) else return false
   @starters.forget(split.kinds.steps, id)
@@ -104,6 +119,9 @@ pub fn Sources.remove(edit self, id: PatternId) -> Bool {
   }
 
   @waitlists.shrink_if_worthwhile()
+
+  // Without this step, the proof needs the longer search.
+  proof removes_on_track(old self, self, id, stream)
   true
 }
 

@@ -66,7 +66,7 @@ proof fn stays_tallied(
 }
 
 // A new pattern starts on track, and leaves the others so.
-pub proof fn adds_on_track(
+proof fn adds_on_track(
   sources: Sources,
   next: Sources,
   id: PatternId,
@@ -91,7 +91,7 @@ pub proof fn adds_on_track(
 }
 
 // Removing a pattern leaves the others on track.
-pub proof fn removes_on_track(sources: Sources, next: Sources, id: PatternId, stream: [Event]) {
+proof fn removes_on_track(sources: Sources, next: Sources, id: PatternId, stream: [Event]) {
   require sources.tracks(stream), next.agrees_on_others(sources, id), not next.splits.has(id)
   claim next.tracks(stream)
 }

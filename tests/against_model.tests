@@ -35,7 +35,7 @@ test "each count is the greatest possible, as other patterns come and go" (
     trial.remove(0)
   }
 
-  expect trial.counter.waitlist == Waitlist()
+  expect trial.counter.plain.waitlist == Waitlist()
 }
 
 // A jump is the seconds from the clock to the time that's given, which is late if it's negative.
@@ -214,8 +214,8 @@ fn holds(counter: Counter, source: Str) -> Bool {
 
 fn Trial.expect_waitlist(self) {
   for kind in Kind.all {
-    waiting = @watches.filter(watch => @counter.matchers[watch.id].waits_for(kind.name))
-    expect Set.of(@counter.waitlist.waiting_for(kind.name))
+    waiting = @watches.filter(watch => @counter.plain.matchers[watch.id].waits_for(kind.name))
+    expect Set.of(@counter.plain.waitlist.waiting_for(kind.name))
       == Set.of(waiting.map(watch => watch.id))
   }
 }
@@ -224,7 +224,7 @@ fn Trial.expect_waitlist(self) {
 fn Trial.expect_clock(self) {
   expect @counter.clock == clock_of(@log) and @counter.latest == @untold.latest
   expect @counter.events_recorded == @untold.events_recorded
-  expect @counter.waitlist == @untold.waitlist
+  expect @counter.plain.waitlist == @untold.plain.waitlist
 }
 
 fn Trial.expect_reports(self) {

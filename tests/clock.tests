@@ -7,8 +7,8 @@ import ./model { at }
 fn Counter.looks_like(self, other: Counter) -> Bool {
   @reports() == other.reports()
     and (@events_recorded, @latest, @clock) == (other.events_recorded, other.latest, other.clock)
-    and @waitlist == other.waitlist
-    and @census == other.census
+    and @plain.waitlist == other.plain.waitlist
+    and @plain.census == other.plain.census
     and @periods == other.periods
 }
 

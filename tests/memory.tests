@@ -11,7 +11,7 @@ test "unrelated events and removed patterns take no memory" {
   play(edit counter, "a@0 x@1 b@2 y@3")
   expect counter.remove(id)
   play(edit idle, "z@0 z@3")
-  expect counter.census == idle.census and counter.waitlist == idle.waitlist
+  expect counter.plain.census == idle.plain.census and counter.plain.waitlist == idle.plain.waitlist
   expect counter.periods == idle.periods
 }
 

@@ -40,8 +40,8 @@ test "a bad pattern or a late event is refused, and changes nothing" {
   expect counter.add(["a"], -1us) fails :negative_limit
   expect counter.record("b", at(4)) fails OutOfOrder { .. }
   expect counter.reports() == before.reports() and counter.latest == before.latest
-  expect counter.waitlist == before.waitlist and counter.census == before.census
-  expect counter.periods == before.periods
+  expect counter.plain.waitlist == before.plain.waitlist
+  expect counter.plain.census == before.plain.census and counter.periods == before.periods
   expect counter.events_recorded == 1 and counter.patterns_added == 1
   play(edit counter, "b@5")
   expect counter.reports()[0].count == 1

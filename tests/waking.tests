@@ -9,7 +9,7 @@ test "a pattern is woken for a step only while a partial match waits there" {
   woken_by = ["a", "a b", "a c", "a b c", "a", "a b", "a"]
   for index, event in events("c@0 a@1 b@2 a@3 c@4 a@5 b@99") {
     counter.record(event.kind, event.time)
-    kinds = ["a", "b", "c"].filter(kind => counter.waitlist.waiting_for(kind).has(id))
+    kinds = ["a", "b", "c"].filter(kind => counter.plain.waitlist.waiting_for(kind).has(id))
     expect kinds.join(" ") == woken_by[index]
   }
 }
