@@ -11,7 +11,7 @@ import ./matcher as matching { Matcher, Sighting }
 import ./plain_rules { is_exact_count, is_true_plain_report }
 import ./proofs/too_few
 import ./rules { Event, Pattern, is_in_time_order }
-import ./waitlist { Waitlist, lists, wake }
+import ./waitlist { Waitlist, is_listed_exactly, wake }
 
 pub type PlainPatterns {
   pub readonly matchers: Map<PatternId, Matcher>,
@@ -20,7 +20,7 @@ pub type PlainPatterns {
 }
   claim every _, matcher in @matchers { matcher.pattern().source is none }
   // The waitlist has exactly the patterns that are waiting for each kind.
-  claim every id, matcher in @matchers { lists(@waitlist, id, matcher) }
+  claim every id, matcher in @matchers { is_listed_exactly(@waitlist, id, matcher) }
   claim every id: PatternId {
     @matchers.has(id) or every kind: Text { not @waitlist.has(kind, id) }
   }
@@ -73,7 +73,7 @@ pub fn PlainPatterns.add(
   @matchers[id] = Matcher(steps, limit, proof_only(stream.size), clock)
   proof matching.starts_on_track(@matchers[id], stream)
   prove every other, kept in old @matchers { @census.tracks(other, kept.pattern(), stream) } by {
-    census.survives_removal(old @census, @census, other, kept.pattern(), stream)
+    census.stays_on_track(old @census, @census, other, kept.pattern(), stream)
   }
 
   prove @census.tracks(id, @matchers[id].pattern(), stream)
@@ -91,7 +91,7 @@ pub fn PlainPatterns.remove(edit self, id: PatternId, stream: ProofOnly<List<Eve
   @census.remove(id, matcher.steps)
   prove every other, kept in @matchers { @census.tracks(other, kept.pattern(), stream) } by {
     names_its_steps(@matchers, other)
-    census.survives_removal(old @census, @census, other, kept.pattern(), stream)
+    census.stays_on_track(old @census, @census, other, kept.pattern(), stream)
   }
 
   true
@@ -136,7 +136,7 @@ pub fn PlainPatterns.record(
       steps_naming(@matchers, any_kind) == steps_naming(old @matchers, any_kind)
     }
 
-    invariant every other, matcher in @matchers { lists(@waitlist, other, matcher) }
+    invariant every other, matcher in @matchers { is_listed_exactly(@waitlist, other, matcher) }
     invariant every other: PatternId {
       @matchers.has(other) or every any_kind: Text { not @waitlist.has(any_kind, other) }
     }

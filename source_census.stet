@@ -306,7 +306,7 @@ pub fn SourceCensus.kinds_by_source(self) -> Map<Text, List<Text>> {
   claim every id: PatternId {
     every kind: Text {
       every source: Text {
-        if @sent(id, kind, source) > 0 { lists(result, source, kind) }
+        if @sent(id, kind, source) > 0 { has_kind_under(result, source, kind) }
       }
     }
   }
@@ -318,7 +318,7 @@ pub fn SourceCensus.kinds_by_source(self) -> Map<Text, List<Text>> {
     }
 
     invariant every done, other in @tallies {
-      _rest.has(done) or every source, _ in other.events { lists(kinds, source, done) }
+      _rest.has(done) or every source, _ in other.events { has_kind_under(kinds, source, done) }
     }
 
     spec before = kinds
@@ -329,8 +329,8 @@ pub fn SourceCensus.kinds_by_source(self) -> Map<Text, List<Text>> {
 
       invariant every any_source: Text {
         every any_kind: Text {
-          lists(kinds, any_source, any_kind)
-            == (lists(before, any_source, any_kind)
+          has_kind_under(kinds, any_source, any_kind)
+            == (has_kind_under(before, any_source, any_kind)
               or (any_kind == kind and tally.events.has(any_source) and not _rest.has(any_source)))
         }
       }
@@ -342,7 +342,8 @@ pub fn SourceCensus.kinds_by_source(self) -> Map<Text, List<Text>> {
   kinds
 }
 
-pub spec fn lists(kinds_by_source: Map<Text, List<Text>>, source: Str, kind: Str) -> Bool {
+// Whether `kinds_by_source` has this kind under this source.
+pub spec fn has_kind_under(kinds_by_source: Map<Text, List<Text>>, source: Str, kind: Str) -> Bool {
   kinds_by_source.get(source) is some(kinds) and kinds.has(kind)
 }
 

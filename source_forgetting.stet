@@ -28,7 +28,7 @@ pub fn Sources.forget_quiet(
     every kind in split.kinds.steps {
       every source: Text {
         if split.pattern().for_line(source).arrivals(stream, kind) > 0 {
-          source_census.lists(kinds_by_source, source, kind)
+          source_census.has_kind_under(kinds_by_source, source, kind)
         }
       }
     }

@@ -8,7 +8,7 @@ import ./matcher as matching { Matcher, Sighting }
 import ./proofs/forgetting { expired_before, none_starts_before }
 import ./rules { Event, Forgetting, Pattern, is_in_time_order, one_more_event, total_time }
 import ./source_rules { is_exact_total, is_stale }
-import ./waitlist { Waitlist, agree_on_others, lists, wake }
+import ./waitlist { Waitlist, agree_on_others, is_listed_exactly, wake }
 
 pub type Split {
   pub readonly kinds: Kinds,
@@ -93,11 +93,12 @@ pub fn Split.see(
   kind: Str,
   sighting: Sighting,
 ) {
-  proved require @matchers.has(source) and lists(waitlist, id, @matchers[source])
+  proved require @matchers.has(source) and is_listed_exactly(waitlist, id, @matchers[source])
   claim before wake(id: woken) { woken == id }
   claim @differs_only_at(old self, source) and @matchers.has(source)
   claim (old @matchers)[source].leads_to(@matchers[source], kind, sighting)
-  claim lists(waitlist, id, @matchers[source]) and agree_on_others(waitlist, old waitlist, id)
+  claim is_listed_exactly(waitlist, id, @matchers[source])
+    and agree_on_others(waitlist, old waitlist, id)
 
   edit matcher = @matchers[source]
   count_before = matcher.count

@@ -70,7 +70,7 @@ pub fn Waitlist.forget(edit self, steps: [Text], id: PatternId) {
 }
 
 // Whether a pattern is listed under just the kinds that it waits for.
-pub spec fn lists(waitlist: Waitlist, id: PatternId, matcher: Matcher) -> Bool {
+pub spec fn is_listed_exactly(waitlist: Waitlist, id: PatternId, matcher: Matcher) -> Bool {
   every kind: Text { waitlist.has(kind, id) == matcher.is_waiting_for(kind) }
 }
 
@@ -83,9 +83,9 @@ pub fn wake(
   kind: Str,
   sighting: Sighting,
 ) {
-  proved require lists(waitlist, id, matcher)
+  proved require is_listed_exactly(waitlist, id, matcher)
   claim (old matcher).leads_to(matcher, kind, sighting)
-  claim lists(waitlist, id, matcher)
+  claim is_listed_exactly(waitlist, id, matcher)
   claim agree_on_others(waitlist, old waitlist, id)
 
   count_before = matcher.count

@@ -26,8 +26,9 @@ spec fn has_fewer_steps(after: Map<Text, Tally>, before: Map<Text, Tally>, steps
   }
 }
 
-// Removing one pattern can't spoil the figures of another, so long as its kinds are still named.
-pub proof fn survives_removal(
+// Adding or removing one pattern can't spoil the figures of another, so long as its kinds are still
+// named.
+pub proof fn stays_on_track(
   before: Census,
   after: Census,
   id: PatternId,
