@@ -43,14 +43,19 @@ pub fn Census.add(edit self, id: PatternId, steps: [Text]) {
     and start.size == steps.size
     and every step, kind in steps { start[step] == tally_of(@tallies, kind).events }
 
-  for done, kind in steps {
+  var start = List.filled(steps.size, 0)
+  for step, kind in steps {
     invariant are_in_use(@tallies)
-    invariant has_more_steps(@tallies, old @tallies, steps[..done])
+    invariant has_more_steps(@tallies, old @tallies, steps[..step])
+    invariant start.size == steps.size and start.all(count => count >= 0)
+    invariant every done in 0..step { start[done] == tally_of(old @tallies, steps[done]).events }
 
-    @tallies.get_or_insert(kind, Tally {}).steps_naming_it += 1
+    edit tally = @tallies.get_or_insert(kind, Tally {})
+    tally.steps_naming_it += 1
+    start[step] = tally.events
   }
 
-  @starts[id] = steps.map(kind => @tallies[kind].events)
+  @starts[id] = start
 }
 
 pub fn Census.remove(edit self, id: PatternId, steps: [Text]) {

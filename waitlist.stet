@@ -64,8 +64,9 @@ pub fn Waitlist.forget(edit self, steps: [Text], id: PatternId) {
   }
 
   for kind in steps {
-    @remove(kind, id)
-    if @by_kind.get(kind) is some(waiting) and waiting.is_empty() { @by_kind.swap_remove(kind) }
+    edit waiting = @by_kind.get(kind) else continue
+    waiting.swap_remove(id)
+    if waiting.is_empty() { @by_kind.swap_remove(kind) }
   }
 }
 
