@@ -288,8 +288,20 @@ pub fn SourceCensus.senders(self, id: PatternId, kinds: Kinds) -> Set<Text> {
 
   var senders = Set<Text>()
   for kind, _ in kinds.needed {
+    invariant every source: Text {
+      senders.has(source)
+        == any done, _ in kinds.needed { not _rest.has(done) and @sent(id, done, source) > 0 }
+    }
+
+    spec before = senders
     tally = @tallies[kind]
     for source, _ in tally.events {
+      invariant every any_source: Text {
+        senders.has(any_source)
+          == (before.has(any_source)
+            or (not _rest.has(any_source) and @sent(id, kind, any_source) > 0))
+      }
+
       if tally.since(id, source) > 0 { senders.add(source) }
     }
   }

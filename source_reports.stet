@@ -152,11 +152,30 @@ fn Sources.baseline_of(
   claim is_estimate(result, line, stream, estimates.period) and line.allows_baseline(stream, result)
 
   // Only a source that has sent an event for each step costs any time or memory for each step.
-  proof has_events_left(self, id, source, stream)
-  if @has_too_few(id, source, stream) { return estimates.with_too_few }
+  if @has_too_few(id, source, stream) {
+    prove @events_left(id, source, stream).has(0)
+    return estimates.with_too_few
+  }
+
+  estimates.get(@events_left(id, source, stream))
+}
+
+// How many of a line's events each step has to choose from.
+fn Sources.events_left(
+  self,
+  id: PatternId,
+  source: Str,
+  stream: ProofOnly<List<Event>>,
+) -> List<Int> {
+  spec line = @splits[id].pattern().for_line(source)
+
+  proved require @splits.has(id) and @tracks(stream)
+  claim line.has_left(stream, result) and result.has(0) == line.has_too_few(stream)
 
   kinds = @splits[id].kinds
-  estimates.get(kinds.events_left(@census.events(id, kinds, source)))
+  events = kinds.events_left(@census.events(id, kinds, source))
+  proof too_few.too_few_leaves_none(line, stream, events)
+  events
 }
 
 fn estimates_for(split: Split, period: Duration) -> Estimates {

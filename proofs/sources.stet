@@ -224,30 +224,6 @@ spec fn is_for(estimates: Estimates, split: Split) -> Bool {
   estimates.step_count == split.kinds.steps.size and estimates.limit == split.limit
 }
 
-// The tallies give each step's events, and some step has none just when the line has too few.
-proof fn has_events_left(sources: Sources, id: PatternId, source: Str, stream: [Event]) {
-  spec line = sources.splits[id].pattern().for_line(source)
-
-  require sources.splits.has(id), sources.tracks(stream)
-
-  claim any events: List<Int> {
-    line.has_left(stream, events) and events.has(0) == line.has_too_few(stream)
-  }
-
-  claim every events: List<Int> {
-    if line.has_left(stream, events) { events.has(0) == line.has_too_few(stream) }
-  } by {
-    if line.has_left(stream, events) { too_few.too_few_leaves_none(line, stream, events) }
-  }
-
-  kinds = sources.splits[id].kinds
-  too_few.too_few_leaves_none(
-    line,
-    stream,
-    kinds.events_left(sources.census.events(id, kinds, source)),
-  )
-}
-
 // A line depends only on its own source's occurrences and events.
 pub proof fn kept_line_is_the_same(
   split: Split,
