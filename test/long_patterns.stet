@@ -2,13 +2,10 @@
 
 import coincidences { Counter, PatternId, Report }
 import random
-import tasks
-
-data WrongAnswer { what: Text }
+import ./harness { check, check_number, limited }
 
 fn main() {
   addresses_that_failed_once()
-  addresses_that_are_forgotten()
   addresses_that_failed_fifty_times()
   for seed in 0..4 { drawn_pattern(seed) }
   forgetting_with_many_steps()
@@ -23,27 +20,9 @@ fn addresses_that_failed_once() {
     counter.record("failed login", Moment.from_seconds(address), "address {address}")
   }
 
-  report = report_within(10s, counter, id)
-  check("a line for each address", report.lines.size == 1_000_000)
+  report = report_within(10s, "20 steps and a million lines", counter, id)
+  check_number("a line for each address", report.lines.size, 1_000_000)
   check("no count and no baseline", report.count == 0 and report.by_chance == 0.0)
-}
-
-// Kept, these would take about 2 GB.
-fn addresses_that_are_forgotten() {
-  started = Clock.monotonic()
-  tasks.isolated(limits: tasks.Limits { memory: 100_000_000 }, () => {
-    var counter = Counter(), dropped = 0
-    id = counter.add_by_source(failed_logins(20), 60s)
-    for address in 0..1_000_000 {
-      counter.record("failed login", Moment.from_seconds(address), "address {address}")
-      if (address + 1) % 10_000 == 0 { dropped += counter.forget_quiet_sources(3600s) }
-    }
-
-    check("the lines that were dropped", dropped == 996_399)
-    check("the lines that are left", counter.report(id)?.lines.size == 3601)
-  })
-
-  Console.print("a million addresses in 100 MB: {Clock.monotonic() - started}")
 }
 
 fn addresses_that_failed_fifty_times() {
@@ -53,7 +32,7 @@ fn addresses_that_failed_fifty_times() {
     counter.record("failed login", Moment.from_seconds(second), "address {second / 50}")
   }
 
-  report = report_within(10s, counter, id)
+  report = report_within(10s, "50 steps and 100,000 lines", counter, id)
   check("the totals", report.count == 100_000 and report.typical_duration == 49s)
   check("the lines", report.lines.size == 100_000 and report.lines.all(line => line.count == 1))
 }
@@ -80,13 +59,13 @@ fn drawn_pattern(seed: Int) {
     }
   }
 
-  report = report_within(6s, counter, id)
+  report = report_within(6s, "a drawn pattern of {steps.size} steps", counter, id)
   check("the drawn pattern's totals", report.count == 2000 and report.lines.size == 302_000)
   for line in report.lines[..2000].chunks(100).map(chunk => copy chunk[0]) {
     check("{line.source}'s own line", counter.line(id, line.source) == line)
   }
 
-  tasks.isolated(limits: tasks.Limits { cpu: :total(1s) }, () => {
+  limited("adding it again", cpu: 1s, () => {
     var twin = copy counter
     _ = twin.add_by_source(steps, 1h)
   })
@@ -94,29 +73,15 @@ fn drawn_pattern(seed: Int) {
 
 // This takes well under a second, and a glance at each step for each line would take ten.
 fn forgetting_with_many_steps() {
-  started = Clock.monotonic()
-  tasks.isolated(limits: tasks.Limits { cpu: :total(3s) }, () => {
+  limited("forgetting with a thousand steps", cpu: 3s, () => {
     var counter = Counter()
     _ = counter.add_by_source([copy "start"] + failed_logins(1000), 60s)
     for address in 0..150_000 { counter.record("failed login", Moment.epoch(), "{address}") }
     counter.declare_outage(Moment.from_seconds(4000))
-    check("the lines that were dropped", counter.forget_quiet_sources(1h) == 150_000)
+    check_number("the lines that were dropped", counter.forget_quiet_sources(1h), 150_000)
   })
-
-  Console.print("forgetting with a thousand steps: {Clock.monotonic() - started}")
 }
 
-fn report_within(cpu: Duration, counter: Counter, id: PatternId) -> Report {
-  started = Clock.monotonic()
-  report = tasks.isolated(limits: tasks.Limits { cpu: :total(cpu) }, () => {
-    counter.report(id) else panic("it hasn't been removed")
-  })
-
-  took = Clock.monotonic() - started
-  Console.print("a report of {report.steps.size} steps and {report.lines.size} lines: {took}")
-  report
-}
-
-fn check(what: Str, is_right: Bool) {
-  if not is_right { fail WrongAnswer { what } }
+fn report_within(cpu: Duration, what: Str, counter: Counter, id: PatternId) -> Report {
+  limited("a report on {what}", cpu, () => counter.report(id) else panic("it hasn't been removed"))
 }

@@ -1,9 +1,7 @@
 // Removes patterns by source beside many other sources, and prints how long each case takes.
 
 import coincidences { Counter }
-import tasks
-
-data WrongAnswer { what: Text }
+import ./harness { check, check_number, limited, timed }
 
 fn main() {
   beside_a_million_batches()
@@ -22,14 +20,16 @@ fn beside_a_million_batches() {
     counter.record("open {n}", Moment.from_seconds(1), "gate {n}")
   }
 
-  started = Clock.monotonic()
-  for id in gates {
-    check("the pattern was there", counter.remove(id))
-    check("the removals take under 2 seconds", Clock.monotonic() - started < 2s)
-  }
+  deadline = Clock.monotonic() + 2s
+  timed(
+    "{gates.size} removals beside a million batches",
+    () => for id in gates {
+      check("the pattern was there", counter.remove(id))
+      check("the removals take under 2 seconds", Clock.monotonic() < deadline)
+    },
+  )
 
-  Console.print("{gates.size} removals beside a million batches: {Clock.monotonic() - started}")
-  check("the batches keep their lines", counter.report(hunch)?.lines.size == 1_000_000)
+  check_number("the batches' lines", counter.report(hunch)?.lines.size, 1_000_000)
   record_after_removals(edit counter)
 }
 
@@ -53,24 +53,21 @@ fn record_after_removals(edit counter: Counter) {
 // Each counter is kept, with a few batches, and no one removal frees much. The cap has room for
 // about one counter's gates, so their spare room has to be freed all the same.
 fn small_patterns_come_and_go(pattern_count: Int, gate_count: Int) {
-  started = Clock.monotonic()
-  tasks.isolated(limits: tasks.Limits { memory: pattern_count * gate_count * 1400 }, () => {
-    var counters = List.filled(10, Counter())
-    for edit counter in counters {
-      _ = counter.add_by_source(["dip", "alarm"], 600s)
-      for batch in 0..100 { counter.record("dip", Moment.epoch(), "batch {batch}") }
-      ids = List.filled_by(pattern_count, n => counter.add_by_source(["open {n}", "shut"], 600s))
-      for n in 0..pattern_count {
-        for gate in 0..gate_count { counter.record("open {n}", Moment.epoch(), "{n} {gate}") }
+  limited(
+    "{pattern_count} small patterns, ten times over",
+    memory: pattern_count * gate_count * 1400,
+    () => {
+      var counters = List.filled(10, Counter())
+      for edit counter in counters {
+        _ = counter.add_by_source(["dip", "alarm"], 600s)
+        for batch in 0..100 { counter.record("dip", Moment.epoch(), "batch {batch}") }
+        ids = List.filled_by(pattern_count, n => counter.add_by_source(["open {n}", "shut"], 600s))
+        for n in 0..pattern_count {
+          for gate in 0..gate_count { counter.record("open {n}", Moment.epoch(), "{n} {gate}") }
+        }
+
+        for id in ids { check("the pattern was there", counter.remove(id)) }
       }
-
-      for id in ids { check("the pattern was there", counter.remove(id)) }
-    }
-  })
-
-  Console.print("{pattern_count} small patterns, ten times over: {Clock.monotonic() - started}")
-}
-
-fn check(what: Str, is_right: Bool) {
-  if not is_right { fail WrongAnswer { what } }
+    },
+  )
 }
