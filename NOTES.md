@@ -20,7 +20,8 @@ README.md explains the words that are used here.
    starts with that kind, or if the event's own source has a partial match that needs it.
 10. Asking for a count or one line takes no more work with more sources, and on average nor does
     recording an event. A single event from a new source can take more, when a table of sources has
-    to grow. That happens when the table is full, as it is once forgetting or a removal has shrunk it.
+    to grow. That happens when the table is full, as it is once forgetting or a removal has shrunk
+    it.
 11. Memory doesn't grow with the number of events. It depends on the patterns, and on the sources
     that have sent a kind which some pattern by source names.
     - Removing all the patterns that name a source's kinds frees its memory, apart from its slot in
@@ -29,7 +30,8 @@ README.md explains the words that are used here.
       keeps a line may take more than it did, since each pattern that forgot it has to note that.
 
 ## Other rules
-- Two kinds are the same only if their text is exactly the same. Any text will do, even an empty one.
+- Two kinds are the same only if their text is exactly the same. Any text will do, even an empty
+  one.
 - An empty source isn't the same as none.
 - The same pattern may be added twice, and each copy has its own id and count.
 - A report or a line has no typical duration or example until something is counted.
