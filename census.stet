@@ -72,7 +72,6 @@ pub fn Census.remove(edit self, id: PatternId, steps: [Text]) {
     invariant are_in_use(@tallies)
     invariant has_fewer_steps(@tallies, old @tallies, steps[..done])
 
-    prove steps[..done].count_of(kind) < steps.count_of(kind)
     edit tally = @tallies[kind]
     tally.steps_naming_it -= 1
     if tally.steps_naming_it == 0 { @tallies.swap_remove(kind) }

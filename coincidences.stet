@@ -369,7 +369,6 @@ pub fn Counter.record(edit self, kind: Str, time: Moment, source: Str? = none)
   @latest = time
   @clock = time
   @stream = proof_only(@stream + [Event { kind, time, source }])
-  prove matching.extends(old @stream, @stream, kind, sighting)
 
   @plain.record(kind, sighting, proof_only(old @stream), @stream)
   if source is some(name) {
@@ -474,6 +473,13 @@ pub fn Counter.forget_quiet_sources(edit self, quiet_time: Duration) -> Int fail
     }
   } by {
     sources.kept_line_is_the_same(before, @sources.splits[id], source, @stream, @periods.get(id))
+  }
+
+  // Without this step, the proof needs the longer search.
+  prove every id, before in (old @sources).splits {
+    every source: Text {
+      if (old self).line(id, source) is some(line) { line.count == before.counted(source).size }
+    }
   }
 
   dropped
