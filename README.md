@@ -71,7 +71,7 @@ it, run `stet run demo/main.stet` in this folder.
 | `add_by_source(steps, limit)` | Does the same for a pattern by source. |
 | `remove(id)` | Stops counting a pattern, and frees it. It returns false if it was already gone. |
 | `record(kind, time)`, `record(kind, time, source)` | Takes the next event. It fails with `OutOfOrder` if that's older than the clock, or with `TooFarAhead` if it's more than the longest gap after the clock. |
-| `declare_outage(until)` | Says that the log was off from the clock until then, and moves the clock there. With no clock yet, it says when the log starts. It fails with `LateOutage` if that's older than the clock. |
+| `declare_outage(until)` | Says that the log was off from the clock until then, and moves the clock there. With no clock yet, it says when the log starts. It fails with `LateOutage` if `until` is older than the clock. |
 | `forget_quiet_sources(quiet_time)` | Drops the lines that have too few events for an occurrence and have gone quiet, and returns how many it dropped in all. It fails with `BadQuietTime` if the time is negative. |
 | `clock`, `latest`, `events_recorded` | Give the clock, the time of the latest event, and the number of events so far. |
 | `count(id)` | Returns a pattern's count, or none if it was removed. |
@@ -97,7 +97,7 @@ A `Line` has its `source`, and its own `count`, `typical_duration`, `recent`, `b
 Any events may come between those of an occurrence. A pattern may have any number of steps, and they
 may repeat a kind. Events with the same time are in the order that you record them.
 
-Occurrences that overlap in time count as one, and so do those that touch: the next has to start
+Two occurrences that overlap in time, or even touch, are never both counted: the next has to start
 strictly after the last one ended. So two dips at the same time are one occurrence of a pattern
 whose only step is a dip. Each is counted as soon as it ends, and is timed from the latest start
 that it could have had.
@@ -148,8 +148,9 @@ the whole counter.
 This has its limits:
 - An event with no source is in no line. So a pattern by source can't have a plant-wide event, such
   as a power cut, as a step, unless you record that once for each source.
-- A line's baseline spreads its source's events over all the time since the pattern was added. A
-  source that ran for only part of that gets too low a baseline, and so too high a ratio.
+- A line's baseline spreads its source's events over all the time that the log has been on since the
+  pattern was added. A source that ran for only part of that gets too low a baseline, and so too
+  high a ratio.
 - A source is kept until you forget it, as below, or remove the patterns by source that name its
   kinds. [Memory](#memory) says what that costs.
 
@@ -185,7 +186,7 @@ Each pattern by source is judged alone, and drops a line if all of these are so:
 Those times go by real time, outages included. The call isn't an event, and doesn't move the clock.
 It leaves the totals and the other lines as they were. If a forgotten source sends one of the
 pattern's kinds again, it gets a new line, with its numbers of events from zero. Its baseline still
-spreads those over all the time since the pattern was added.
+spreads those over all the time that the log has been on since the pattern was added.
 
 This has its limits:
 - A source that comes back has its earlier events left out of its baseline, so its ratio can read
